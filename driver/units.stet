@@ -1,0 +1,12 @@
+// The driver's numbers. They're all integers, with ranges that keep its arithmetic from
+// overflowing.
+
+// Ten tonnes is more than any tub that's lifted onto a scale.
+pub const max_grams = 10_000_000
+pub const max_milligrams = max_grams * 1000
+
+pub type Grams = Int where 0 <= it <= max_grams
+
+// Masses are kept finer than they're reported, so that they're rounded to grams only once. One can
+// be negative, since a platform that bounces pulls on its cell.
+pub type Milligrams = Int where -max_milligrams <= it <= max_milligrams
