@@ -4,8 +4,19 @@ pub module
 
 must only panic explicitly
 
+import ./driver/hardware
 import ./driver/units
 import ./driver/window
 
+pub type Period = hardware.Period
+
+pub type Microseconds = units.Microseconds
+
+pub type Counts = units.Counts
+
 pub type Grams = units.Grams
 pub type WindowSize = window.WindowSize
+pub type Frame = hardware.Frame
+pub type Channel = hardware.Channel
+pub type Calibration = hardware.Calibration
+pub type SetupError = hardware.SetupError

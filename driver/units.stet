@@ -10,3 +10,12 @@ pub type Grams = Int where 0 <= it <= max_grams
 // Masses are kept finer than they're reported, so that they're rounded to grams only once. One can
 // be negative, since a platform that bounces pulls on its cell.
 pub type Milligrams = Int where -max_milligrams <= it <= max_milligrams
+
+pub const min_counts = -(1 << 23)
+pub const max_counts = (1 << 23) - 1
+
+// What a converter of up to 24 bits reads.
+pub type Counts = Int where min_counts <= it <= max_counts
+
+// A time of up to ten seconds.
+pub type Microseconds = Int where 0 <= it <= 10_000_000
