@@ -8,15 +8,15 @@ import ./driver/hardware
 import ./driver/units
 import ./driver/window
 
-pub type Period = hardware.Period
-
-pub type Microseconds = units.Microseconds
-
-pub type Counts = units.Counts
-
-pub type Grams = units.Grams
-pub type WindowSize = window.WindowSize
 pub type Frame = hardware.Frame
 pub type Channel = hardware.Channel
 pub type Calibration = hardware.Calibration
 pub type SetupError = hardware.SetupError
+
+// The ranges of the numbers that are passed in and out.
+pub type Counts = units.Counts
+pub type Grams = units.Grams
+pub type Microseconds = units.Microseconds
+pub type Period = hardware.Period
+pub type Rise = hardware.Rise
+pub type WindowSize = window.WindowSize

@@ -1,11 +1,13 @@
 import math { tau }
 import ./hardware { Channel }
+import ./samples { bench_calibration }
 import ./units { max_counts, min_counts }
 
 const period_us = 10_000
 
 fn aligner_for(fish_delay_us: Int, reference_delay_us: Int) -> Aligner {
   Aligner.new(Calibration {
+    ..bench_calibration(),
     period_us,
     fish: Channel { offset: 0, delay_us: fish_delay_us },
     reference: Channel { offset: 0, delay_us: reference_delay_us },

@@ -1,0 +1,52 @@
+// Turns frames into masses. Each cell feels its mass times the same acceleration, so the ratio of
+// the two forces depends only on the masses.
+
+import ./aligner { Aligner, Pair }
+import ./hardware { Calibration, Frame, SetupError }
+import ./units { Milligrams, max_milligrams }
+
+pub type Sample =
+  | mass(Milligrams)  // All that's on the fish cell, with the platform.
+  | saturated
+  | filling     // There aren't yet enough frames to align.
+  | unreadable  // The deck is close to free fall, or the mass is absurd.
+
+type Span = Int where 1000 <= it <= max_milligrams
+
+pub type Sensor {
+  pub readonly calibration: Calibration,
+  // The mass that raises the fish cell's reading as far as the known mass raises the reference's.
+  span: Span,
+  aligner: Aligner,
+}
+
+pub fn Sensor.new(calibration: Calibration) -> Sensor {
+  milligrams = calibration.test_grams * 1000 * calibration.reference_rise / calibration.test_rise
+  span = Span.of(milligrams) else fail SetupError.span_out_of_range
+  Sensor { calibration, span, aligner: Aligner.new(calibration) }
+}
+
+pub fn Sensor.push(edit self, frame: Frame) -> Sample {
+  claim (result is :saturated) == @calibration.is_saturated(frame)
+  claim @calibration == old @calibration
+
+  if @calibration.is_saturated(frame) {
+    @restart()
+    return :saturated
+  }
+
+  pair = @aligner.push(frame) else return :filling
+  @divide(pair)
+}
+
+// Disowns the frames so far, so that no later mass is made from them.
+pub fn Sensor.restart(edit self) { @aligner.restart() }
+
+fn Sensor.divide(self, pair: Pair) -> Sample {
+  load = pair.fish - @calibration.fish.offset
+  gravity = pair.reference - @calibration.reference.offset
+
+  // Below a quarter of usual gravity, the division would mostly magnify noise and errors of offset.
+  if gravity * 4 < @calibration.reference_rise { return :unreadable }
+  :mass(Milligrams.of(load * @span / gravity) else return :unreadable)
+}
