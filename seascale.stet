@@ -5,13 +5,19 @@ pub module
 must only panic explicitly
 
 import ./driver/hardware
+import ./driver/limits
 import ./driver/units
+import ./driver/weigher
 import ./driver/window
 
 pub type Frame = hardware.Frame
 pub type Channel = hardware.Channel
 pub type Calibration = hardware.Calibration
+pub type Limits = limits.Limits
 pub type SetupError = hardware.SetupError
+pub type Weigher = weigher.Weigher
+pub type Weighing = weigher.Weighing
+pub type Status = weigher.Status
 
 // The ranges of the numbers that are passed in and out.
 pub type Counts = units.Counts

@@ -56,6 +56,7 @@ pub fn calibration() -> Calibration {
     reference_rise: reference_grams * reference_cell.counts_per_gram,
     test_grams: 20_000,
     test_rise: 20_000 * fish_cell.counts_per_gram,
+    platform_grams,
   }
 }
 

@@ -32,6 +32,8 @@ pub data Calibration {
   // A test mass, and how far it raises the fish cell's reading.
   test_grams: Grams,
   test_rise: Rise,
+  // The weight of the dry platform, with all else that the fish cell always carries.
+  platform_grams: Grams,
 }
 
 // Whether either cell is saturated.
@@ -47,13 +49,14 @@ fn Channel.is_at_rail(self, reading: Counts) -> Bool {
   reading <= @low_rail or reading >= @high_rail
 }
 
-pub type SetupError = delays_too_far_apart | span_out_of_range
+pub type SetupError = delays_too_far_apart | span_out_of_range | box_too_light
 
 pub SetupError is Shown {
   fn text(self) -> Text {
     match self {
       :delays_too_far_apart => "the converters' delays must differ by less than 253 periods"
       :span_out_of_range => "test_grams * reference_rise / test_rise must be from 1 g to 10 t"
+      :box_too_light => "min_box_grams must be more than twice empty_grams"
     }
   }
 }

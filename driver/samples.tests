@@ -11,6 +11,7 @@ pub fn bench_calibration() -> Calibration {
     reference_rise: 1_000_000,
     test_grams: 20_000,
     test_rise: 2_000_000,
+    platform_grams: 5000,
   }
 }
 

@@ -1,0 +1,16 @@
+// The thresholds that the driver judges by.
+
+import ./units { Grams }
+import ./window { WindowSize }
+
+// The defaults suit boxes of 2 to 60 kg, and about 100 frames a second.
+pub data Limits {
+  // The platform has settled when this many masses in a row have a standard deviation of at most
+  // `steady_grams`.
+  window_size: WindowSize = 80,
+  steady_grams: Grams = 10,
+  // Anything more than this above the zero is a load.
+  empty_grams: Grams = 50,
+  // A lighter load isn't a box.
+  min_box_grams: Grams = 2000,
+}

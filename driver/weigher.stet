@@ -1,0 +1,81 @@
+// Takes frames, and decides when there's a new box to record.
+
+import ./hardware { Calibration, Frame, SetupError }
+import ./limits { Limits }
+import ./sensor { Sensor }
+import ./window { Window }
+import ./zero { Zero }
+
+pub data Weighing { grams: Size }
+
+// What the latest frame showed.
+pub type Status =
+  | moving  // The platform hasn't settled.
+  | empty
+  | occupied     // It has settled under a load, which has to come off before another box counts.
+  | underweight  // It weighs less than when it's dry, so it's lifted, jammed or missing.
+  | saturated
+  | unreadable  // The deck is close to free fall, or the mass is over ten tonnes.
+
+pub type Weigher {
+  pub readonly status: Status = :moving,
+  // Whether a box would count, which is when the platform was empty the last time that it settled.
+  // It starts false, so that a restart doesn't count a box that's still on the platform.
+  pub readonly is_ready: Bool = false,
+  internal readonly sensor: Sensor,
+  internal readonly window: Window,
+  internal readonly zero: Zero,
+}
+
+pub fn Weigher.new(calibration: Calibration, limits: Limits = Limits {}) -> Weigher
+    fails SetupError {
+  Weigher {
+    sensor: Sensor.new(calibration),
+    window: Window.new(limits.window_size),
+    zero: Zero.new(calibration, limits),
+  }
+}
+
+// Takes the next frame. Returns a box's weight once, at the frame where it settles.
+pub fn Weigher.push(edit self, frame: Frame) -> Weighing? {
+  match @sensor.push(frame) {
+    :mass(mass) => {
+      @window.push(mass)
+      if @window.is_steady(@zero.limits.steady_grams) { return @settle() }
+      @status = :moving
+    }
+    :filling => @start_over(:moving)
+    :saturated => @start_over(:saturated)
+    :unreadable => @start_over(:unreadable)
+  }
+
+  none
+}
+
+// Call this when frames were lost, since the streams can't be aligned across a gap.
+pub fn Weigher.note_gap(edit self) {
+  @sensor.restart()
+  @start_over(:moving)
+}
+
+// This leaves `is_ready` alone. A slam neither makes a recorded box new, nor loses one that's
+// landing.
+fn Weigher.start_over(edit self, status: Status) {
+  @window.restart()
+  @status = status
+}
+
+fn Weigher.settle(edit self) -> Weighing? {
+  mass = @window.mean()
+  load = @zero.load_at(mass)
+  is_new_box = @is_ready and load is :box
+  @is_ready = load is :nothing
+  @status = match load {
+    :nothing => :empty
+    :less_than_a_box | :box => :occupied
+    :underweight => :underweight
+  }
+
+  if not is_new_box { return none }
+  Weighing { grams: (mass - @zero.level + 500) / 1000 }
+}
