@@ -9,6 +9,7 @@ import ./driver/limits
 import ./driver/units
 import ./driver/weigher
 import ./driver/window
+import ./driver/zero
 
 pub type Frame = hardware.Frame
 pub type Channel = hardware.Channel
@@ -18,6 +19,7 @@ pub type SetupError = hardware.SetupError
 pub type Weigher = weigher.Weigher
 pub type Weighing = weigher.Weighing
 pub type Status = weigher.Status
+pub type ZeroError = zero.ZeroError
 
 // The ranges of the numbers that are passed in and out.
 pub type Counts = units.Counts

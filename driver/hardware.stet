@@ -56,7 +56,7 @@ pub SetupError is Shown {
     match self {
       :delays_too_far_apart => "the converters' delays must differ by less than 253 periods"
       :span_out_of_range => "test_grams * reference_rise / test_rise must be from 1 g to 10 t"
-      :box_too_light => "min_box_grams must be more than twice empty_grams"
+      :box_too_light => "min_box_grams must be more than max_water_grams + 2 * empty_grams"
     }
   }
 }

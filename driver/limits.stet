@@ -13,4 +13,9 @@ pub data Limits {
   empty_grams: Grams = 50,
   // A lighter load isn't a box.
   min_box_grams: Grams = 2000,
+  // The most water that's ever zeroed away, and the fastest that it's taken to build up.
+  max_water_grams: Grams = 1000,
+  water_milligrams_per_second: u32 = 1000,
+  // How far errors in the calibration may throw a weight off, in parts per million.
+  calibration_ppm: u16 = 500,
 }

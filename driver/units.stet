@@ -11,6 +11,9 @@ pub type Grams = Int where 0 <= it <= max_grams
 // be negative, since a platform that bounces pulls on its cell.
 pub type Milligrams = Int where -max_milligrams <= it <= max_milligrams
 
+// How far a mass may be out, in milligrams.
+pub type Spread = Milligrams where it >= 0
+
 pub const min_counts = -(1 << 23)
 pub const max_counts = (1 << 23) - 1
 

@@ -3,10 +3,12 @@
 import ./hardware { Calibration, Frame, SetupError }
 import ./limits { Limits }
 import ./sensor { Sensor }
+import ./units { max_milligrams }
 import ./window { Window }
-import ./zero { Zero }
+import ./zero { Zero, ZeroError }
 
-pub data Weighing { grams: Size }
+// A box weighs `grams`, give or take `uncertainty_grams`.
+pub data Weighing { grams: Size, uncertainty_grams: Size }
 
 // What the latest frame showed.
 pub type Status =
@@ -38,6 +40,7 @@ pub fn Weigher.new(calibration: Calibration, limits: Limits = Limits {}) -> Weig
 
 // Takes the next frame. Returns a box's weight once, at the frame where it settles.
 pub fn Weigher.push(edit self, frame: Frame) -> Weighing? {
+  @zero.count_frame()
   match @sensor.push(frame) {
     :mass(mass) => {
       @window.push(mass)
@@ -50,6 +53,15 @@ pub fn Weigher.push(edit self, frame: Frame) -> Weighing? {
   }
 
   none
+}
+
+// How much the zero has moved from the dry platform's weight. It's mostly water.
+pub fn Weigher.water_milligrams(self) -> Int { @zero.level - @zero.dry_grams * 1000 }
+
+// The zero button, for water that came too suddenly to be tracked. It can't zero a box away.
+pub fn Weigher.zero_by_hand(edit self) fails ZeroError {
+  if not @window.is_steady(@zero.limits.steady_grams) { fail :not_settled }
+  @zero.set(@window)
 }
 
 // Call this when frames were lost, since the streams can't be aligned across a gap.
@@ -76,6 +88,18 @@ fn Weigher.settle(edit self) -> Weighing? {
     :underweight => :underweight
   }
 
+  if load is :nothing { @zero.track(@window) }
   if not is_new_box { return none }
-  Weighing { grams: (mass - @zero.level + 500) / 1000 }
+  net = mass - @zero.level
+  Weighing { grams: (net + 500) / 1000, uncertainty_grams: @uncertainty(net).ceil_div(1000) }
+}
+
+// In milligrams. The scatter isn't divided by the root of the window's size, as a standard error
+// would be, since ringing and what's left of the swell don't average out as independent noise does.
+fn Weigher.uncertainty(self, net: Int) -> Size {
+  require 0 <= net <= 2 * max_milligrams
+
+  calibration = (net * @zero.limits.calibration_ppm).ceil_div(1_000_000)
+  rounding = 500
+  @window.scatter() + @zero.uncertainty() + calibration + rounding
 }

@@ -106,6 +106,134 @@ test "saturation, free fall and gaps don't make a recorded box new" {
 }
 
 test "limits that would let a box pass for an empty platform are refused" {
-  expect Weigher.new(bench_calibration(), Limits { min_box_grams: 100 }) fails :box_too_light
-  expect Weigher.new(bench_calibration(), Limits { min_box_grams: 101 }) succeeds
+  expect Weigher.new(bench_calibration(), Limits { min_box_grams: 1100 }) fails :box_too_light
+  expect Weigher.new(bench_calibration(), Limits { min_box_grams: 1101 }) succeeds
+}
+
+// Adds a gram of water every two seconds.
+fn Weigher.wet(edit self, from_grams: Int, to_grams: Int) {
+  for grams in from_grams..=to_grams { expect @hold(grams, 200) == [] }
+}
+
+test "slow water is zeroed away, and isn't part of a box" {
+  var weigher = ready_weigher()
+  weigher.wet(0, 300)
+  expect weigher.water_milligrams() == 300_000 and weigher.status == :empty
+  expect weigher.hold(25_300) == [25_000]
+}
+
+test "the zero stays put under any load, for as long as it's there" {
+  var weigher = ready_weigher()
+  _ = weigher.hold(each(51, 700, 25_000), 20_000)
+  expect weigher.water_milligrams() == 0
+}
+
+test "the zero stays put under a box that water slowly runs into or out of" {
+  var weigher = ready_weigher()
+  step = each(-1, 1)
+  for i in 0..100 { _ = weigher.hold(25_000 + i * step, 200) }
+  expect weigher.water_milligrams() == 0
+}
+
+test "the zero stays put under a load that's too brief to unsettle the window" {
+  var weigher = ready_weigher()
+  for _ in 0..20 {
+    expect weigher.hold(60, 1) == [] and weigher.hold(0, 39) == []
+  }
+
+  expect weigher.status == :empty and weigher.water_milligrams() == 0
+}
+
+test "the zero rises no faster than water builds up" {
+  var weigher = ready_weigher()
+  expect weigher.hold(40, 1000) == []
+  expect 9000 <= weigher.water_milligrams() <= 10_200
+}
+
+test "water that came while a box was on is caught up with at once" {
+  var weigher = ready_weigher()
+  expect weigher.hold(25_000, 6000) == [25_000] and weigher.hold(30, 170) == []
+  expect weigher.water_milligrams() == 30_000
+}
+
+test "no more than a kilogram is ever zeroed away" {
+  var weigher = ready_weigher()
+  weigher.wet(0, 2500)
+  expect weigher.water_milligrams() == 1_000_000 and weigher.status == :occupied
+}
+
+test "the zero follows at once when the platform is wiped" {
+  var weigher = ready_weigher()
+  weigher.wet(0, 300)
+  expect weigher.hold(0, 90) == [] and weigher.water_milligrams() == 0
+}
+
+test "the zero doesn't follow a platform that's lifted" {
+  var weigher = ready_weigher()
+  expect weigher.hold(each(-51, -3000), 1000) == [] and weigher.water_milligrams() == 0
+}
+
+test "a splash can be zeroed by hand, and then boxes count again" {
+  grams = each(300, 1000)
+  var weigher = ready_weigher()
+  expect weigher.hold(grams) == [] and not weigher.is_ready
+  weigher.zero_by_hand()
+  expect weigher.hold(grams, 1) == [] and weigher.is_ready
+  expect weigher.hold(25_000 + grams) == [25_000]
+}
+
+test "a box, a lifted platform or a moving one can't be zeroed by hand" {
+  var weigher = ready_weigher()
+  _ = weigher.hold(each(-51, 1001, 25_000))
+  expect weigher.zero_by_hand() fails :out_of_range
+  _ = weigher.hold(300, 40)
+  expect weigher.zero_by_hand() fails :not_settled
+  expect weigher.water_milligrams() == 0
+}
+
+// Weighs a box whose readings are alternately `wobble` grams high and low.
+fn Weigher.uncertainty_of(edit self, grams: Int, wobble: Int = 0) -> Int {
+  for i in 0..100 {
+    frame = frame_with(if i % 2 == 0 { grams + wobble } else { grams - wobble })
+    if @push(frame) is some(weighing) { return weighing.uncertainty_grams }
+  }
+
+  panic("the box should have been recorded")
+}
+
+// That's 10 g for the calibration, 1 g of water in the second since the zero, and 0.5 g of
+// rounding.
+const least_uncertainty = 12
+
+test "a still box's uncertainty grows with its weight" {
+  var light = ready_weigher(), heavy = ready_weigher()
+  expect light.uncertainty_of(20_000) == least_uncertainty
+  expect heavy.uncertainty_of(60_000) == least_uncertainty + 20
+}
+
+test "scatter under the box adds to it" {
+  var weigher = ready_weigher()
+  expect weigher.uncertainty_of(20_000, 7) == least_uncertainty + 7
+}
+
+test "scatter at the zero adds to it" {
+  var weigher = Weigher.new(bench_calibration())
+  for _ in 0..50 {
+    expect weigher.hold(6, 1) == [] and weigher.hold(-6, 1) == []
+  }
+
+  expect weigher.uncertainty_of(20_000) == least_uncertainty + 6
+}
+
+test "water that may have come while the platform couldn't be read adds to it" {
+  var weigher = ready_weigher()
+  for _ in 0..3000 { _ = weigher.push(saturated_frames()[0]) }
+  expect weigher.uncertainty_of(20_000) == least_uncertainty + 30
+}
+
+test "it covers a splash that the zero hasn't caught up with" {
+  var weigher = ready_weigher()
+  expect weigher.hold(45, 200) == []
+  missed = 45 - weigher.water_milligrams() / 1000
+  expect missed > 40 and weigher.uncertainty_of(20_045) >= missed + 10
 }

@@ -1,7 +1,7 @@
 // The last few masses, with a running mean and variance. The sums are exact integers, so they don't
 // drift however long the scale runs, as sums of floats would.
 
-import ./units { Grams, Milligrams, max_milligrams }
+import ./units { Grams, Milligrams, Spread, max_milligrams }
 
 const max_size = 256
 
@@ -62,7 +62,7 @@ pub fn Window.mean(self) -> Milligrams {
 }
 
 // The standard deviation, rounded up.
-pub fn Window.scatter(self) -> Milligrams {
+pub fn Window.scatter(self) -> Spread {
   scaled_variance = @scaled_variance()
   var low = 0, high = max_milligrams
   while low < high {

@@ -1,27 +1,98 @@
-// What the empty platform weighs, and so what's on it.
+// What the empty platform weighs, and so what's on it. That weight creeps as water builds up.
 
-import ./hardware { Calibration, SetupError }
+import ./hardware { Calibration, Period, SetupError }
 import ./limits { Limits }
-import ./units { Grams, Milligrams }
+import ./units { Grams, Milligrams, Spread }
+import ./window { Window }
 
 pub type Load = underweight | nothing | less_than_a_box | box
+
+pub type ZeroError = not_settled | out_of_range
+
+pub ZeroError is Shown {
+  fn text(self) -> Text {
+    match self {
+      :not_settled => "the platform hasn't settled"
+      :out_of_range => "the platform is too heavy or too light for water to explain"
+    }
+  }
+}
+
+type Age = Int where it >= 0
 
 pub type Zero {
   pub readonly limits: Limits,
   pub readonly dry_grams: Grams,
   // What the empty platform is taken to weigh now.
   pub readonly level: Milligrams,
+  period_us: Period,
+  // The frames since the level was last set. It would take millennia to reach its cap.
+  age: Age = 0,
+  // The standard deviation of the window that it was set from.
+  scatter: Spread = 0,
+  // What the empty platform last weighed. The level may not have been allowed to follow.
+  last_empty: Milligrams,
 }
+  // The zero can't wander, however it's led.
+  claim -@limits.empty_grams * 1000 <= @level - @dry_grams * 1000 <= @limits.max_water_grams * 1000
+  // So no mass can be a box at one time, and an empty platform at another.
+  claim @limits.min_box_grams > @limits.max_water_grams + 2 * @limits.empty_grams
 
 pub fn Zero.new(calibration: Calibration, limits: Limits) -> Zero {
-  // Otherwise one mass could be both a box and an empty platform, and be recorded again and again.
-  if limits.min_box_grams <= 2 * limits.empty_grams { fail SetupError.box_too_light }
-  Zero { limits, dry_grams: calibration.platform_grams, level: calibration.platform_grams * 1000 }
+  if limits.min_box_grams <= limits.max_water_grams + 2 * limits.empty_grams {
+    fail SetupError.box_too_light
+  }
+
+  dry_grams = calibration.platform_grams
+  level = dry_grams * 1000
+  Zero { limits, dry_grams, level, period_us: calibration.period_us, last_empty: level }
 }
 
 // What's on the platform, if the fish cell has settled at `mass`.
 pub fn Zero.load_at(self, mass: Milligrams) -> Load {
-  if mass < (@dry_grams - @limits.empty_grams) * 1000 { return :underweight }
+  if mass < @lowest_level() { return :underweight }
   if mass - @level <= @limits.empty_grams * 1000 { return :nothing }
   if mass - @level < @limits.min_box_grams * 1000 { :less_than_a_box } else { :box }
+}
+
+pub fn Zero.count_frame(edit self) { @age = @age.saturating_add(1) }
+
+// Moves the level toward a settled window's mean, at most once in each window's length. It rises
+// only as fast as water could, but falls at once, since a lower zero can't hide a load.
+pub fn Zero.track(edit self, window: Window) {
+  proved require @load_at(window.mean()) is :nothing
+
+  @last_empty = window.mean()
+  if @age < window.size { return }
+
+  // The mean isn't enough, since a window can still be steady as a load or a lift begins.
+  if window.samples().any(sample => @load_at(sample) is not :nothing) { return }
+  @level = min(@last_empty, min(@level + @possible_water(), @highest_level()))
+  @scatter = window.scatter()
+  @age = 0
+}
+
+// Takes a settled window's mean as the level, on someone's word that it's only water.
+pub fn Zero.set(edit self, window: Window) fails ZeroError {
+  mass = window.mean()
+  if not (@lowest_level() <= mass <= @highest_level()) { fail :out_of_range }
+  @level = mass
+  @last_empty = mass
+  @scatter = window.scatter()
+  @age = 0
+}
+
+// How far the level may be from what the platform would weigh if it were emptied, in milligrams.
+pub fn Zero.uncertainty(self) -> Size {
+  @scatter + (@last_empty - @level).abs() + @possible_water()
+}
+
+fn Zero.lowest_level(self) -> Int { (@dry_grams - @limits.empty_grams) * 1000 }
+
+fn Zero.highest_level(self) -> Int { (@dry_grams + @limits.max_water_grams) * 1000 }
+
+// The most water that may have come since the level was set, in milligrams.
+fn Zero.possible_water(self) -> Spread {
+  milligrams = i128(@age) * @period_us * @limits.water_milligrams_per_second / 1_000_000
+  Int(min(milligrams, @limits.max_water_grams * 1000))
 }
