@@ -10,6 +10,7 @@ import ./driver/units
 import ./driver/weigher
 import ./driver/window
 import ./driver/zero
+import ./logbook
 
 pub type Frame = hardware.Frame
 pub type Channel = hardware.Channel
@@ -20,6 +21,8 @@ pub type Weigher = weigher.Weigher
 pub type Weighing = weigher.Weighing
 pub type Status = weigher.Status
 pub type ZeroError = zero.ZeroError
+pub type Logbook = logbook.Logbook
+pub type CatchBox = logbook.CatchBox
 
 // The ranges of the numbers that are passed in and out.
 pub type Counts = units.Counts
@@ -28,3 +31,35 @@ pub type Microseconds = units.Microseconds
 pub type Period = hardware.Period
 pub type Rise = hardware.Rise
 pub type WindowSize = window.WindowSize
+
+// A weigher that writes each box in a logbook. It's unique, as a copy would record boxes twice.
+pub unique type Scale {
+  // What the next box to settle is recorded as.
+  pub species: Text,
+  pub readonly weigher: Weigher,
+  pub readonly logbook: Logbook,
+}
+
+// `saved` is the boxes from before a restart, if there are any.
+pub fn Scale.new(
+  calibration: Calibration,
+  take species: Text,
+  limits: Limits = Limits {},
+  saved: [CatchBox] = [],
+) -> Scale fails SetupError {
+  Scale { species, weigher: Weigher.new(calibration, limits), logbook: Logbook.new(saved) }
+}
+
+// Takes the next frame. If a box has just settled, records it and returns it.
+pub fn Scale.push(edit self, frame: Frame) -> CatchBox? {
+  Weighing { grams, uncertainty_grams } = try @weigher.push(frame)
+  box = CatchBox { species: @species, grams, uncertainty_grams }
+  @logbook.add(box)
+  box
+}
+
+// Call this when frames were lost, since the streams can't be aligned across a gap.
+pub fn Scale.note_gap(edit self) { @weigher.note_gap() }
+
+// The zero button, for water that came too suddenly to be tracked. It can't zero a box away.
+pub fn Scale.zero_by_hand(edit self) fails ZeroError { @weigher.zero_by_hand() }

@@ -1,0 +1,115 @@
+// The whole driver, on the simulated boat.
+
+import random
+import ./simulator { Sea, Simulator, calibration, frame_rate }
+
+// Returns the boxes that were recorded.
+fn Scale.run(edit self, edit boat: Simulator, seconds: Int) -> List<CatchBox> {
+  List.filled_by(seconds * frame_rate, _ => @push(boat.next_frame())).filter_map(box => box)
+}
+
+// Puts a box on for three seconds, and leaves the platform empty for three more.
+fn Scale.weigh(edit self, edit boat: Simulator, grams: Int) -> List<CatchBox> {
+  boat.set_load(grams)
+  recorded = @run(edit boat, 3)
+  boat.set_load(0)
+  recorded + @run(edit boat, 3)
+}
+
+fn ready_scale(edit boat: Simulator) -> Scale {
+  var scale = Scale.new(calibration(), "COD")
+  expect scale.run(edit boat, 2) == [] and scale.weigher.is_ready
+  scale
+}
+
+fn is_right(recorded: [CatchBox], grams: Int) -> Bool {
+  [box] = recorded else return false
+  (box.grams - grams).abs() <= min(box.uncertainty_grams, 10) and box.uncertainty_grams <= 60
+}
+
+test "in any sea, with spray, each box is recorded once and to within 10 g" {
+  seed = each(0..4)
+  var boat = Simulator.new(each(Sea.all), seed), rng = random.new(seed)
+  boat.spray_grams_per_second = 0.8
+  var scale = ready_scale(edit boat)
+  for _ in 0..25 {
+    grams = rng.between(2100, 60_000)
+    expect is_right(scale.weigh(edit boat, grams), grams)
+  }
+
+  expect scale.logbook.boxes.size == 25
+  expect boat.water_grams > 120.0
+  expect (F64(scale.weigher.water_milligrams()) / 1000.0 - boat.water_grams).abs() < 5.0
+}
+
+test "a box goes under the species that's selected when it settles" {
+  var boat = Simulator.new(:moderate)
+  var scale = ready_scale(edit boat)
+  first = scale.weigh(edit boat, 25_000)
+  boat.set_load(18_000)
+  expect scale.run(edit boat, 1) == []
+  scale.species = "HAD"
+  second = scale.run(edit boat, 2)
+  expect scale.logbook.boxes == first + second
+  expect scale.logbook.totals == Map.of_pairs([("COD", first[0].grams), ("HAD", second[0].grams)])
+}
+
+test "slams delay a box, and don't repeat it" {
+  var boat = Simulator.new(:gale, each(0..4))
+  var scale = ready_scale(edit boat)
+  boat.set_load(40_000)
+  for _ in 0..10 {
+    boat.slam(3.0)
+    for _ in 0..frame_rate / 2 { expect scale.push(boat.next_frame()) is none }
+  }
+
+  expect is_right(scale.run(edit boat, 2), 40_000)
+  boat.slam(3.0)
+  expect scale.run(edit boat, 5) == []
+}
+
+test "a load that saturates the cell on each wave is only weighed between them" {
+  var boat = Simulator.new(:gale, each(0..4))
+  var scale = ready_scale(edit boat)
+  boat.set_load(90_000)
+  [box] = scale.run(edit boat, 20) else panic("there should be one box")
+  expect (box.grams - 90_000).abs() <= box.uncertainty_grams <= 100
+}
+
+test "a restart keeps the saved boxes, and doesn't count the one that's still on" {
+  var boat = Simulator.new(:moderate)
+  var scale = ready_scale(edit boat)
+  boat.set_load(25_000)
+  saved = scale.run(edit boat, 3)
+  var restarted = Scale.new(calibration(), "COD", saved: saved)
+  expect restarted.weigh(edit boat, 25_000) == []
+  next = restarted.weigh(edit boat, 20_000)
+  expect restarted.logbook.total("COD") == saved[0].grams + next[0].grams
+}
+
+test "after a splash, boxes wait for the zero button" {
+  var boat = Simulator.new(:gale)
+  var scale = ready_scale(edit boat)
+  boat.water_grams = 400.0
+  expect scale.run(edit boat, 2) == [] and scale.weigh(edit boat, 25_000) == []
+  scale.zero_by_hand()
+  expect scale.run(edit boat, 1) == [] and is_right(scale.weigh(edit boat, 25_000), 25_000)
+}
+
+test "a box is still weighed right when frames are lost" {
+  var boat = Simulator.new(:gale)
+  var scale = ready_scale(edit boat)
+  boat.set_load(25_000)
+  expect scale.run(edit boat, 1) == []
+  for _ in 0..37 { _ = boat.next_frame() }
+  scale.note_gap()
+  expect is_right(scale.run(edit boat, 2), 25_000)
+}
+
+test "the uncertainty covers a delay that's half a millisecond out" {
+  var told = calibration()
+  told.reference.delay_us += each(-500, 500)
+  var boat = Simulator.new(:moderate), scale = Scale.new(told, "COD")
+  expect scale.run(edit boat, 2) == []
+  for _ in 0..25 { expect is_right(scale.weigh(edit boat, 25_000), 25_000) }
+}
