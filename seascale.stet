@@ -52,6 +52,13 @@ pub fn Scale.new(
 
 // Takes the next frame. If a box has just settled, records it and returns it.
 pub fn Scale.push(edit self, frame: Frame) -> CatchBox? {
+  claim @logbook.boxes
+    == if result is some(box) { old @logbook.boxes + [box] } else { old @logbook.boxes }
+  claim (result is not none) == (old @weigher.is_ready and @weigher.has_settled_box())
+  claim if result is some(box) {
+    box.species == old @species and @weigher.is_nearest_gram(box.grams)
+  }
+
   Weighing { grams, uncertainty_grams } = try @weigher.push(frame)
   box = CatchBox { species: @species, grams, uncertainty_grams }
   @logbook.add(box)

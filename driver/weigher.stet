@@ -28,9 +28,32 @@ pub type Weigher {
   internal readonly window: Window,
   internal readonly zero: Zero,
 }
+  claim @window.size == @zero.limits.window_size
+  claim every pub method {
+    @sensor.calibration == old @sensor.calibration
+      and @zero.limits == old @zero.limits
+      and @zero.dry_grams == old @zero.dry_grams
+  }
+
+pub spec fn Weigher.has_settled(self) -> Bool { @window.is_steady(@zero.limits.steady_grams) }
+
+pub spec fn Weigher.has_settled_box(self) -> Bool {
+  @has_settled() and @window.mean() - @zero.level >= @zero.limits.min_box_grams * 1000
+}
+
+pub spec fn Weigher.is_nearest_gram(self, grams: Int) -> Bool {
+  (grams * 1000 - (@window.mean() - @zero.level)).abs() <= 500
+}
 
 pub fn Weigher.new(calibration: Calibration, limits: Limits = Limits {}) -> Weigher
     fails SetupError {
+  claim if succeeds {
+    not result.is_ready
+      and result.sensor.calibration == calibration
+      and result.zero.limits == limits
+      and result.zero.dry_grams == calibration.platform_grams
+  }
+
   Weigher {
     sensor: Sensor.new(calibration),
     window: Window.new(limits.window_size),
@@ -40,6 +63,34 @@ pub fn Weigher.new(calibration: Calibration, limits: Limits = Limits {}) -> Weig
 
 // Takes the next frame. Returns a box's weight once, at the frame where it settles.
 pub fn Weigher.push(edit self, frame: Frame) -> Weighing? {
+  spec limits = old @zero.limits
+  spec dry = old @zero.dry_grams * 1000
+  spec old_zero = old @zero.level
+  spec margin = limits.empty_grams * 1000
+  spec lightest_box = dry - margin + limits.min_box_grams * 1000
+
+  // A box counts exactly when it settles on a platform that was empty, and then no other can.
+  claim (result is not none) == (old @is_ready and @has_settled_box())
+  claim if result is some(box) { @is_nearest_gram(box.grams) and not @is_ready }
+  claim @is_ready == if @has_settled() { @status is :empty } else { old @is_ready }
+  claim (@status is :empty)
+    == (@has_settled() and dry - margin <= @window.mean() <= old_zero + margin)
+
+  // Wherever the zero has gone, what's heavy enough to be recorded never passes for empty.
+  claim if result is not none { @window.mean() >= lightest_box }
+  claim if @status is :empty { @window.mean() < lightest_box }
+
+  claim if @sensor.calibration.is_saturated(frame) { result is none and @window.fresh == 0 }
+
+  // The zero moves only when the platform has settled, and no mass in the window shows a load.
+  claim if @zero.level != old_zero {
+    @status is :empty and every mass in @window.samples() { mass <= old_zero + margin }
+  }
+
+  claim never panics
+  claim never allocates
+  claim terminates
+
   @zero.count_frame()
   match @sensor.push(frame) {
     :mass(mass) => {
@@ -60,12 +111,23 @@ pub fn Weigher.water_milligrams(self) -> Int { @zero.level - @zero.dry_grams * 1
 
 // The zero button, for water that came too suddenly to be tracked. It can't zero a box away.
 pub fn Weigher.zero_by_hand(edit self) fails ZeroError {
+  spec extra = old @window.mean() - old @zero.dry_grams * 1000
+  spec limits = old @zero.limits
+
+  claim succeeds
+    == ((old self).has_settled()
+      and -limits.empty_grams * 1000 <= extra <= limits.max_water_grams * 1000)
+  claim @water_milligrams() == if succeeds { extra } else { (old self).water_milligrams() }
+  claim @is_ready == old @is_ready
+
   if not @window.is_steady(@zero.limits.steady_grams) { fail :not_settled }
   @zero.set(@window)
 }
 
 // Call this when frames were lost, since the streams can't be aligned across a gap.
 pub fn Weigher.note_gap(edit self) {
+  claim @is_ready == old @is_ready and @zero.level == old @zero.level
+
   @sensor.restart()
   @start_over(:moving)
 }
