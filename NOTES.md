@@ -4,6 +4,7 @@
 - **What is a load, and what is water?** A scale can't tell them apart, except by size and speed. Here a load is anything more than 50 g above the current zero. Less than that counts as water, which is zeroed at up to 1 g a second and 1 kg in all. Each figure can be set.
 - **Is the box's own weight part of the catch?** The spec has no tare, so a box's weight is all that was put on the platform, with its plastic and its ice.
 - **Who says what species is in a box?** The caller does. A box goes under the species that's selected when it settles.
+- **What if a cell or a converter fails without saturating?** The spec only speaks of saturation. A reference that freezes at a plausible reading isn't noticed, and a box could then settle at the crest of a wave with a wrong weight.
 
 ## Rules that must always hold
 1. A box is recorded once. No other counts until the platform has been seen empty.
@@ -12,3 +13,16 @@
 4. Each species' total is exactly the sum of its boxes, in grams.
 5. A box that settles on a platform that was empty is recorded.
 6. The boat's motion doesn't change a box's weight by more than the uncertainty that comes with it.
+
+## Other rules
+- A load that settles but is too light for a box, such as a stray fish or a splash, stops boxes from counting until it's cleared or zeroed by hand. Otherwise it would be weighed as part of the next box.
+- Boxes go on full. One that's filled on the platform counts only if it's heavy enough the first time that it settles, and at that weight.
+- Lifting a box only empties the platform if it stays off long enough to settle.
+- A new scale counts nothing until it has seen its platform empty, so a restart doesn't repeat a box. It starts from the dry weight, so a wet platform may need wiping or zeroing by hand.
+- Saturation, free fall and lost frames restart the window, but don't change whether a box would count.
+- Below a quarter of usual gravity, or above ten tonnes, a frame is `:unreadable`.
+- A platform that settles more than 50 g under its dry weight is `:underweight`. It isn't zeroed, and has to settle empty before a box counts.
+- The zero falls at once when water is wiped off. It's updated at most once in each window's length.
+- Zeroing by hand needs a settled platform, from 50 g under its dry weight to 1 kg over it.
+- Species are compared exactly, so "cod" and "COD" have separate totals.
+- A setup is refused if the lightest box could pass for a wet platform, the delays differ by 253 periods or more, or the reference reads like less than 1 g or more than 10 t on the fish cell.

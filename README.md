@@ -1,2 +1,81 @@
 # seascale
-A driver for a scale that weighs boxes of fish on a moving boat. NOTES.md has its rules.
+A driver for a scale that weighs boxes of fish on a moving boat. One load cell is under the fish, and another is under a known mass. You pass it their readings, and it tells you when a box has settled, what it weighs, how sure that is, and each species' total. It does no input or output of its own.
+
+Add it to your project with `stet add PATH/TO/seascale boat/seascale`. This program weighs a box on the simulated scale that comes with it:
+
+```stet
+import boat/seascale { Scale }
+import boat/seascale/simulator { Simulator, calibration }
+
+fn main() {
+  var deck = Simulator.new(:gale), scale = Scale.new(calibration(), "COD")
+  for tick in 0..600 {
+    if tick == 200 { deck.set_load(25_340) }  // The scale has to see its platform empty first.
+    if scale.push(deck.next_frame()) is some(box) {
+      Console.print("{box.species}: {box.grams} g, give or take {box.uncertainty_grams}")
+    }
+  }
+
+  Console.print("{scale.logbook.total("COD")} g of cod so far")
+}
+```
+
+demo/main.stet weighs a whole haul, with spray and a slam. Build it with `stet build demo/main.stet -o tmp/demo`, and run `tmp/demo`.
+
+## Using it
+| Call | What it does |
+|-|-|
+| `Scale.new(calibration, species, limits, saved)` | Makes a scale. The last two are optional. |
+| `scale.push(frame)` | Takes one reading from each converter. If a box has just settled, records it and returns it. |
+| `scale.species = "HAD"` | Sets what the next box is recorded as. |
+| `scale.logbook` | Has the `boxes`, the `totals` and `total(species)`. |
+| `scale.weigher.is_ready` | Says whether a box would count. **Show this to the crew,** since a box that's put on too soon isn't recorded. |
+| `scale.weigher.status` | Is `:moving`, `:empty`, `:occupied`, `:underweight`, `:saturated` or `:unreadable`. |
+| `scale.weigher.water_milligrams()` | Says how much water has been zeroed away. |
+| `scale.zero_by_hand()` | Zeroes a splash that came too suddenly to be tracked. |
+| `scale.note_gap()` | Tells the driver that frames were lost. |
+
+The logbook is in memory. Save each box that `push` returns, and pass them as `saved` after a restart. If you keep your own records, or have no heap, use a `Weigher`, which is a Scale without the species or the logbook.
+
+For a real scale, fill in a `Calibration` at the quay. Both converters have to be read at the same steady rate, and to have at most 24 bits.
+
+```stet
+calibration = Calibration {
+  period_us: 10_000,
+  // An offset is the reading with no force on the cell, not even the platform's weight.
+  fish: Channel { offset: 41_300, delay_us: 12_500 },
+  reference: Channel { offset: -18_250, delay_us: 47_000 },
+  reference_rise: 2_500_000,  // The known mass adds this many counts.
+  test_grams: 20_000,  // A test mass of this weight
+  test_rise: 1_600_000,  // adds this many counts to the fish cell.
+  platform_grams: 6000,
+}
+```
+
+If a converter or its cell gives out before the ends of the 24-bit range, set its Channel's `low_rail` and `high_rail`. The thresholds below are the defaults of `Limits` (driver/limits.stet).
+
+## How it works
+1. **Align.** The quicker converter's stream is held back by the difference in the delays, with a cubic for the fraction of a frame.
+2. **Divide.** Both cells feel the same acceleration, so their ratio gives the mass on the platform.
+3. **Settle.** The platform has settled when the last 80 masses have a standard deviation of at most 10 g.
+4. **Judge.** If it settles no more than 50 g above its zero, it's empty, and the zero follows the water. If it was empty, and next settles at least 2 kg above its zero, that's a box.
+
+A box's uncertainty is the sum of the scatter under the box, the scatter at the zero, any water that the zero had yet to follow or that may have come since, 500 ppm for the calibration, and the rounding. It's a cautious allowance, and not a standard error.
+
+It's all integer arithmetic. bench/main.stet runs a simulated day of 10,800 boxes in each sea. A frame took 20 to 30 ns on one x86-64 core. In the gale no box was more than 4 g out, and boxes averaged 1 g heavy, from the spray that lands while they settle.
+
+## What's proved
+These hold for any readings, and any limits that the scale accepts.
+- Once a box is recorded, no other is until the platform has settled empty, whatever else is called (driver/laws.stet). Wherever the zero has drifted to, a mass that's heavy enough to be recorded never passes for empty.
+- A box that settles on a platform that was empty is recorded, once, under the selected species. Its weight is the window's mean less the zero, to the nearest gram.
+- Nothing is recorded at a frame where either cell is saturated, or until a window's length of frames has followed it.
+- The zero moves by itself only when the platform has settled and no mass in the window is more than `empty_grams` above the zero. By itself or by hand, it never rises more than `max_water_grams` above the dry platform.
+- Each species' total is exactly the sum of its boxes.
+- The window's running sums never drift, so steadiness is judged by the exact variance of the masses that it holds.
+- `Weigher.push` always ends, and never panics. The compiler checks that it doesn't allocate. A logbook panics only if a total reaches 2^63 grams.
+
+## What's only tested
+- That the masses are right: the alignment, the division, and that no reading from before a saturation or a gap gets into a later weight.
+- How fast the zero follows water, and that the uncertainty covers the real error.
+
+Those are tested by examples, against a plain version of the driver (tests/model.tests), and on the simulated boat. The simulator is the only sea that it has been to. A number outside its type's range, such as a reading of more than 24 bits, panics where your code passes it, so use `Counts.of` for one that you don't trust.
