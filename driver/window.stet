@@ -86,6 +86,4 @@ proof fn squares_are_bounded(samples: [Milligrams]) {
   claim 0
     <= samples.sum(sample => sample * sample)
     <= samples.size * max_milligrams * max_milligrams
-
-  sum_bounds(samples, sample => sample * sample, 0, max_milligrams * max_milligrams)
 }
