@@ -13,8 +13,8 @@ fn Weigher.hold(edit self, grams: Int, frames: Int = 100) -> List<Int> {
   recorded
 }
 
-fn ready_weigher() -> Weigher {
-  var weigher = Weigher.new(bench_calibration())
+fn ready_weigher(limits: Limits = Limits {}) -> Weigher {
+  var weigher = Weigher.new(bench_calibration(), limits)
   expect weigher.hold(0) == [] and weigher.is_ready and weigher.status == :empty
   weigher
 }
@@ -150,6 +150,15 @@ test "the zero rises no faster than water builds up" {
   expect 9000 <= weigher.water_milligrams() <= 10_200
 }
 
+test "the zero rises at the rate that's set" {
+  rate = each(0, 250, 1500)
+  var weigher = ready_weigher(Limits { water_milligrams_per_second: u32(rate) })
+
+  // 19 g is too little to unsettle the window, so the zero is set every 0.8 s, twelve times.
+  expect weigher.hold(19, 960) == []
+  expect weigher.water_milligrams() == rate * 96 / 10
+}
+
 test "water that came while a box was on is caught up with at once" {
   var weigher = ready_weigher()
   expect weigher.hold(25_000, 6000) == [25_000] and weigher.hold(30, 170) == []
@@ -211,6 +220,12 @@ test "a still box's uncertainty grows with its weight" {
   expect heavy.uncertainty_of(60_000) == least_uncertainty + 20
 }
 
+test "the calibration's share of it is as set" {
+  (ppm, grams) = each((0, 2), (100, 4), (2000, 42))
+  var weigher = ready_weigher(Limits { calibration_ppm: u16(ppm) })
+  expect weigher.uncertainty_of(20_000) == grams
+}
+
 test "scatter under the box adds to it" {
   var weigher = ready_weigher()
   expect weigher.uncertainty_of(20_000, 7) == least_uncertainty + 7
@@ -225,10 +240,22 @@ test "scatter at the zero adds to it" {
   expect weigher.uncertainty_of(20_000) == least_uncertainty + 6
 }
 
-test "water that may have come while the platform couldn't be read adds to it" {
+test "so does scatter at a zero that was set by hand" {
   var weigher = ready_weigher()
-  for _ in 0..3000 { _ = weigher.push(saturated_frames()[0]) }
-  expect weigher.uncertainty_of(20_000) == least_uncertainty + 30
+  for _ in 0..50 {
+    expect weigher.hold(306, 1) == [] and weigher.hold(294, 1) == []
+  }
+
+  weigher.zero_by_hand()
+  expect weigher.hold(306, 1) == [] and weigher.is_ready
+  expect weigher.uncertainty_of(20_300) == least_uncertainty + 6
+}
+
+test "water that may have come while the platform couldn't be read adds to it" {
+  seconds = each(30, 200)
+  var weigher = ready_weigher()
+  for _ in 0..seconds * 100 { _ = weigher.push(saturated_frames()[0]) }
+  expect weigher.uncertainty_of(20_000) == least_uncertainty + seconds
 }
 
 test "it covers a splash that the zero hasn't caught up with" {
