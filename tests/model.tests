@@ -1,74 +1,146 @@
 // Compares the driver with a plain version, which keeps everything that it has seen in lists and
 // works each answer out afresh. It calls none of the driver's code.
 
-import seascale { Calibration, Channel, Frame, Limits, Scale, Status }
+import random
+import seascale { Calibration, CatchBox, Channel, Frame, Limits, Scale, Status }
 
-// Each count of the fish cell is 10 mg at usual gravity, and the reference is two frames behind.
-const calibration = Calibration {
-  period_us: 1_000_000,
-  fish: Channel { offset: 0, delay_us: 0, high_rail: 8_000_000 },
-  reference: Channel { offset: 0, delay_us: 2_000_000, low_rail: -5 },
-  reference_rise: 1000,
-  test_grams: 1,
-  test_rise: 100,
-  platform_grams: 5000,
-}
+data Setup { calibration: Calibration, limits: Limits }
 
-// With a short window, slow frames and little room for water, a few steps reach every limit.
-const limits = Limits { window_size: 4, max_water_grams: 60 }
-
+// Masses are in milligrams.
 type Model {
+  calibration: Calibration,
+  limits: Limits,
   // Both lists go back to the last thing that spoiled them.
   frames: List<Frame> = [],
   masses: List<Int> = [],
-  zero: Int = 5_000_000,
-  seconds_since_zero: Int = 0,
+  zero: Int,
+  frames_since_zero: Int = 0,
+  masses_at_zero: List<Int> = [],
+  last_empty: Int,
   was_empty: Bool = false,
-  boxes: List<Int> = [],
+  boxes: List<CatchBox> = [],
 }
 
-// In milligrams, if the last four masses have a standard deviation of at most 10 g.
+fn Model.new(setup: Setup) -> Model {
+  dry = setup.calibration.platform_grams * 1000
+  Model { calibration: setup.calibration, limits: setup.limits, zero: dry, last_empty: dry }
+}
+
+fn Model.dry(self) -> Int { @calibration.platform_grams * 1000 }
+
+fn Model.lowest_zero(self) -> Int { @dry() - @limits.empty_grams * 1000 }
+
+fn Model.highest_zero(self) -> Int { @dry() + @limits.max_water_grams * 1000 }
+
+fn Model.window(self) -> List<Int> { @masses.last_items(@limits.window_size) }
+
+// The standard deviation, rounded up. The variance is half the mean square of all the differences.
+fn scatter_of(masses: [Int]) -> Int {
+  squares = masses.sum(a => masses.sum(b => (a - b).pow(2)))
+  if squares == 0 { return 0 }
+  (squares.ceil_div(2 * masses.size.pow(2)) - 1).isqrt() + 1
+}
+
 fn Model.settled_mass(self) -> Int? {
-  last = @masses.last_items(4)
-  if last.size < 4 { return none }
-  mean = F64(last.sum()) / 4.0
-  var variance = 0.0
-  for mass in last { variance += (F64(mass) - mean).powi(2) / 4.0 }
-  if variance <= 1e8 { last.sum() / 4 } else { none }
+  last = @window()
+  if last.size < @limits.window_size { return none }
+  if scatter_of(last) <= @limits.steady_grams * 1000 { last.sum() / last.size } else { none }
 }
 
-fn Model.is_empty_at(self, mass: Int) -> Bool { 4_950_000 <= mass <= @zero + 50_000 }
+fn Model.is_empty_at(self, mass: Int) -> Bool {
+  @lowest_zero() <= mass <= @zero + @limits.empty_grams * 1000
+}
+
+fn Model.possible_water(self) -> Int {
+  microseconds = @frames_since_zero * @calibration.period_us
+  min(microseconds * @limits.water_milligrams_per_second / 1_000_000, @highest_zero() - @dry())
+}
+
+// The terms that README.md lists, in its order.
+fn Model.uncertainty_grams(self, net: Int) -> Int {
+  terms = [
+    scatter_of(@window()),
+    scatter_of(@masses_at_zero),
+    (@last_empty - @zero).abs(),
+    @possible_water(),
+    (net * @limits.calibration_ppm).ceil_div(1_000_000),
+    500,
+  ]
+  terms.sum().ceil_div(1000)
+}
 
 fn Model.forget(edit self) {
   @frames.clear()
   @masses.clear()
 }
 
+fn Model.set_zero(edit self, zero: Int) {
+  @zero = zero
+  @frames_since_zero = 0
+  @masses_at_zero = @window()
+}
+
+// The force on a cell at the moment that the slower converter reported one frame ago. It's read off
+// the cubic through the four nearest readings, by Lagrange's formula.
+fn Model.force_on(self, channel: Channel, readings: [Int]) -> Int? {
+  slowest = max(@calibration.fish.delay_us, @calibration.reference.delay_us)
+  frames_ago = 1.0 + F64(slowest - channel.delay_us) / F64(@calibration.period_us)
+  newest = (slowest - channel.delay_us) / @calibration.period_us
+  var force = 0.0
+  for ago in newest..newest + 4 {
+    var above = F64(try readings.get(readings.size - 1 - ago)), below = 1.0
+    for other in newest..newest + 4 {
+      if other == ago { continue }
+      above *= frames_ago - F64(other)
+      below *= F64(ago - other)
+    }
+
+    force += above / below
+  }
+
+  ((force + 0.5).floor().to_int() else panic("a force is finite")) - channel.offset
+}
+
+fn is_saturated(channel: Channel, reading: Int) -> Bool {
+  not (channel.low_rail < reading < channel.high_rail)
+}
+
 fn Model.push(edit self, frame: Frame) -> Status {
-  @seconds_since_zero += 1
-  if frame.fish >= 8_000_000 or frame.reference <= -5 {
+  Calibration { fish, reference, reference_rise, test_grams, test_rise, .. } = @calibration
+  @frames_since_zero += 1
+  if is_saturated(fish, frame.fish) or is_saturated(reference, frame.reference) {
     @forget()
     return :saturated
   }
 
   @frames.push(frame)
-  [_, _, felt_by_fish, _, felt_by_reference, _] = @frames.last_items(6) else return :moving
-  if felt_by_reference.reference < 250 {
+  load = @force_on(fish, @frames.map(each => Int(each.fish))) else return :moving
+  gravity = @force_on(reference, @frames.map(each => Int(each.reference))) else return :moving
+  if F64(gravity) < 0.25 * F64(reference_rise) {
     @masses.clear()
     return :unreadable
   }
 
-  @masses.push(felt_by_fish.fish * 10_000 / felt_by_reference.reference)
+  @masses.push(Int(i128(load) * test_grams * 1000 * reference_rise / (test_rise * gravity)))
   mass = @settled_mass() else return :moving
-  if @was_empty and mass - @zero >= 2_000_000 { @boxes.push((mass - @zero + 500) / 1000) }
+  @judge(mass)
+}
+
+fn Model.judge(edit self, mass: Int) -> Status {
+  net = mass - @zero
+  if @was_empty and net >= @limits.min_box_grams * 1000 {
+    grams = (net + 500) / 1000
+    @boxes.push(CatchBox { species: "COD", grams, uncertainty_grams: @uncertainty_grams(net) })
+  }
+
   @was_empty = @is_empty_at(mass)
   if not @was_empty {
     return if mass < @zero { :underweight } else { :occupied }
   }
 
-  if @seconds_since_zero >= 4 and @masses.last_items(4).all(each => @is_empty_at(each)) {
-    @zero = min(mass, min(@zero + 1000 * @seconds_since_zero, 5_060_000))
-    @seconds_since_zero = 0
+  @last_empty = mass
+  if @frames_since_zero >= @limits.window_size and @window().all(each => @is_empty_at(each)) {
+    @set_zero(min(mass, min(@zero + @possible_water(), @highest_zero())))
   }
 
   :empty
@@ -76,9 +148,9 @@ fn Model.push(edit self, frame: Frame) -> Status {
 
 fn Model.zero_by_hand(edit self) -> Bool {
   mass = @settled_mass() else return false
-  if not (4_950_000 <= mass <= 5_060_000) { return false }
-  @zero = mass
-  @seconds_since_zero = 0
+  if not (@lowest_zero() <= mass <= @highest_zero()) { return false }
+  @set_zero(mass)
+  @last_empty = mass
   true
 }
 
@@ -101,32 +173,44 @@ table Gravity | thousandths: Int {
 }
 
 type Frames = Int where 1 <= it <= 30
+type Wobble = Int where 0 <= it <= 15
 
 type Step =
   | hold(Load, Gravity, Frames)
+  | shake(Load, Wobble, Frames)
   | weigh(Load)
   | saturate_fish
   | saturate_reference
   | gap
   | zero
 
-fn held(load: Load, gravity: Gravity, count: Size) -> List<Frame> {
-  fish = (5000 + load.grams) * gravity.thousandths / 10
-  List.filled(count, Frame { fish, reference: gravity.thousandths })
+// What the converters read with `grams` on the platform.
+fn Setup.frame(self, grams: Int, gravity: Gravity = :usual) -> Frame {
+  Calibration { fish, reference, reference_rise, test_grams, test_rise, .. } = @calibration
+  force = (@calibration.platform_grams + grams) * gravity.thousandths
+  Frame {
+    fish: fish.offset + force * test_rise / (test_grams * 1000),
+    reference: reference.offset + gravity.thousandths * reference_rise / 1000,
+  }
 }
 
-fn frames_of(step: Step) -> List<Frame> {
+fn Setup.frames_of(self, step: Step) -> List<Frame> {
   match step {
-    :hold(load, gravity, count) => held(load, gravity, count)
-    :weigh(load) => held(:nothing, :usual, 10) + held(load, :usual, 10)
-    :saturate_fish => [Frame { fish: 8_000_000, reference: 1000 }]
-    :saturate_reference => [Frame { fish: 500_000, reference: -5 }]
+    :hold(load, gravity, count) => List.filled(count, @frame(load.grams, gravity))
+    :shake(load, grams, count) => List.filled_by(count, i => @frame(load.grams + i % 3 * grams))
+    :weigh(load) => {
+      count = @limits.window_size + 6
+      List.filled(count, @frame(0)) + List.filled(count, @frame(load.grams))
+    }
+    :saturate_fish => [Frame { ..@frame(0), fish: @calibration.fish.high_rail }]
+    :saturate_reference => [Frame { ..@frame(0), reference: @calibration.reference.low_rail }]
     :gap | :zero => []
   }
 }
 
-test "the driver agrees with the plain version after every frame" (steps: List<Step>) {
-  var scale = Scale.new(calibration, "COD", limits), model = Model {}
+// Returns how many boxes were recorded.
+fn compare(setup: Setup, steps: [Step]) -> Int {
+  var scale = Scale.new(setup.calibration, "COD", setup.limits), model = Model.new(setup)
   for step in steps {
     if step is :gap {
       scale.note_gap()
@@ -137,14 +221,102 @@ test "the driver agrees with the plain version after every frame" (steps: List<S
       if model.zero_by_hand() { scale.zero_by_hand() } else { expect scale.zero_by_hand() fails _ }
     }
 
-    for frame in frames_of(step) {
+    for frame in setup.frames_of(step) {
       _ = scale.push(frame)
       expect model.push(frame) == scale.weigher.status
       expect scale.weigher.is_ready == model.was_empty
-      expect scale.weigher.water_milligrams() == model.zero - 5_000_000
-      expect scale.logbook.boxes.map(box => box.grams) == model.boxes
+      expect scale.weigher.water_milligrams() == model.zero - model.dry()
+      expect scale.logbook.boxes == model.boxes
     }
   }
 
-  expect scale.logbook.total("COD") == model.boxes.sum()
+  expect scale.logbook.total("COD") == model.boxes.sum(box => box.grams)
+  model.boxes.size
+}
+
+const round_setup = Setup {
+  // Each count of the fish cell is 10 mg at usual gravity, and the reference is two frames behind.
+  calibration: Calibration {
+    period_us: 1_000_000,
+    fish: Channel { offset: 0, delay_us: 0, high_rail: 8_000_000 },
+    reference: Channel { offset: 0, delay_us: 2_000_000, low_rail: -5 },
+    reference_rise: 1000,
+    test_grams: 1,
+    test_rise: 100,
+    platform_grams: 5000,
+  },
+  // With a short window, slow frames and little room for water, a few steps reach every limit.
+  limits: Limits { window_size: 4, max_water_grams: 60 },
+}
+
+test "the driver agrees with the plain version after every frame" (steps: List<Step>) {
+  _ = compare(round_setup, steps)
+}
+
+fn one_of<T: Copy>(edit rng: random.Rng, choices: [T]) -> T { choices[rng.below(choices.size)] }
+
+// Either cell may be the quicker. The delays are in 32nds of a frame, and the span is a whole
+// number of milligrams, so the driver's fixed-point numbers are exact and the answers must be
+// equal.
+fn random_setup(edit rng: random.Rng) -> Setup {
+  period_us = one_of(edit rng, [32, 9600, 320_000, 1_600_000])
+  test_grams = one_of(edit rng, [1, 500, 20_000])
+  calibration = Calibration {
+    period_us,
+    fish: random_channel(edit rng, period_us),
+    reference: random_channel(edit rng, period_us),
+    reference_rise: one_of(edit rng, [1000, 77_000, 2_500_000]),
+    test_grams,
+    test_rise: test_grams * one_of(edit rng, [8, 40, 125]),
+    platform_grams: one_of(edit rng, [0, 800, 6000]),
+  }
+
+  limits = Limits {
+    window_size: rng.between(2, 10),
+    steady_grams: one_of(edit rng, [0, 4, 10, 30]),
+    empty_grams: one_of(edit rng, [15, 50, 70]),
+    min_box_grams: one_of(edit rng, [1975, 2000, 2020]),
+    max_water_grams: one_of(edit rng, [0, 20, 60, 1000]),
+    water_milligrams_per_second: u32(one_of(edit rng, [0, 333, 1000, 90_000])),
+    calibration_ppm: u16(one_of(edit rng, [0, 77, 500, 65_535])),
+  }
+
+  Setup { calibration, limits }
+}
+
+fn random_channel(edit rng: random.Rng, period_us: Int) -> Channel {
+  Channel {
+    offset: rng.between(-50_000, 50_000),
+    delay_us: rng.below(3 * 32) * period_us / 32,
+    low_rail: -1_000_000,
+    high_rail: 8_000_000,
+  }
+}
+
+// These favor weighing, since a box's uncertainty is the only sign of much of the zero's state.
+fn random_step(edit rng: random.Rng) -> Step {
+  load = one_of(edit rng, Load.all)
+  count = rng.between(1, 30)
+  match rng.below(10) {
+    0..=1 => :hold(load, one_of(edit rng, Gravity.all), count)
+    2..=3 => :shake(load, rng.below(16), count)
+    4 => :shake(:large, rng.below(16), count)
+    5..=6 => :weigh(load)
+    7..=8 => :zero
+    else => one_of(edit rng, [Step.saturate_fish, :saturate_reference, :gap])
+  }
+}
+
+fn compare_at_random(seed: Int) -> Int {
+  var rng = random.new(seed)
+  setup = random_setup(edit rng)
+  compare(setup, List.filled_by(40, _ => random_step(edit rng)))
+}
+
+test "so it does with any delays, calibration and limits" (seed: Int) {
+  _ = compare_at_random(seed)
+}
+
+test "those runs record plenty of boxes" {
+  expect List.filled_by(60, seed => compare_at_random(seed)).sum() >= 150
 }
