@@ -60,7 +60,11 @@ If a converter or its cell gives out before the ends of the 24-bit range, set it
 3. **Settle.** The platform has settled when the last 80 masses have a standard deviation of at most 10 g.
 4. **Judge.** If it settles no more than 50 g above its zero, it's empty, and the zero follows the water. If it was empty, and next settles at least 2 kg above its zero, that's a box.
 
-A box's uncertainty is the sum of the scatter under the box, the scatter at the zero, any water that the zero had yet to follow or that may have come since, 500 ppm for the calibration, and the rounding. It's a cautious allowance, and not a standard error.
+A box's uncertainty is a cautious allowance, and not a standard error. It's the sum of:
+- the scatter under the box, and how far its weight would drift in 2 s more, in case it's still being let down
+- the same at the zero, in case the last box was still being lifted
+- any water that the zero had yet to follow, or that may have come since
+- 500 ppm for the calibration, and half a gram for the rounding
 
 It's all integer arithmetic. bench/main.stet runs a simulated day of 10,800 boxes in each sea. A frame took 20 to 30 ns on one x86-64 core. In the gale no box was more than 4 g out, and boxes averaged 1 g heavy, from the spray that lands while they settle.
 

@@ -1,6 +1,6 @@
 // The thresholds that the driver judges by.
 
-import ./units { Grams }
+import ./units { Grams, Microseconds }
 import ./window { WindowSize }
 
 // The defaults suit boxes of 2 to 60 kg, and about 100 frames a second.
@@ -18,4 +18,7 @@ pub data Limits {
   water_milligrams_per_second: u32 = 1000,
   // How far errors in the calibration may throw a weight off, in parts per million.
   calibration_ppm: u16 = 500,
+  // The gentlest that a box is taken to be let down or lifted. What's left to come falls by a
+  // factor of e in this time or less.
+  easing_us: Microseconds = 2_000_000,
 }

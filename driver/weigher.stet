@@ -156,12 +156,11 @@ fn Weigher.settle(edit self) -> Weighing? {
   Weighing { grams: (net + 500) / 1000, uncertainty_grams: @uncertainty(net).ceil_div(1000) }
 }
 
-// In milligrams. The scatter isn't divided by the root of the window's size, as a standard error
-// would be, since ringing and what's left of the swell don't average out as independent noise does.
-fn Weigher.uncertainty(self, net: Int) -> Size {
+// In milligrams.
+fn Weigher.uncertainty(self, net: Int) -> Int {
   require 0 <= net <= 2 * max_milligrams
 
   calibration = (net * @zero.limits.calibration_ppm).ceil_div(1_000_000)
   rounding = 500
-  @window.scatter() + @zero.uncertainty() + calibration + rounding
+  @zero.unrest_of(@window) + @zero.uncertainty() + calibration + rounding
 }

@@ -1,7 +1,8 @@
 // The last few masses, with a running mean and variance. The sums are exact integers, so they don't
 // drift however long the scale runs, as sums of floats would.
 
-import ./units { Grams, Milligrams, Spread, max_milligrams }
+import ./hardware { Period }
+import ./units { Allowance, Grams, Microseconds, Milligrams, Spread, max_milligrams }
 
 const max_size = 256
 
@@ -74,6 +75,36 @@ pub fn Window.scatter(self) -> Spread {
   }
 
   low
+}
+
+// How far the mass would move in `time_us`, if it went on as it did from the window's older half to
+// its newer one. It's rounded up.
+pub fn Window.drift(self, time_us: Microseconds, period_us: Period) -> Allowance {
+  claim result <= 2 * max_milligrams * time_us
+
+  half = @size / 2
+  apart = @size - half
+  var change = 0, weights = 0
+  for at in 0..half {
+    invariant at <= weights <= at * max_size and change.abs() <= 2 * max_milligrams * weights
+
+    // The middle of each half counts most. Otherwise the last of a box's ringing, which is at the
+    // window's very start, would pass for drift.
+    weight = min(at + 1, half - at)
+    change += weight * (@nth_oldest(at + apart) - @nth_oldest(at))
+    weights += weight
+  }
+
+  between_halves = change.abs().ceil_div(weights)
+  prove between_halves <= 2 * max_milligrams
+  (between_halves * time_us).ceil_div(apart * period_us)
+}
+
+fn Window.nth_oldest(self, n: Size) -> Milligrams {
+  require n < @size
+
+  at = @next + n
+  @ring[if at < @size { at } else { at - @size }]
 }
 
 // The variance times the square of the size, which takes no division.

@@ -2,7 +2,7 @@
 
 import ./hardware { Calibration, Period, SetupError }
 import ./limits { Limits }
-import ./units { Grams, Milligrams, Spread }
+import ./units { Allowance, Grams, Milligrams, Spread }
 import ./window { Window }
 
 pub type Load = underweight | nothing | less_than_a_box | box
@@ -28,8 +28,8 @@ pub type Zero {
   period_us: Period,
   // The frames since the level was last set. It would take millennia to reach its cap.
   age: Age = 0,
-  // The standard deviation of the window that it was set from.
-  scatter: Spread = 0,
+  // How far from rest the window that it was set from may have been.
+  unrest: Allowance = 0,
   // What the empty platform last weighed. The level may not have been allowed to follow.
   last_empty: Milligrams,
 }
@@ -68,7 +68,7 @@ pub fn Zero.track(edit self, window: Window) {
   // The mean isn't enough, since a window can still be steady as a load or a lift begins.
   if window.samples().any(sample => @load_at(sample) is not :nothing) { return }
   @level = min(@last_empty, min(@level + @possible_water(), @highest_level()))
-  @scatter = window.scatter()
+  @unrest = @unrest_of(window)
   @age = 0
 }
 
@@ -78,14 +78,21 @@ pub fn Zero.set(edit self, window: Window) fails ZeroError {
   if not (@lowest_level() <= mass <= @highest_level()) { fail :out_of_range }
   @level = mass
   @last_empty = mass
-  @scatter = window.scatter()
+  @unrest = @unrest_of(window)
   @age = 0
 }
 
-// How far the level may be from what the platform would weigh if it were emptied, in milligrams.
-pub fn Zero.uncertainty(self) -> Size {
-  @scatter + (@last_empty - @level).abs() + @possible_water()
+// How far a settled window's mean may be from where the platform will come to rest.
+//
+// The scatter isn't divided by the root of the window's size, as a standard error would be, since
+// ringing and what's left of the swell don't average out as independent noise does. A load that
+// creeps to rest has little scatter, but what's left of it is its speed times its time constant.
+pub fn Zero.unrest_of(self, window: Window) -> Allowance {
+  window.scatter() + window.drift(@limits.easing_us, @period_us)
 }
+
+// How far the level may be from what the platform would weigh if it were emptied, in milligrams.
+pub fn Zero.uncertainty(self) -> Int { @unrest + (@last_empty - @level).abs() + @possible_water() }
 
 fn Zero.lowest_level(self) -> Int { (@dry_grams - @limits.empty_grams) * 1000 }
 

@@ -41,6 +41,22 @@ fn scatter_of(masses: [Int]) -> Int {
   (squares.ceil_div(2 * masses.size.pow(2)) - 1).isqrt() + 1
 }
 
+// The speed from the older half to the newer, times the easing time. A mass counts once for each
+// step from the nearer end of its half.
+fn Model.drift_of(self, masses: [Int]) -> Int {
+  half = masses.size / 2
+  if half == 0 { return 0 }
+  older = nested(masses.first_items(half))
+  newer = nested(masses.last_items(half))
+  change = (newer.sum() - older.sum()).abs().ceil_div(older.size)
+  (change * @limits.easing_us).ceil_div((masses.size - half) * @calibration.period_us)
+}
+
+// The masses, then those without the two at the ends, and so on inward.
+fn nested(masses: [Int]) -> List<Int> {
+  List.filled_by(masses.size.ceil_div(2), n => copy masses[n..masses.size - n]).flat_map(xs => xs)
+}
+
 fn Model.settled_mass(self) -> Int? {
   last = @window()
   if last.size < @limits.window_size { return none }
@@ -59,8 +75,8 @@ fn Model.possible_water(self) -> Int {
 // The terms that README.md lists, in its order.
 fn Model.uncertainty_grams(self, net: Int) -> Int {
   terms = [
-    scatter_of(@window()),
-    scatter_of(@masses_at_zero),
+    scatter_of(@window()) + @drift_of(@window()),
+    scatter_of(@masses_at_zero) + @drift_of(@masses_at_zero),
     (@last_empty - @zero).abs(),
     @possible_water(),
     (net * @limits.calibration_ppm).ceil_div(1_000_000),
@@ -279,6 +295,7 @@ fn random_setup(edit rng: random.Rng) -> Setup {
     max_water_grams: one_of(edit rng, [0, 20, 60, 1000]),
     water_milligrams_per_second: u32(one_of(edit rng, [0, 333, 1000, 90_000])),
     calibration_ppm: u16(one_of(edit rng, [0, 77, 500, 65_535])),
+    easing_us: one_of(edit rng, [0, 7000, 2_000_000, 10_000_000]),
   }
 
   Setup { calibration, limits }

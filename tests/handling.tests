@@ -1,0 +1,98 @@
+// Whether the uncertainty covers the error when a box is handled in ways that the simulator's never
+// are. The simulator's boxes all ring down alike, and soon.
+
+import math { tau }
+import seascale { Calibration, Channel, Frame, Limits, Weigher, Weighing }
+
+const period_seconds = 0.01
+
+// The fish cell reads 100 counts a gram, and is a frame and a half ahead of the reference.
+const calibration = Calibration {
+  period_us: 10_000,
+  fish: Channel { offset: 0, delay_us: 0 },
+  reference: Channel { offset: 0, delay_us: 15_000 },
+  reference_rise: 4_000_000,
+  test_grams: 20_000,
+  test_rise: 2_000_000,
+  platform_grams: 5000,
+}
+
+// The calibration is exact and the deck is dry, so no allowance for those can hide another error.
+const exact = Limits { calibration_ppm: 0, water_milligrams_per_second: 0 }
+
+// What's left of a change falls by a factor of e in `seconds`, while it swings at `hertz`.
+data Easing { seconds: F64, hertz: F64 = 0.0 }
+
+const at_once = Easing { seconds: 0.001 }
+
+type Deck {
+  weigher: Weigher,
+  // As a fraction of gravity.
+  heave: F64,
+  now: F64 = 0.0,
+  grams: F64 = 0.0,
+}
+
+fn ready_deck(limits: Limits, heave: F64 = 0.0) -> Deck {
+  var deck = Deck { weigher: Weigher.new(calibration, limits), heave }
+  expect deck.change_load(0, at_once, 300) == [] and deck.weigher.is_ready
+  deck
+}
+
+fn Deck.gravity_at(self, time: F64) -> F64 { 1.0 + @heave * (tau * time / 5.0).sin() }
+
+fn counts(reading: F64) -> Int { reading.round().to_int() else panic("a reading is finite") }
+
+// Returns the boxes that were recorded.
+fn Deck.change_load(edit self, to_grams: Int, easing: Easing, frames: Int) -> List<Weighing> {
+  change = F64(to_grams) - @grams
+  var recorded = List<Weighing>()
+  for frame in 1..=frames {
+    elapsed = F64(frame) * period_seconds
+    left = (-elapsed / easing.seconds).exp() * (tau * easing.hertz * elapsed).cos()
+    @grams = F64(to_grams) - change * left
+    @now += period_seconds
+    fish = counts((5000.0 + @grams) * 100.0 * @gravity_at(@now))
+    reference = counts(4e6 * @gravity_at(@now - 0.015))
+    if @weigher.push(Frame { fish, reference }) is some(box) { recorded.push(box) }
+  }
+
+  recorded
+}
+
+// The uncertainty has to be of some use too, so it may be at most `most_grams`.
+fn expect_covered(recorded: [Weighing], grams: Int, most_grams: Int) {
+  [box] = recorded else panic("there should be one box")
+  expect (box.grams - grams).abs() <= box.uncertainty_grams
+  expect box.uncertainty_grams <= most_grams
+}
+
+test "a box that's let down gently in still water is within its uncertainty" {
+  var deck = ready_deck(Limits {})
+  expect_covered(deck.change_load(25_000, Easing { seconds: 1.0 }, 1000), 25_000, 125)
+}
+
+test "so is one that creeps or rings to rest, at any pace up to the limit and in any swell" {
+  grams = each(2500, 25_000)
+  easing = Easing { seconds: each(0.05, 0.3, 1.0, 2.0), hertz: each(0.0, 1.5, 6.0) }
+  var deck = ready_deck(exact, each(0.0, 0.4))
+  expect_covered(deck.change_load(grams, easing, 2000), grams, 125)
+}
+
+test "a gentler one needs a longer limit" {
+  easing = Easing { seconds: 6.0 }
+  var usual = ready_deck(exact), patient = ready_deck(Limits { ..exact, easing_us: 6_000_000 })
+  [box] = usual.change_load(25_000, easing, 4000) else panic("there should be one box")
+  expect 25_000 - box.grams > box.uncertainty_grams
+  expect_covered(patient.change_load(25_000, easing, 4000), 25_000, 350)
+}
+
+test "a box is within its uncertainty if the last one was lifted off gently" {
+  var deck = ready_deck(Limits { calibration_ppm: 0 })
+  expect_covered(deck.change_load(25_000, at_once, 6000), 25_000, 5)
+
+  // After a minute, the zero may rise by all of what's still coming off.
+  easing = Easing { seconds: each(0.3, 1.0, 2.0) }
+  while deck.weigher.water_milligrams() == 0 { expect deck.change_load(0, easing, 1) == [] }
+  expect_covered(deck.change_load(18_000, at_once, 100), 18_000, 125)
+}
