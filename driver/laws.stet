@@ -42,3 +42,26 @@ pub fn run_after_saturation(edit scale: Scale, frame: Frame, steps: [Step]) {
     take_step(edit scale, step)
   }
 }
+
+// Without the button, the zero rises no faster than water comes, however often it's set. So a light
+// load isn't zeroed away before that much water could have built up.
+pub fn run_without_button(edit scale: Scale, steps: [Step]) {
+  require not steps.has(:zero_by_hand)
+
+  spec start = old scale.weigher.zero
+  spec nanograms_per_frame =
+    old scale.weigher.sensor.calibration.period_us * start.limits.water_milligrams_per_second
+
+  claim (scale.weigher.zero.level - start.level) * 1_000_000
+    <= (start.age + steps.count(step => step is :push(_))) * nanograms_per_frame
+
+  for at, step in steps {
+    invariant scale.weigher.zero.limits == start.limits
+    invariant scale.weigher.zero.period_us == start.period_us
+    invariant (scale.weigher.zero.level - start.level) * 1_000_000
+      <= (start.age + steps[..at].count(each => each is :push(_)) - scale.weigher.zero.age)
+        * nanograms_per_frame
+
+    take_step(edit scale, step)
+  }
+}

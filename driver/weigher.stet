@@ -29,6 +29,7 @@ pub type Weigher {
   internal readonly zero: Zero,
 }
   claim @window.size == @zero.limits.window_size
+  claim @zero.period_us == @sensor.calibration.period_us
   claim every pub method {
     @sensor.calibration == old @sensor.calibration
       and @zero.limits == old @zero.limits
@@ -45,6 +46,18 @@ pub spec fn Weigher.is_nearest_gram(self, grams: Int) -> Bool {
   (grams * 1000 - (@window.mean() - @zero.level)).abs() <= 500
 }
 
+// Whether the platform has settled, and no mass in the window is a load on `zero`, or a lift.
+pub spec fn Weigher.is_wholly_empty(self, zero: Int) -> Bool {
+  margin = @zero.limits.empty_grams * 1000
+  @has_settled()
+    and every mass in @window.samples() { @zero.dry_grams * 1000 - margin <= mass <= zero + margin }
+}
+
+// The most water that can come in this many frames, in milligrams.
+pub spec fn Weigher.water_in(self, frames: Int) -> Int {
+  frames * @sensor.calibration.period_us * @zero.limits.water_milligrams_per_second / 1_000_000
+}
+
 pub fn Weigher.new(calibration: Calibration, limits: Limits = Limits {}) -> Weigher
     fails SetupError {
   claim if succeeds {
@@ -52,6 +65,8 @@ pub fn Weigher.new(calibration: Calibration, limits: Limits = Limits {}) -> Weig
       and result.sensor.calibration == calibration
       and result.zero.limits == limits
       and result.zero.dry_grams == calibration.platform_grams
+      and result.water_milligrams() == 0
+      and result.zero.age == 0
   }
 
   Weigher {
@@ -87,6 +102,17 @@ pub fn Weigher.push(edit self, frame: Frame) -> Weighing? {
     @status is :empty and every mass in @window.samples() { mass <= old_zero + margin }
   }
 
+  // It does follow an empty platform, once in each window's length, but no faster than water comes.
+  spec age = min(old @zero.age + 1, Int.max_value())
+  spec most_water = limits.max_water_grams * 1000
+  spec highest = min(old_zero + min((old self).water_in(age), most_water), dry + most_water)
+
+  claim if age >= limits.window_size and @is_wholly_empty(old_zero) {
+    @zero.level == min(@window.mean(), highest) and @zero.age == 0
+  } else {
+    @zero.level == old_zero and @zero.age == age
+  }
+
   claim never panics
   claim never allocates
   claim terminates
@@ -119,6 +145,7 @@ pub fn Weigher.zero_by_hand(edit self) fails ZeroError {
       and -limits.empty_grams * 1000 <= extra <= limits.max_water_grams * 1000)
   claim @water_milligrams() == if succeeds { extra } else { (old self).water_milligrams() }
   claim @is_ready == old @is_ready
+  claim if succeeds { @zero.age == 0 } else { identical(self, old self) }
 
   if not @window.is_steady(@zero.limits.steady_grams) { fail :not_settled }
   @zero.set(@window)
@@ -126,7 +153,7 @@ pub fn Weigher.zero_by_hand(edit self) fails ZeroError {
 
 // Call this when frames were lost, since the streams can't be aligned across a gap.
 pub fn Weigher.note_gap(edit self) {
-  claim @is_ready == old @is_ready and @zero.level == old @zero.level
+  claim @is_ready == old @is_ready and @zero == old @zero
 
   @sensor.restart()
   @start_over(:moving)

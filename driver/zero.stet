@@ -25,9 +25,9 @@ pub type Zero {
   pub readonly dry_grams: Grams,
   // What the empty platform is taken to weigh now.
   pub readonly level: Milligrams,
-  period_us: Period,
+  pub readonly period_us: Period,
   // The frames since the level was last set. It would take millennia to reach its cap.
-  age: Age = 0,
+  pub readonly age: Age = 0,
   // How far from rest the window that it was set from may have been.
   unrest: Allowance = 0,
   // What the empty platform last weighed. The level may not have been allowed to follow.
