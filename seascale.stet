@@ -56,7 +56,9 @@ pub fn Scale.push(edit self, frame: Frame) -> CatchBox? {
     == if result is some(box) { old @logbook.boxes + [box] } else { old @logbook.boxes }
   claim (result is not none) == (old @weigher.is_ready and @weigher.has_settled_box())
   claim if result is some(box) {
-    box.species == old @species and @weigher.is_nearest_gram(box.grams)
+    box.species == old @species
+      and @weigher.is_nearest_gram(box.grams)
+      and @weigher.is_uncertainty(box.uncertainty_grams)
   }
 
   Weighing { grams, uncertainty_grams } = try @weigher.push(frame)

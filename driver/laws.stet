@@ -1,6 +1,6 @@
 // Rules about whole runs of calls. This file is only here for its proofs.
 
-import ../seascale { Frame, Scale }
+import ../seascale { CatchBox, Frame, Scale }
 
 // All that a caller can do to a scale.
 pub type Step = push(Frame) | gap | zero_by_hand | select(Text)
@@ -64,4 +64,19 @@ pub fn run_without_button(edit scale: Scale, steps: [Step]) {
 
     take_step(edit scale, step)
   }
+}
+
+// Water can't put a box out by more than its uncertainty, however far the zero has lagged behind.
+// That's for any amount that could have come since the platform was last seen empty.
+pub fn weigh_with_water(edit scale: Scale, frame: Frame, water: Size) -> CatchBox? {
+  claim if result is some(box) {
+    weigher = scale.weigher
+    truth = weigher.window.mean() - weigher.zero.last_empty - water
+    most = min(weigher.water_in(weigher.zero.age), weigher.zero.limits.max_water_grams * 1000)
+    if water <= most {
+      (box.grams * 1000 - truth).abs() <= box.uncertainty_grams * 1000
+    }
+  }
+
+  scale.push(frame)
 }

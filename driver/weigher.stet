@@ -58,6 +58,19 @@ pub spec fn Weigher.water_in(self, frames: Int) -> Int {
   frames * @sensor.calibration.period_us * @zero.limits.water_milligrams_per_second / 1_000_000
 }
 
+pub spec fn Weigher.unrest(self) -> Int {
+  @window.scatter() + @window.drift(@zero.limits.easing_us, @sensor.calibration.period_us)
+}
+
+// Whether `grams` is the sum of the terms that README.md lists, rounded up.
+pub spec fn Weigher.is_uncertainty(self, grams: Int) -> Bool {
+  unfollowed = (@zero.last_empty - @zero.level).abs()
+  unseen = min(@water_in(@zero.age), @zero.limits.max_water_grams * 1000)
+  calibration = ((@window.mean() - @zero.level) * @zero.limits.calibration_ppm).ceil_div(1_000_000)
+  total = @unrest() + @zero.unrest + unfollowed + unseen + calibration + 500
+  total <= grams * 1000 < total + 1000
+}
+
 pub fn Weigher.new(calibration: Calibration, limits: Limits = Limits {}) -> Weigher
     fails SetupError {
   claim if succeeds {
@@ -87,6 +100,7 @@ pub fn Weigher.push(edit self, frame: Frame) -> Weighing? {
   // A box counts exactly when it settles on a platform that was empty, and then no other can.
   claim (result is not none) == (old @is_ready and @has_settled_box())
   claim if result is some(box) { @is_nearest_gram(box.grams) and not @is_ready }
+  claim if result is some(box) { @is_uncertainty(box.uncertainty_grams) }
   claim @is_ready == if @has_settled() { @status is :empty } else { old @is_ready }
   claim (@status is :empty)
     == (@has_settled() and dry - margin <= @window.mean() <= old_zero + margin)
@@ -108,10 +122,12 @@ pub fn Weigher.push(edit self, frame: Frame) -> Weighing? {
   spec highest = min(old_zero + min((old self).water_in(age), most_water), dry + most_water)
 
   claim if age >= limits.window_size and @is_wholly_empty(old_zero) {
-    @zero.level == min(@window.mean(), highest) and @zero.age == 0
+    @zero.level == min(@window.mean(), highest) and @zero.age == 0 and @zero.unrest == @unrest()
   } else {
-    @zero.level == old_zero and @zero.age == age
+    @zero.level == old_zero and @zero.age == age and @zero.unrest == old @zero.unrest
   }
+
+  claim @zero.last_empty == if @status is :empty { @window.mean() } else { old @zero.last_empty }
 
   claim never panics
   claim never allocates
@@ -145,7 +161,11 @@ pub fn Weigher.zero_by_hand(edit self) fails ZeroError {
       and -limits.empty_grams * 1000 <= extra <= limits.max_water_grams * 1000)
   claim @water_milligrams() == if succeeds { extra } else { (old self).water_milligrams() }
   claim @is_ready == old @is_ready
-  claim if succeeds { @zero.age == 0 } else { identical(self, old self) }
+  claim if succeeds {
+    @zero.age == 0 and @zero.unrest == @unrest() and @zero.last_empty == @zero.level
+  } else {
+    identical(self, old self)
+  }
 
   if not @window.is_steady(@zero.limits.steady_grams) { fail :not_settled }
   @zero.set(@window)

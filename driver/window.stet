@@ -27,6 +27,14 @@ pub fn Window.samples(self) -> [Milligrams] { @ring[..@size] }
 
 pub fn Window.is_full(self) -> Bool { @fresh == @size }
 
+// Whether the samples' standard deviation is at most `milligrams`.
+pub spec fn Window.deviates_at_most(self, milligrams: Int) -> Bool {
+  total = @samples().sum()
+  squares = @samples().sum(sample => sample * sample)
+  most = milligrams * @size
+  squares * @size - total * total <= most * most
+}
+
 // Replaces the oldest sample.
 pub fn Window.push(edit self, sample: Milligrams) {
   claim @size == old @size and @fresh == min(old @fresh + 1, @size)
@@ -45,11 +53,7 @@ pub fn Window.restart(edit self) { @fresh = 0 }
 
 // Whether the window is full, with a standard deviation of at most `limit`.
 pub fn Window.is_steady(self, limit: Grams) -> Bool {
-  spec total = @samples().sum()
-  spec squares = @samples().sum(sample => sample * sample)
-  spec most = limit * 1000 * @size
-
-  claim result == (@is_full() and squares * @size - total * total <= most * most)
+  claim result == (@fresh == @size and @deviates_at_most(limit * 1000))
 
   bound = limit * 1000 * @size
   @is_full() and @scaled_variance() <= i128(bound) * bound
@@ -64,9 +68,13 @@ pub fn Window.mean(self) -> Milligrams {
 
 // The standard deviation, rounded up.
 pub fn Window.scatter(self) -> Spread {
+  claim @deviates_at_most(result) and (result == 0 or not @deviates_at_most(result - 1))
+
   scaled_variance = @scaled_variance()
   var low = 0, high = max_milligrams
   while low < high {
+    invariant low <= high and @deviates_at_most(high)
+    invariant low == 0 or not @deviates_at_most(low - 1)
     decreases high - low
 
     middle = (low + high) / 2

@@ -29,9 +29,9 @@ pub type Zero {
   // The frames since the level was last set. It would take millennia to reach its cap.
   pub readonly age: Age = 0,
   // How far from rest the window that it was set from may have been.
-  unrest: Allowance = 0,
+  pub readonly unrest: Allowance = 0,
   // What the empty platform last weighed. The level may not have been allowed to follow.
-  last_empty: Milligrams,
+  pub readonly last_empty: Milligrams,
 }
   // The zero can't wander, however it's led.
   claim -@limits.empty_grams * 1000 <= @level - @dry_grams * 1000 <= @limits.max_water_grams * 1000
