@@ -85,3 +85,38 @@ proof fn rounding_scales(weight: Int, exact: Int, difference: Int) {
 
   claim (weight * difference * (6 << 32) - exact * difference).abs() <= difference.abs() * (6 << 32)
 }
+
+// The milligrams on the fish cell that would read like the known mass does on the reference.
+pub spec fn span(calibration: Calibration) -> Int {
+  calibration.test_grams * 1000 * calibration.reference_rise / calibration.test_rise
+}
+
+// The milligrams on the fish cell, given both cells' readings of one moment.
+pub spec fn mass_of(calibration: Calibration, fish: Int, reference: Int) -> Int {
+  gravity = reference - calibration.reference.offset
+  if gravity <= 0 { return 0 }
+  (fish - calibration.fish.offset) * span(calibration) / gravity
+}
+
+// The mass that frame `at` completes.
+pub spec fn mass_at(calibration: Calibration, frames: [Frame], at: Int) -> Int {
+  mass_of(calibration, fish_at(calibration, frames, at), reference_at(calibration, frames, at))
+}
+
+// Whether frame `at` completes a mass of up to ten tonnes, at a quarter of usual gravity or more.
+pub spec fn has_mass_at(calibration: Calibration, frames: [Frame], at: Int) -> Bool {
+  warm_up(calibration) <= at < frames.size
+    and 4 * (reference_at(calibration, frames, at) - calibration.reference.offset)
+      >= calibration.reference_rise
+    and mass_at(calibration, frames, at).abs() <= 10_000_000_000
+}
+
+// An acceleration that both cells feel doesn't change the mass at all.
+pub proof fn acceleration_cancels(calibration: Calibration, load: Int, known: Int, gravity: Int) {
+  require known > 0, gravity > 0
+
+  spec fish = calibration.fish.offset + load * gravity
+  spec reference = calibration.reference.offset + known * gravity
+
+  claim mass_of(calibration, fish, reference) == load * span(calibration) / known
+}

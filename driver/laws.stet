@@ -1,11 +1,22 @@
 // Rules about whole runs of calls. This file is only here for its proofs.
 
 import ../seascale { CatchBox, Frame, Scale }
+import ./ideal
 
 // All that a caller can do to a scale.
 pub type Step = push(Frame) | gap | zero_by_hand | select(Text)
 
-fn take_step(edit scale: Scale, step: Step) {
+pub fn take_step(edit scale: Scale, step: Step) {
+  spec frames = old scale.weigher.sensor.frames()
+  spec calibration = old scale.weigher.sensor.calibration
+
+  // The sensor's frames are just those that were pushed since the last saturation or gap.
+  claim scale.weigher.sensor.frames() == match step {
+    :push(frame) => if calibration.is_saturated(frame) { [] } else { frames + [frame] }
+    :gap => []
+    :zero_by_hand | :select(_) => frames
+  }
+
   match step {
     :push(frame) => _ = scale.push(frame)
     :gap => scale.note_gap()
@@ -41,6 +52,25 @@ pub fn run_after_saturation(edit scale: Scale, frame: Frame, steps: [Step]) {
 
     take_step(edit scale, step)
   }
+}
+
+// Whenever the platform has settled, its mean is that of the masses of the latest frames. Weights
+// and zeros are only taken from such a mean, so no saturated reading gets into either, nor any
+// reading from before a saturation or a gap.
+pub proof fn settles_on_clean_frames(scale: Scale) {
+  require scale.weigher.has_settled()
+
+  spec calibration = scale.weigher.sensor.calibration
+  spec frames = scale.weigher.sensor.frames()
+  spec size = scale.weigher.zero.limits.window_size
+  spec masses =
+    range_list(frames.size - size, frames.size).map(at => ideal.mass_at(calibration, frames, at))
+
+  claim every frame in frames { not calibration.is_saturated(frame) }
+  claim frames.size >= ideal.warm_up(calibration) + size
+  claim scale.weigher.window.mean() == masses.sum() / size
+
+  prove scale.weigher.window.oldest_first() == masses
 }
 
 // Without the button, the zero rises no faster than water comes, however often it's set. So a light

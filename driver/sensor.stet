@@ -3,6 +3,7 @@
 
 import ./aligner { Aligner, Pair }
 import ./hardware { Calibration, Frame, SetupError }
+import ./ideal
 import ./units { Milligrams, max_milligrams }
 
 pub type Sample =
@@ -19,8 +20,20 @@ pub type Sensor {
   span: Span,
   aligner: Aligner,
 }
+  claim @span == ideal.span(@calibration) and @aligner.calibration == @calibration
+  claim every frame in @frames() { not @calibration.is_saturated(frame) }
+
+// The frames since the last saturation or restart. Masses are made from these alone.
+pub spec fn Sensor.frames(self) -> [Frame] { @aligner.frames }
+
+// Whether the latest frame completed a mass.
+pub spec fn Sensor.has_mass(self) -> Bool {
+  ideal.has_mass_at(@calibration, @frames(), @frames().size - 1)
+}
 
 pub fn Sensor.new(calibration: Calibration) -> Sensor {
+  claim if succeeds { result.calibration == calibration and result.frames() == [] }
+
   milligrams = calibration.test_grams * 1000 * calibration.reference_rise / calibration.test_rise
   span = Span.of(milligrams) else fail SetupError.span_out_of_range
   Sensor { calibration, span, aligner: Aligner.new(calibration) }
@@ -29,6 +42,11 @@ pub fn Sensor.new(calibration: Calibration) -> Sensor {
 pub fn Sensor.push(edit self, frame: Frame) -> Sample {
   claim (result is :saturated) == @calibration.is_saturated(frame)
   claim @calibration == old @calibration
+  claim @frames() == if result is :saturated { [] } else { (old self).frames() + [frame] }
+  claim (result is :mass(_)) == @has_mass()
+  claim if result is :mass(mass) {
+    mass == ideal.mass_at(@calibration, @frames(), @frames().size - 1)
+  }
 
   if @calibration.is_saturated(frame) {
     @restart()

@@ -1,6 +1,7 @@
 // Takes frames, and decides when there's a new box to record.
 
 import ./hardware { Calibration, Frame, SetupError }
+import ./ideal
 import ./limits { Limits }
 import ./sensor { Sensor }
 import ./units { max_milligrams }
@@ -30,6 +31,14 @@ pub type Weigher {
 }
   claim @window.size == @zero.limits.window_size
   claim @zero.period_us == @sensor.calibration.period_us
+  // Each mass that counts comes from the latest frames, all since the last saturation or gap.
+  claim every ago in 0..@window.fresh {
+    frames = @sensor.frames()
+    at = frames.size - 1 - ago
+    ideal.has_mass_at(@sensor.calibration, frames, at)
+      and @window.oldest_first()[@window.size - 1 - ago]
+        == ideal.mass_at(@sensor.calibration, frames, at)
+  }
   claim every pub method {
     @sensor.calibration == old @sensor.calibration
       and @zero.limits == old @zero.limits
@@ -46,10 +55,10 @@ pub spec fn Weigher.is_nearest_gram(self, grams: Int) -> Bool {
   (grams * 1000 - (@window.mean() - @zero.level)).abs() <= 500
 }
 
-// Whether the platform has settled, and no mass in the window is a load on `zero`, or a lift.
+// Whether the platform is empty, and no one mass in the window is a load on `zero`, or a lift.
 pub spec fn Weigher.is_wholly_empty(self, zero: Int) -> Bool {
   margin = @zero.limits.empty_grams * 1000
-  @has_settled()
+  @status is :empty
     and every mass in @window.samples() { @zero.dry_grams * 1000 - margin <= mass <= zero + margin }
 }
 
@@ -80,6 +89,7 @@ pub fn Weigher.new(calibration: Calibration, limits: Limits = Limits {}) -> Weig
       and result.zero.dry_grams == calibration.platform_grams
       and result.water_milligrams() == 0
       and result.zero.age == 0
+      and result.sensor.frames() == []
   }
 
   Weigher {
@@ -110,6 +120,12 @@ pub fn Weigher.push(edit self, frame: Frame) -> Weighing? {
   claim if @status is :empty { @window.mean() < lightest_box }
 
   claim if @sensor.calibration.is_saturated(frame) { result is none and @window.fresh == 0 }
+  claim @sensor.frames()
+    == if @sensor.calibration.is_saturated(frame) { [] } else { old @sensor.frames() + [frame] }
+
+  // Every frame that has a mass brings the window closer to being full, and any other empties it.
+  claim @window.fresh
+    == if @sensor.has_mass() { min(old @window.fresh + 1, limits.window_size) } else { 0 }
 
   // The zero moves only when the platform has settled, and no mass in the window shows a load.
   claim if @zero.level != old_zero {
@@ -134,15 +150,16 @@ pub fn Weigher.push(edit self, frame: Frame) -> Weighing? {
   claim terminates
 
   @zero.count_frame()
-  match @sensor.push(frame) {
-    :mass(mass) => {
-      @window.push(mass)
-      if @window.is_steady(@zero.limits.steady_grams) { return @settle() }
-      @status = :moving
-    }
-    :filling => @start_over(:moving)
-    :saturated => @start_over(:saturated)
-    :unreadable => @start_over(:unreadable)
+  sample = @sensor.push(frame)
+
+  // A restart leaves `is_ready` alone. A slam neither makes a recorded box new, nor loses one
+  // that's landing.
+  if sample is :mass(mass) { @window.push(mass) } else { @window.restart() }
+  if @window.is_steady(@zero.limits.steady_grams) { return @settle() }
+  @status = match sample {
+    :mass(_) | :filling => :moving
+    :saturated => :saturated
+    :unreadable => :unreadable
   }
 
   none
@@ -174,16 +191,11 @@ pub fn Weigher.zero_by_hand(edit self) fails ZeroError {
 // Call this when frames were lost, since the streams can't be aligned across a gap.
 pub fn Weigher.note_gap(edit self) {
   claim @is_ready == old @is_ready and @zero == old @zero
+  claim @sensor.frames() == [] and @window.fresh == 0
 
   @sensor.restart()
-  @start_over(:moving)
-}
-
-// This leaves `is_ready` alone. A slam neither makes a recorded box new, nor loses one that's
-// landing.
-fn Weigher.start_over(edit self, status: Status) {
   @window.restart()
-  @status = status
+  @status = :moving
 }
 
 fn Weigher.settle(edit self) -> Weighing? {

@@ -25,6 +25,9 @@ pub fn Window.new(size: WindowSize) -> Window { Window { size } }
 // The samples, in no particular order. Some are stale unless the window is full.
 pub fn Window.samples(self) -> [Milligrams] { @ring[..@size] }
 
+// The same samples in order. The last `fresh` of them came since the last restart.
+pub spec fn Window.oldest_first(self) -> [Milligrams] { @ring[@next..@size] + @ring[..@next] }
+
 pub fn Window.is_full(self) -> Bool { @fresh == @size }
 
 // Whether the samples' standard deviation is at most `milligrams`.
@@ -38,6 +41,7 @@ pub spec fn Window.deviates_at_most(self, milligrams: Int) -> Bool {
 // Replaces the oldest sample.
 pub fn Window.push(edit self, sample: Milligrams) {
   claim @size == old @size and @fresh == min(old @fresh + 1, @size)
+  claim @oldest_first() == (old self).oldest_first()[1..] + [sample]
 
   proof squares_are_bounded(@samples())
   oldest = @ring[@next]
@@ -62,6 +66,7 @@ pub fn Window.is_steady(self, limit: Grams) -> Bool {
 // The mean, rounded toward zero.
 pub fn Window.mean(self) -> Milligrams {
   claim result == @samples().sum() / @size
+  claim result == @oldest_first().sum() / @size
 
   @sum / @size
 }
