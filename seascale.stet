@@ -47,6 +47,11 @@ pub fn Scale.new(
   limits: Limits = Limits {},
   saved: [CatchBox] = [],
 ) -> Scale fails SetupError {
+  claim succeeds == weigher.is_usable(calibration, limits)
+  claim if succeeds {
+    result.logbook.boxes == saved and result.species == old species and not result.weigher.is_ready
+  }
+
   Scale { species, weigher: Weigher.new(calibration, limits), logbook: Logbook.new(saved) }
 }
 
@@ -55,6 +60,7 @@ pub fn Scale.push(edit self, frame: Frame) -> CatchBox? {
   claim @logbook.boxes
     == if result is some(box) { old @logbook.boxes + [box] } else { old @logbook.boxes }
   claim (result is not none) == (old @weigher.is_ready and @weigher.has_settled_box())
+  claim @species == old @species
   claim if result is some(box) {
     box.species == old @species
       and @weigher.is_nearest_gram(box.grams)

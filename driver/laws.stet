@@ -17,6 +17,12 @@ pub fn take_step(edit scale: Scale, step: Step) {
     :zero_by_hand | :select(_) => frames
   }
 
+  // Only a frame can add a box, or change whether one would count.
+  claim if step is not :push(_) {
+    scale.logbook.boxes == old scale.logbook.boxes
+      and scale.weigher.is_ready == old scale.weigher.is_ready
+  }
+
   match step {
     :push(frame) => _ = scale.push(frame)
     :gap => scale.note_gap()

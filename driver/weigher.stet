@@ -80,8 +80,16 @@ pub spec fn Weigher.is_uncertainty(self, grams: Int) -> Bool {
   total <= grams * 1000 < total + 1000
 }
 
+// Whether a setup is accepted.
+pub spec fn is_usable(calibration: Calibration, limits: Limits) -> Bool {
+  (calibration.fish.delay_us - calibration.reference.delay_us).abs() < 253 * calibration.period_us
+    and 1000 <= ideal.span(calibration) <= max_milligrams
+    and limits.min_box_grams > limits.max_water_grams + 2 * limits.empty_grams
+}
+
 pub fn Weigher.new(calibration: Calibration, limits: Limits = Limits {}) -> Weigher
     fails SetupError {
+  claim succeeds == is_usable(calibration, limits)
   claim if succeeds {
     not result.is_ready
       and result.sensor.calibration == calibration
@@ -114,6 +122,10 @@ pub fn Weigher.push(edit self, frame: Frame) -> Weighing? {
   claim @is_ready == if @has_settled() { @status is :empty } else { old @is_ready }
   claim (@status is :empty)
     == (@has_settled() and dry - margin <= @window.mean() <= old_zero + margin)
+
+  claim (@status is :occupied) == (@has_settled() and @window.mean() > old_zero + margin)
+  claim (@status is :underweight) == (@has_settled() and @window.mean() < dry - margin)
+  claim (@status is :saturated) == @sensor.calibration.is_saturated(frame)
 
   // Wherever the zero has gone, what's heavy enough to be recorded never passes for empty.
   claim if result is not none { @window.mean() >= lightest_box }
