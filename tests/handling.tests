@@ -2,6 +2,7 @@
 // are. The simulator's boxes all ring down alike, and soon.
 
 import math { tau }
+import random
 import seascale { Calibration, Channel, Frame, Limits, Weigher, Weighing }
 
 const period_seconds = 0.01
@@ -41,7 +42,8 @@ fn ready_deck(limits: Limits, heave: F64 = 0.0) -> Deck {
 
 fn Deck.gravity_at(self, time: F64) -> F64 { 1.0 + @heave * (tau * time / 5.0).sin() }
 
-fn counts(reading: F64) -> Int { reading.round().to_int() else panic("a reading is finite") }
+// A converter stops at its rails.
+fn counts(reading: F64) -> Int { reading.round().to_int_clamped(-(1 << 23), (1 << 23) - 1) }
 
 // Returns the boxes that were recorded.
 fn Deck.change_load(edit self, to_grams: Int, easing: Easing, frames: Int) -> List<Weighing> {
@@ -77,6 +79,16 @@ test "so is one that creeps or rings to rest, at any pace up to the limit and in
   easing = Easing { seconds: each(0.05, 0.3, 1.0, 2.0), hertz: each(0.0, 1.5, 6.0) }
   var deck = ready_deck(exact, each(0.0, 0.4))
   expect_covered(deck.change_load(grams, easing, 2000), grams, 125)
+}
+
+// No window with 10 g of scatter has more than 116 g of drift.
+test "so is any box that creeps, or swings at least once a second" (seed: Int) {
+  var rng = random.new(seed)
+  grams = rng.between(2500, 50_000)
+  hertz = if rng.below(2) == 0 { 0.0 } else { 1.0 + 9.0 * rng.float() }
+  easing = Easing { seconds: 0.01 + 1.99 * rng.float(), hertz }
+  var deck = ready_deck(exact, 0.4 * rng.float())
+  expect_covered(deck.change_load(grams, easing, 2000), grams, 127)
 }
 
 test "a gentler one needs a longer limit" {
