@@ -1,7 +1,19 @@
 // Rules about whole runs of calls. This file is only here for its proofs.
 
-import ../seascale { CatchBox, Frame, Scale }
+import ../seascale { Calibration, CatchBox, Frame, Limits, Scale }
 import ./ideal
+
+// A new scale goes by the setup that it's given, and starts from the dry platform.
+pub fn start(calibration: Calibration, limits: Limits) -> Scale {
+  claim if succeeds {
+    result.weigher.sensor.calibration == calibration
+      and result.weigher.zero.limits == limits
+      and result.weigher.zero.level == calibration.platform_grams * 1000
+      and result.weigher.zero.age == 0
+  }
+
+  Scale.new(calibration, "COD", limits)
+}
 
 // All that a caller can do to a scale.
 pub type Step = push(Frame) | gap | zero_by_hand | select(Text)
@@ -84,18 +96,18 @@ pub proof fn settles_on_clean_frames(scale: Scale) {
 pub fn run_without_button(edit scale: Scale, steps: [Step]) {
   require not steps.has(:zero_by_hand)
 
-  spec start = old scale.weigher.zero
+  spec before = old scale.weigher.zero
   spec nanograms_per_frame =
-    old scale.weigher.sensor.calibration.period_us * start.limits.water_milligrams_per_second
+    old scale.weigher.sensor.calibration.period_us * before.limits.water_milligrams_per_second
 
-  claim (scale.weigher.zero.level - start.level) * 1_000_000
-    <= (start.age + steps.count(step => step is :push(_))) * nanograms_per_frame
+  claim (scale.weigher.zero.level - before.level) * 1_000_000
+    <= (before.age + steps.count(step => step is :push(_))) * nanograms_per_frame
 
   for at, step in steps {
-    invariant scale.weigher.zero.limits == start.limits
-    invariant scale.weigher.zero.period_us == start.period_us
-    invariant (scale.weigher.zero.level - start.level) * 1_000_000
-      <= (start.age + steps[..at].count(each => each is :push(_)) - scale.weigher.zero.age)
+    invariant scale.weigher.zero.limits == before.limits
+    invariant scale.weigher.zero.period_us == before.period_us
+    invariant (scale.weigher.zero.level - before.level) * 1_000_000
+      <= (before.age + steps[..at].count(each => each is :push(_)) - scale.weigher.zero.age)
         * nanograms_per_frame
 
     take_step(edit scale, step)

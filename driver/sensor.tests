@@ -1,3 +1,4 @@
+import ./hardware { Channel }
 import ./samples { bench_calibration, bench_frame }
 
 // What a new sensor says once it has had enough of the same frame.
@@ -39,6 +40,14 @@ test "either cell saturates at either rail" {
 
 test "a reading just inside its rail counts" {
   expect sample_of(Frame { fish: 7_999_999, reference: 3_999_999 }) is :mass(_)
+}
+
+test "unless they're set, the rails are the ends of the 24-bit range" {
+  channel = Channel { offset: 0, delay_us: 0 }
+  calibration = Calibration { ..bench_calibration(), fish: channel, reference: channel }
+  reading = each(-8_388_608, -8_388_607, 8_388_606, 8_388_607)
+  frame = each(Frame { fish: reading, reference: 0 }, Frame { fish: 0, reference: reading })
+  expect (sample_of(frame, calibration) == :saturated) == (reading is -8_388_608 | 8_388_607)
 }
 
 test "a calibration with no usable span is refused" {

@@ -122,7 +122,6 @@ pub fn Weigher.push(edit self, frame: Frame) -> Weighing? {
   claim @is_ready == if @has_settled() { @status is :empty } else { old @is_ready }
   claim (@status is :empty)
     == (@has_settled() and dry - margin <= @window.mean() <= old_zero + margin)
-
   claim (@status is :occupied) == (@has_settled() and @window.mean() > old_zero + margin)
   claim (@status is :underweight) == (@has_settled() and @window.mean() < dry - margin)
   claim (@status is :saturated) == @sensor.calibration.is_saturated(frame)
@@ -203,7 +202,7 @@ pub fn Weigher.zero_by_hand(edit self) fails ZeroError {
 // Call this when frames were lost, since the streams can't be aligned across a gap.
 pub fn Weigher.note_gap(edit self) {
   claim @is_ready == old @is_ready and @zero == old @zero
-  claim @sensor.frames() == [] and @window.fresh == 0
+  claim @sensor.frames() == [] and @window.fresh == 0 and @status is :moving
 
   @sensor.restart()
   @window.restart()

@@ -105,6 +105,19 @@ test "saturation, free fall and gaps don't make a recorded box new" {
   expect weigher.hold(25_000, 200) == []
 }
 
+test "the default limits are the ones that README.md and NOTES.md give" {
+  expect Limits {} == Limits {
+    window_size: 80,
+    steady_grams: 10,
+    empty_grams: 50,
+    min_box_grams: 2000,
+    max_water_grams: 1000,
+    water_milligrams_per_second: 1000,
+    calibration_ppm: 500,
+    easing_us: 2_000_000,
+  }
+}
+
 test "limits that would let a box pass for an empty platform are refused" {
   expect Weigher.new(bench_calibration(), Limits { min_box_grams: 1100 }) fails :box_too_light
   expect Weigher.new(bench_calibration(), Limits { min_box_grams: 1101 }) succeeds
