@@ -66,20 +66,35 @@ A box's uncertainty is a cautious allowance, and not a standard error. It's the 
 - any water that the zero had yet to follow, or that may have come since
 - 500 ppm for the calibration, and half a gram for the rounding
 
+**It leaves out** what one short window can't show:
+- A box that's let down or lifted more gently than `easing_us` allows. By default, what's left to come has to fall by a factor of e in 2 s or less.
+- A load that swings less often than once a second, or that a hand or a rope holds still for a window's length.
+- A splash, or water that's wiped off, between the last empty platform and the box. So too for water that comes faster than its limit.
+- A wrong offset or delay, which lets some of the swell through, and any other error in the calibration beyond `calibration_ppm`.
+- A converter that has failed, that's too coarse for its noise to show as scatter, or that lets through vibration near its frame rate.
+
 It's all integer arithmetic. bench/main.stet runs a simulated day of 10,800 boxes in each sea. A frame took 20 to 30 ns on one x86-64 core. In the gale no box was more than 4 g out, and boxes averaged 1 g heavy, from the spray that lands while they settle.
 
 ## What's proved
-These hold for any readings, and any limits that the scale accepts.
-- Once a box is recorded, no other is until the platform has settled empty, whatever else is called (driver/laws.stet). Wherever the zero has drifted to, a mass that's heavy enough to be recorded never passes for empty.
-- A box that settles on a platform that was empty is recorded, once, under the selected species. Its weight is the window's mean less the zero, to the nearest gram.
-- Nothing is recorded at a frame where either cell is saturated, or until a window's length of frames has followed it.
-- The zero moves by itself only when the platform has settled and no mass in the window is more than `empty_grams` above the zero. By itself or by hand, it never rises more than `max_water_grams` above the dry platform.
-- Each species' total is exactly the sum of its boxes.
-- The window's running sums never drift, so steadiness is judged by the exact variance of the masses that it holds.
+These hold for any readings, and any setup that the scale accepts. The rules about whole runs of calls are in driver/laws.stet.
+- **Once only.** Once a box is recorded, no other is until the platform has settled empty, whatever else is called. Wherever the zero has drifted to, a mass that's heavy enough to be recorded never passes for empty.
+- **No box is missed.** A box that settles on a platform that was empty is recorded, once, under the selected species. The platform has settled exactly when a window's length of frames in a row have had a mass, and their exact variance is within the limit.
+- **Saturation.** Nothing is recorded at a frame where either cell is saturated, or until a window's length of frames has followed it. No saturated reading goes into a weight or a zero, and nor does one from before a saturation or a gap get into a later window.
+- **The weight** is the mean of the latest frames' masses less the zero, to the nearest gram. Each mass is the one that driver/ideal.stet defines. That definition's interpolation follows any cubic, to within its rounding, and an acceleration that's the same in both aligned readings divides out exactly.
+- **The zero** moves by itself only when the platform has settled and no mass in the window is more than `empty_grams` above the zero. It then follows the platform, but rises by no more than the water that could have come since it was last set, so over any run it rises no faster than `water_milligrams_per_second`. By itself or by hand, it never rises more than `max_water_grams` above the dry platform.
+- **The uncertainty** is the sum of the terms above, rounded up. It covers any water that the zero has yet to follow, and any more that has come within the limits. The size of the drift is only tested.
+- **Totals.** Each species' total is exactly the sum of its boxes.
+- **Setups** are refused only for the three reasons in `SetupError`.
 - `Weigher.push` always ends, and never panics. The compiler checks that it doesn't allocate. A logbook panics only if a total reaches 2^63 grams.
 
-## What's only tested
-- That the masses are right: the alignment, the division, and that no reading from before a saturation or a gap gets into a later weight.
-- How fast the zero follows water, and that the uncertainty covers the real error.
+The proofs stop at the readings. They take the calibration and your calls of `note_gap` on trust, and know nothing of real boxes or boats.
 
-Those are tested by examples, against a plain version of the driver (tests/model.tests), and on the simulated boat. The simulator is the only sea that it has been to. A number outside its type's range, such as a reading of more than 24 bits, panics where your code passes it, so use `Counts.of` for one that you don't trust.
+## What's only tested
+- That a real motion cancels, which takes holding back the right stream by the right time. This is tried on sine waves and on the simulated boat.
+- That the uncertainty covers the whole error. This is tried on the simulated boat, and on boxes that creep or swing to rest (tests/handling.tests).
+- The drift, the default limits and rails, and when a frame is `:unreadable` and not `:moving`.
+
+The whole driver is also compared, after every frame, with a plain version that works out its own uncertainties (tests/model.tests). That uses random calibrations and limits, with either cell the quicker. The simulator is the only sea that it has been to.
+
+## What's checked at run time
+A number outside its type's range, such as a reading of more than 24 bits, panics where your code passes it, so use `Counts.of` for one that you don't trust.
