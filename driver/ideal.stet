@@ -73,6 +73,8 @@ pub proof fn follows_any_cubic(k0: Int, k1: Int, k2: Int, k3: Int, t: Int) {
   spec exact_a = -(65_536 + t) * t * (65_536 - t)
   spec exact_b = 3 * (65_536 + t) * t * (131_072 - t)
   spec exact_d = -t * (65_536 - t) * (131_072 - t)
+
+  // With exact weights there's no error at all, so only their rounding is left.
   prove 6 * (force_times_2_to_48 - c * (1 << 48))
     == exact_a * (a - c) + exact_b * (b - c) + exact_d * (d - c)
   rounding_scales(weight_of_a(t), exact_a, a - c)

@@ -29,6 +29,15 @@ pub fn take_step(edit scale: Scale, step: Step) {
     :zero_by_hand | :select(_) => frames
   }
 
+  // The zero's age is the time that's left for water to have come in. A rise uses it up.
+  spec before = old scale.weigher.zero
+  spec nanograms_per_frame = calibration.period_us * before.limits.water_milligrams_per_second
+
+  claim if step is not :zero_by_hand {
+    (scale.weigher.zero.level - before.level) * 1_000_000
+      <= (before.age + Int(step is :push(_)) - scale.weigher.zero.age) * nanograms_per_frame
+  }
+
   // Only a frame can add a box, or change whether one would count.
   claim if step is not :push(_) {
     scale.logbook.boxes == old scale.logbook.boxes
