@@ -106,6 +106,17 @@ test "a box is still weighed right when frames are lost" {
   expect is_right(scale.run(edit boat, 2), 25_000)
 }
 
+test "spray that lands while frames are lost is within the next box's uncertainty" {
+  var boat = Simulator.new(:moderate)
+  boat.spray_grams_per_second = 0.8
+  var scale = ready_scale(edit boat)
+  for _ in 0..120 * frame_rate { _ = boat.next_frame() }
+  scale.note_gap()
+  boat.set_load(25_000)
+  [box] = scale.run(edit boat, 3) else panic("there should be one box")
+  expect (box.grams - 25_000).abs() <= box.uncertainty_grams <= 160
+}
+
 test "the uncertainty covers a delay that's half a millisecond out" {
   var told = calibration()
   told.reference.delay_us += each(-500, 500)
