@@ -33,7 +33,7 @@ demo/main.stet weighs a whole haul, with spray and a slam. Build it with `stet b
 | `scale.weigher.status` | Is `:moving`, `:empty`, `:occupied`, `:underweight`, `:saturated` or `:unreadable`. |
 | `scale.weigher.water_milligrams()` | Says how much water has been zeroed away. |
 | `scale.zero_by_hand()` | Zeroes a splash that came too suddenly to be tracked. |
-| `scale.note_gap()` | Tells the driver that frames were lost. |
+| `scale.note_gap(lost_frames)` | Tells the driver that frames were lost. If you don't know how many, give the most that it could have been. |
 
 The logbook is in memory. Save each box that `push` returns, and pass them as `saved` after a restart. If you keep your own records, or have no heap, use a `Weigher`, which is a Scale without the species or the logbook.
 

@@ -73,8 +73,9 @@ pub fn Scale.push(edit self, frame: Frame) -> CatchBox? {
   box
 }
 
-// Call this when frames were lost, since the streams can't be aligned across a gap.
-pub fn Scale.note_gap(edit self) { @weigher.note_gap() }
+// Call this when frames were lost, since the streams can't be aligned across a gap, and water may
+// have come during it. If you don't know how many, give the most that it could have been.
+pub fn Scale.note_gap(edit self, lost_frames: Size) { @weigher.note_gap(lost_frames) }
 
 // The zero button, for water that came too suddenly to be tracked. It can't zero a box away.
 pub fn Scale.zero_by_hand(edit self) fails ZeroError { @weigher.zero_by_hand() }

@@ -102,7 +102,7 @@ test "a box is still weighed right when frames are lost" {
   boat.set_load(25_000)
   expect scale.run(edit boat, 1) == []
   for _ in 0..37 { _ = boat.next_frame() }
-  scale.note_gap()
+  scale.note_gap(37)
   expect is_right(scale.run(edit boat, 2), 25_000)
 }
 
@@ -111,10 +111,44 @@ test "spray that lands while frames are lost is within the next box's uncertaint
   boat.spray_grams_per_second = 0.8
   var scale = ready_scale(edit boat)
   for _ in 0..120 * frame_rate { _ = boat.next_frame() }
-  scale.note_gap()
+  scale.note_gap(120 * frame_rate)
   boat.set_load(25_000)
   [box] = scale.run(edit boat, 3) else panic("there should be one box")
   expect (box.grams - 25_000).abs() <= box.uncertainty_grams <= 160
+}
+
+// The ways that the scale can lose sight of its platform.
+type Outage = lost_frames | saturation | free_fall | shaking
+
+fn Scale.sit_out(edit self, edit boat: Simulator, outage: Outage, frames: Int) {
+  for at in 0..frames {
+    frame = boat.next_frame()
+    seen = match outage {
+      :lost_frames => continue
+      :saturation => Frame { ..frame, fish: calibration().fish.high_rail }
+      :free_fall => Frame { fish: 0, reference: 0 }
+      :shaking => Frame { ..frame, fish: frame.fish + at % 3 * 50_000 }
+    }
+
+    expect @push(seen) is none
+  }
+
+  if outage is :lost_frames { @note_gap(frames) }
+}
+
+test "so is spray that lands while the platform is out of sight for any reasons" (seed: Int) {
+  var rng = random.new(seed), boat = Simulator.new(Sea.all[rng.below(Sea.all.size)], seed)
+  boat.spray_grams_per_second = rng.float()
+  var scale = ready_scale(edit boat), seconds = 0
+  for _ in 0..rng.between(1, 3) {
+    length = rng.between(1, 90)
+    scale.sit_out(edit boat, Outage.all[rng.below(Outage.all.size)], length * frame_rate)
+    seconds += length
+  }
+
+  boat.set_load(25_000)
+  [box] = scale.run(edit boat, 3) else panic("there should be one box")
+  expect (box.grams - 25_000).abs() <= box.uncertainty_grams <= seconds + 60
 }
 
 test "the uncertainty covers a delay that's half a millisecond out" {

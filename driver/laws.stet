@@ -16,7 +16,16 @@ pub fn start(calibration: Calibration, limits: Limits) -> Scale {
 }
 
 // All that a caller can do to a scale.
-pub type Step = push(Frame) | gap | zero_by_hand | select(Text)
+pub type Step = push(Frame) | gap(Size) | zero_by_hand | select(Text)
+
+// How long a step takes on deck, whether or not the driver sees the frames.
+pub spec fn Step.periods(self) -> Int {
+  match self {
+    :push(_) => 1
+    :gap(lost_frames) => lost_frames
+    :zero_by_hand | :select(_) => 0
+  }
+}
 
 pub fn take_step(edit scale: Scale, step: Step) {
   spec frames = old scale.weigher.sensor.frames()
@@ -25,7 +34,7 @@ pub fn take_step(edit scale: Scale, step: Step) {
   // The sensor's frames are just those that were pushed since the last saturation or gap.
   claim scale.weigher.sensor.frames() == match step {
     :push(frame) => if calibration.is_saturated(frame) { [] } else { frames + [frame] }
-    :gap => []
+    :gap(_) => []
     :zero_by_hand | :select(_) => frames
   }
 
@@ -35,7 +44,13 @@ pub fn take_step(edit scale: Scale, step: Step) {
 
   claim if step is not :zero_by_hand {
     (scale.weigher.zero.level - before.level) * 1_000_000
-      <= (before.age + Int(step is :push(_)) - scale.weigher.zero.age) * nanograms_per_frame
+      <= (before.age + step.periods() - scale.weigher.zero.age) * nanograms_per_frame
+  }
+
+  // No time goes uncounted while the platform is out of sight, so nor does the water that it
+  // brings.
+  claim if step is not :zero_by_hand and scale.weigher.status is not :empty {
+    scale.weigher.zero.age == min(before.age + step.periods(), Int.max_value())
   }
 
   // Only a frame can add a box, or change whether one would count.
@@ -46,7 +61,7 @@ pub fn take_step(edit scale: Scale, step: Step) {
 
   match step {
     :push(frame) => _ = scale.push(frame)
-    :gap => scale.note_gap()
+    :gap(lost_frames) => scale.note_gap(lost_frames)
     :zero_by_hand => scale.zero_by_hand() catch _ {}
     :select(species) => scale.species = species
   }
@@ -110,13 +125,13 @@ pub fn run_without_button(edit scale: Scale, steps: [Step]) {
     old scale.weigher.sensor.calibration.period_us * before.limits.water_milligrams_per_second
 
   claim (scale.weigher.zero.level - before.level) * 1_000_000
-    <= (before.age + steps.count(step => step is :push(_))) * nanograms_per_frame
+    <= (before.age + steps.sum(step => step.periods())) * nanograms_per_frame
 
   for at, step in steps {
     invariant scale.weigher.zero.limits == before.limits
     invariant scale.weigher.zero.period_us == before.period_us
     invariant (scale.weigher.zero.level - before.level) * 1_000_000
-      <= (before.age + steps[..at].count(each => each is :push(_)) - scale.weigher.zero.age)
+      <= (before.age + steps[..at].sum(each => each.periods()) - scale.weigher.zero.age)
         * nanograms_per_frame
 
     take_step(edit scale, step)

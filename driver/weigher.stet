@@ -199,8 +199,9 @@ pub fn Weigher.zero_by_hand(edit self) fails ZeroError {
   @zero.set(@window)
 }
 
-// Call this when frames were lost, since the streams can't be aligned across a gap.
-pub fn Weigher.note_gap(edit self) {
+// Call this when frames were lost, since the streams can't be aligned across a gap, and water may
+// have come during it. If you don't know how many, give the most that it could have been.
+pub fn Weigher.note_gap(edit self, _lost_frames: Size) {
   claim @is_ready == old @is_ready and @zero == old @zero
   claim @sensor.frames() == [] and @window.fresh == 0 and @status is :moving
 

@@ -91,7 +91,7 @@ test "after saturation, a box needs a whole new window" {
 test "so it does after a gap" {
   var weigher = ready_weigher()
   expect weigher.hold(25_000, 70) == []
-  weigher.note_gap()
+  weigher.note_gap(1)
   expect weigher.hold(25_000, 84) == [] and weigher.hold(25_000, 1) == [25_000]
 }
 
@@ -101,7 +101,7 @@ test "saturation, free fall and gaps don't make a recorded box new" {
   bad = each(saturated_frames() + [bench_frame(30_000, 0)])
   for _ in 0..200 { expect weigher.push(bad) is none }
   expect weigher.status is :saturated | :unreadable
-  weigher.note_gap()
+  weigher.note_gap(1)
   expect weigher.hold(25_000, 200) == []
 }
 

@@ -197,7 +197,7 @@ type Step =
   | weigh(Load)
   | saturate_fish
   | saturate_reference
-  | gap
+  | gap(Frames)
   | zero
 
 // What the converters read with `grams` on the platform.
@@ -220,7 +220,7 @@ fn Setup.frames_of(self, step: Step) -> List<Frame> {
     }
     :saturate_fish => [Frame { ..@frame(0), fish: @calibration.fish.high_rail }]
     :saturate_reference => [Frame { ..@frame(0), reference: @calibration.reference.low_rail }]
-    :gap | :zero => []
+    :gap(_) | :zero => []
   }
 }
 
@@ -228,8 +228,9 @@ fn Setup.frames_of(self, step: Step) -> List<Frame> {
 fn compare(setup: Setup, steps: [Step]) -> Int {
   var scale = Scale.new(setup.calibration, "COD", setup.limits), model = Model.new(setup)
   for step in steps {
-    if step is :gap {
-      scale.note_gap()
+    if step is :gap(lost) {
+      scale.note_gap(lost)
+      model.frames_since_zero += lost
       model.forget()
     }
 
@@ -320,7 +321,7 @@ fn random_step(edit rng: random.Rng) -> Step {
     4 => :shake(:large, rng.below(16), count)
     5..=6 => :weigh(load)
     7..=8 => :zero
-    else => one_of(edit rng, [Step.saturate_fish, :saturate_reference, :gap])
+    else => one_of(edit rng, [Step.saturate_fish, :saturate_reference, :gap(count)])
   }
 }
 
