@@ -24,7 +24,7 @@
 - Below a quarter of usual gravity, or above ten tonnes, a frame is `:unreadable`.
 - A platform that settles more than 50 g under its dry weight is `:underweight`. It isn't zeroed, and has to settle empty before a box counts.
 - The zero falls at once when water is wiped off. It's updated at most once in each window's length.
-- Time under a box counts toward the water that may have come. So a scrap of up to 50 g that's left by a box which stayed a minute is zeroed at once.
+- Time under a box or in a gap counts toward the water that may have come. So a scrap of up to 50 g that's left by a box which stayed a minute is zeroed at once.
 - Zeroing by hand needs a settled platform, from 50 g under its dry weight to 1 kg over it.
 - Species are compared exactly, so "cod" and "COD" have separate totals.
 - A setup is refused if the lightest box could pass for a wet platform, the delays differ by 253 periods or more, or the reference reads like less than 1 g or more than 10 t on the fish cell.

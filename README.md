@@ -82,7 +82,7 @@ These hold for any readings, and any setup that the scale accepts. The rules abo
 - **Saturation.** Nothing is recorded at a frame where either cell is saturated, or until a window's length of frames has followed it. No saturated reading goes into a weight or a zero, and nor does one from before a saturation or a gap get into a later window.
 - **The weight** is the mean of the latest frames' masses less the zero, to the nearest gram. Each mass is the one that driver/ideal.stet defines. That definition's interpolation follows any cubic, to within its rounding, and an acceleration that's the same in both aligned readings divides out exactly.
 - **The zero** moves by itself only when the platform has settled and no mass in the window is more than `empty_grams` above the zero. It then follows the platform, but rises by no more than the water that could have come since it was last set, so from any one setting to any later one it rises no faster than `water_milligrams_per_second`. By itself or by hand, it never rises more than `max_water_grams` above the dry platform.
-- **The uncertainty** is the sum of the terms above, rounded up. It covers any water that the zero has yet to follow, and any more that has come within the limits. The size of the drift is only tested.
+- **The uncertainty** is the sum of the terms above, rounded up. It covers any water that the zero has yet to follow, and any more that has come within the limits, even during a gap. The size of the drift is only tested.
 - **Totals.** Each species' total is exactly the sum of its boxes.
 - **A setup** is refused exactly when its delays, its span or its lightest box are outside the bounds that a `SetupError` states.
 - `Weigher.push` always ends, and never panics. The compiler checks that it doesn't allocate. A logbook panics only if a total reaches 2^63 grams.

@@ -160,7 +160,7 @@ pub fn Weigher.push(edit self, frame: Frame) -> Weighing? {
   claim never allocates
   claim terminates
 
-  @zero.count_frame()
+  @zero.count_frames(1)
   sample = @sensor.push(frame)
 
   // A restart leaves `is_ready` alone. A slam neither makes a recorded box new, nor loses one
@@ -201,10 +201,11 @@ pub fn Weigher.zero_by_hand(edit self) fails ZeroError {
 
 // Call this when frames were lost, since the streams can't be aligned across a gap, and water may
 // have come during it. If you don't know how many, give the most that it could have been.
-pub fn Weigher.note_gap(edit self, _lost_frames: Size) {
-  claim @is_ready == old @is_ready and @zero == old @zero
+pub fn Weigher.note_gap(edit self, lost_frames: Size) {
+  claim @is_ready == old @is_ready and @zero.is_older_by(old @zero, lost_frames)
   claim @sensor.frames() == [] and @window.fresh == 0 and @status is :moving
 
+  @zero.count_frames(lost_frames)
   @sensor.restart()
   @window.restart()
   @status = :moving

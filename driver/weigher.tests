@@ -271,6 +271,13 @@ test "water that may have come while the platform couldn't be read adds to it" {
   expect weigher.uncertainty_of(20_000) == least_uncertainty + seconds
 }
 
+test "so does water that may have come during a gap, however long it was" {
+  (gaps, frames, grams) = each((1, 0, 0), (1, 3000, 30), (200, 1 << 56, 999))
+  var weigher = ready_weigher()
+  for _ in 0..gaps { weigher.note_gap(frames) }
+  expect weigher.uncertainty_of(20_000) == least_uncertainty + grams
+}
+
 test "it covers a splash that the zero hasn't caught up with" {
   var weigher = ready_weigher()
   expect weigher.hold(45, 200) == []

@@ -26,7 +26,8 @@ pub type Zero {
   // What the empty platform is taken to weigh now.
   pub readonly level: Milligrams,
   pub readonly period_us: Period,
-  // The frames since the level was last set. It would take millennia to reach its cap.
+  // The frames since the level was last set, with any that were lost. It would take millennia to
+  // reach its cap.
   pub readonly age: Age = 0,
   // How far from rest the window that it was set from may have been.
   pub readonly unrest: Allowance = 0,
@@ -55,7 +56,12 @@ pub fn Zero.load_at(self, mass: Milligrams) -> Load {
   if mass - @level < @limits.min_box_grams * 1000 { :less_than_a_box } else { :box }
 }
 
-pub fn Zero.count_frame(edit self) { @age = @age.saturating_add(1) }
+pub fn Zero.count_frames(edit self, frames: Size) { @age = @age.saturating_add(frames) }
+
+// Whether this is `before`, with no change but that `frames` have passed.
+pub spec fn Zero.is_older_by(self, before: Zero, frames: Int) -> Bool {
+  self == Zero { ..before, age: min(before.age + frames, Int.max_value()) }
+}
 
 // Moves the level toward a settled window's mean, at most once in each window's length. It rises
 // only as fast as water could, but falls at once, since a lower zero can't hide a load.

@@ -7,9 +7,7 @@ fn window_with(grams: Int, wobble: Int = 0) -> Window {
   window
 }
 
-fn Zero.wait(edit self, seconds: Int) {
-  for _ in 0..seconds * 100 { @count_frame() }
-}
+fn Zero.wait(edit self, seconds: Size) { @count_frames(seconds * 100) }
 
 test "zeroing by hand leaves no uncertainty but its own window's" {
   wobble = each(0, 3)
