@@ -1,7 +1,7 @@
 // Whether the uncertainty covers the error when a box is handled in ways that the simulator's never
 // are. The simulator's boxes all ring down alike, and soon.
 
-import math { tau }
+import math { pi, tau }
 import random
 import seascale { Calibration, Channel, Frame, Limits, Weigher, Weighing }
 
@@ -45,6 +45,15 @@ fn Deck.gravity_at(self, time: F64) -> F64 { 1.0 + @heave * (tau * time / 5.0).s
 // A converter stops at its rails.
 fn counts(reading: F64) -> Int { reading.round().to_int_clamped(-(1 << 23), (1 << 23) - 1) }
 
+// Lets one period pass, with `grams` on the platform.
+fn Deck.tick(edit self, grams: F64) -> Weighing? {
+  @grams = grams
+  @now += period_seconds
+  fish = counts((5000.0 + grams) * 100.0 * @gravity_at(@now))
+  reference = counts(4e6 * @gravity_at(@now - 0.015))
+  @weigher.push(Frame { fish, reference })
+}
+
 // Returns the boxes that were recorded.
 fn Deck.change_load(edit self, to_grams: Int, easing: Easing, frames: Int) -> List<Weighing> {
   change = F64(to_grams) - @grams
@@ -52,11 +61,21 @@ fn Deck.change_load(edit self, to_grams: Int, easing: Easing, frames: Int) -> Li
   for frame in 1..=frames {
     elapsed = F64(frame) * period_seconds
     left = (-elapsed / easing.seconds).exp() * (tau * easing.hertz * elapsed).cos()
-    @grams = F64(to_grams) - change * left
-    @now += period_seconds
-    fish = counts((5000.0 + @grams) * 100.0 * @gravity_at(@now))
-    reference = counts(4e6 * @gravity_at(@now - 0.015))
-    if @weigher.push(Frame { fish, reference }) is some(box) { recorded.push(box) }
+    if @tick(F64(to_grams) - change * left) is some(box) { recorded.push(box) }
+  }
+
+  recorded
+}
+
+// Hands a box's weight over to the platform in `seconds`, with no jolt at the start or the end, and
+// leaves it there.
+fn Deck.lower(edit self, grams: Int, seconds: F64) -> List<Weighing> {
+  start = @grams
+  var recorded = List<Weighing>()
+  for frame in 1..=500 {
+    progress = min(F64(frame) * period_seconds / seconds, 1.0)
+    share = (pi / 2.0 * progress).sin().powi(2)
+    if @tick(start + F64(grams) * share) is some(box) { recorded.push(box) }
   }
 
   recorded
@@ -107,4 +126,11 @@ test "a box is within its uncertainty if the last one was lifted off gently" {
   easing = Easing { seconds: each(0.3, 1.0, 2.0) }
   while deck.weigher.water_milligrams() == 0 { expect deck.change_load(0, easing, 1) == [] }
   expect_covered(deck.change_load(18_000, at_once, 100), 18_000, 125)
+}
+
+test "a box counts if it's lowered onto a platform that's empty, but splashed or loosely judged" {
+  (splash, steady_grams, most_grams) = each((49, 10, 100), (0, 100, 500))
+  var deck = ready_deck(Limits { steady_grams })
+  expect deck.change_load(splash, at_once, 100) == [] and deck.weigher.is_ready
+  expect_covered(deck.lower(2500, 2.0), 2500, most_grams)
 }
