@@ -62,6 +62,12 @@ pub spec fn Weigher.is_wholly_empty(self, zero: Int) -> Bool {
     and every mass in @window.samples() { @zero.dry_grams * 1000 - margin <= mass <= zero + margin }
 }
 
+// Whether some mass in the window is neither a load on `zero` nor a lift.
+pub spec fn Weigher.is_partly_empty(self, zero: Int) -> Bool {
+  margin = @zero.limits.empty_grams * 1000
+  @window.samples().any(mass => @zero.dry_grams * 1000 - margin <= mass <= zero + margin)
+}
+
 // The most water that can come in this many frames, in milligrams.
 pub spec fn Weigher.water_in(self, frames: Int) -> Int {
   frames * @sensor.calibration.period_us * @zero.limits.water_milligrams_per_second / 1_000_000
@@ -125,6 +131,10 @@ pub fn Weigher.push(edit self, frame: Frame) -> Weighing? {
   claim (@status is :occupied) == (@has_settled() and @window.mean() > old_zero + margin)
   claim (@status is :underweight) == (@has_settled() and @window.mean() < dry - margin)
   claim (@status is :saturated) == @sensor.calibration.is_saturated(frame)
+
+  // A ready scale doesn't give up on a box for its first touch, while the window still has a mass
+  // from the empty platform.
+  claim if old @is_ready and @is_partly_empty(old_zero) { @is_ready or result is not none }
 
   // Wherever the zero has gone, what's heavy enough to be recorded never passes for empty.
   claim if result is not none { @window.mean() >= lightest_box }

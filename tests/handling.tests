@@ -134,3 +134,12 @@ test "a box counts if it's lowered onto a platform that's empty, but splashed or
   expect deck.change_load(splash, at_once, 100) == [] and deck.weigher.is_ready
   expect_covered(deck.lower(2500, 2.0), 2500, most_grams)
 }
+
+test "so does any box, lowered at any pace onto any platform that's shown as ready" (seed: Int) {
+  var rng = random.new(seed)
+  steady_grams = rng.between(5, 100)
+  var deck = ready_deck(Limits { ..exact, steady_grams }, 0.4 * rng.float())
+  expect deck.change_load(rng.between(-49, 49), at_once, 200) == [] and deck.weigher.is_ready
+  grams = rng.between(2500, 50_000)
+  expect_covered(deck.lower(grams, 0.01 + 1.99 * rng.float()), grams, 60 + 5 * steady_grams)
+}
