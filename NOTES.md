@@ -16,13 +16,13 @@
 6. The boat's motion doesn't change a box's weight by more than the uncertainty that comes with it. Nor does letting it down gently, or lifting the last one gently, within `easing_us`.
 
 ## Other rules
-- A load that settles but is too light for a box, such as a stray fish or a splash, stops boxes from counting until it's cleared or zeroed by hand. Otherwise it would be weighed as part of the next box.
+- A load that settles but is too light for a box, such as a stray fish or a splash, stops boxes from counting until it's cleared or zeroed by hand. Otherwise it would be weighed as part of the next box. It has to show in every mass of a window, since until then it could be a box's first touch.
 - Boxes go on full. One that's filled on the platform counts only if it's heavy enough the first time that it settles, and at that weight.
 - Lifting a box only empties the platform if it stays off long enough to settle.
 - A new scale counts nothing until it has seen its platform empty, so a restart doesn't repeat a box. It starts from the dry weight, so a wet platform may need wiping or zeroing by hand.
 - Saturation, free fall and lost frames restart the window, but don't change whether a box would count.
 - Below a quarter of usual gravity, or above ten tonnes, a frame is `:unreadable`.
-- A platform that settles more than 50 g under its dry weight is `:underweight`. It isn't zeroed, and has to settle empty before a box counts.
+- A platform that settles more than 50 g under its dry weight is `:underweight`. It isn't zeroed, and once every mass of a window shows that, it has to settle empty before a box counts.
 - The zero falls at once when water is wiped off. It's updated at most once in each window's length.
 - Time under a box or in a gap counts toward the water that may have come. So a scrap of up to 50 g that's left by a box which stayed a minute is zeroed at once.
 - Zeroing by hand needs a settled platform, from 50 g under its dry weight to 1 kg over it.

@@ -15,7 +15,7 @@ pub data Weighing { grams: Size, uncertainty_grams: Size }
 pub type Status =
   | moving  // The platform hasn't settled.
   | empty
-  | occupied     // It has settled under a load, which has to come off before another box counts.
+  | occupied     // It has settled under a load.
   | underweight  // It weighs less than when it's dry, so it's lifted, jammed or missing.
   | saturated
   | unreadable  // The deck is close to free fall, or the mass is over ten tonnes.
@@ -125,7 +125,12 @@ pub fn Weigher.push(edit self, frame: Frame) -> Weighing? {
   claim (result is not none) == (old @is_ready and @has_settled_box())
   claim if result is some(box) { @is_nearest_gram(box.grams) and not @is_ready }
   claim if result is some(box) { @is_uncertainty(box.uncertainty_grams) }
-  claim @is_ready == if @has_settled() { @status is :empty } else { old @is_ready }
+  claim if not @has_settled() { @is_ready == old @is_ready }
+  claim if @has_settled() {
+    @is_ready
+      == (@status is :empty or (old @is_ready and result is none and @is_partly_empty(old_zero)))
+  }
+
   claim (@status is :empty)
     == (@has_settled() and dry - margin <= @window.mean() <= old_zero + margin)
   claim (@status is :occupied) == (@has_settled() and @window.mean() > old_zero + margin)
@@ -164,7 +169,8 @@ pub fn Weigher.push(edit self, frame: Frame) -> Weighing? {
     @zero.level == old_zero and @zero.age == age and @zero.unrest == old @zero.unrest
   }
 
-  claim @zero.last_empty == if @status is :empty { @window.mean() } else { old @zero.last_empty }
+  claim @zero.last_empty
+    == if @has_settled() and @is_ready { @window.mean() } else { old @zero.last_empty }
 
   claim never panics
   claim never allocates
@@ -225,14 +231,17 @@ fn Weigher.settle(edit self) -> Weighing? {
   mass = @window.mean()
   load = @zero.load_at(mass)
   is_new_box = @is_ready and load is :box
-  @is_ready = load is :nothing
+
+  // A box's first touch can tip the mean past empty before it unsettles the window.
+  is_still_empty = @is_ready and not is_new_box and @zero.is_empty_at_times(@window)
+  @is_ready = load is :nothing or is_still_empty
   @status = match load {
     :nothing => :empty
     :less_than_a_box | :box => :occupied
     :underweight => :underweight
   }
 
-  if load is :nothing { @zero.track(@window) }
+  if @is_ready { @zero.track(@window) }
   if not is_new_box { return none }
   net = mass - @zero.level
   Weighing { grams: (net + 500) / 1000, uncertainty_grams: @uncertainty(net).ceil_div(1000) }

@@ -284,3 +284,13 @@ test "it covers a splash that the zero hasn't caught up with" {
   missed = 45 - weigher.water_milligrams() / 1000
   expect missed > 40 and weigher.uncertainty_of(20_045) >= missed + 10
 }
+
+test "and one that's just over the limit, but dips under it too often to stop boxes counting" {
+  var weigher = ready_weigher()
+  for _ in 0..100 {
+    expect weigher.hold(62, 1) == [] and weigher.hold(48, 1) == []
+  }
+
+  expect weigher.is_ready and weigher.water_milligrams() == 0
+  expect weigher.uncertainty_of(20_055) == least_uncertainty + 55 + 2
+}

@@ -56,6 +56,11 @@ pub fn Zero.load_at(self, mass: Milligrams) -> Load {
   if mass - @level < @limits.min_box_grams * 1000 { :less_than_a_box } else { :box }
 }
 
+// Whether any mass in the window is an empty platform's.
+pub fn Zero.is_empty_at_times(self, window: Window) -> Bool {
+  window.samples().any(sample => @load_at(sample) is :nothing)
+}
+
 pub fn Zero.count_frames(edit self, frames: Size) { @age = @age.saturating_add(frames) }
 
 // Whether this is `before`, with no change but that `frames` have passed.
@@ -63,16 +68,22 @@ pub spec fn Zero.is_older_by(self, before: Zero, frames: Int) -> Bool {
   self == Zero { ..before, age: min(before.age + frames, Int.max_value()) }
 }
 
-// Moves the level toward a settled window's mean, at most once in each window's length. It rises
-// only as fast as water could, but falls at once, since a lower zero can't hide a load.
+// Takes a settled window of the empty platform, and moves the level toward its mean, at most once
+// in each window's length. It rises only as fast as water could, but falls at once, since a lower
+// zero can't hide a load.
 pub fn Zero.track(edit self, window: Window) {
-  proved require @load_at(window.mean()) is :nothing
-
   @last_empty = window.mean()
   if @age < window.size { return }
 
   // The mean isn't enough, since a window can still be steady as a load or a lift begins.
   if window.samples().any(sample => @load_at(sample) is not :nothing) { return }
+  proof sum_bounds(
+    window.samples(),
+    mass => mass,
+    @lowest_level(),
+    @level + @limits.empty_grams * 1000,
+  )
+  prove @load_at(@last_empty) is :nothing
   @level = min(@last_empty, min(@level + @possible_water(), @highest_level()))
   @unrest = @unrest_of(window)
   @age = 0

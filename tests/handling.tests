@@ -128,11 +128,15 @@ test "a box is within its uncertainty if the last one was lifted off gently" {
   expect_covered(deck.change_load(18_000, at_once, 100), 18_000, 125)
 }
 
+// A window's scatter and drift come to under 13 times its limit. The rest is for a splash and the
+// box's first touch, which the zero may not have followed.
+fn most_uncertainty(steady_grams: Int) -> Int { 14 * steady_grams + 50 }
+
 test "a box counts if it's lowered onto a platform that's empty, but splashed or loosely judged" {
-  (splash, steady_grams, most_grams) = each((49, 10, 100), (0, 100, 500))
+  (splash, steady_grams) = each((49, 10), (0, 100))
   var deck = ready_deck(Limits { steady_grams })
   expect deck.change_load(splash, at_once, 100) == [] and deck.weigher.is_ready
-  expect_covered(deck.lower(2500, 2.0), 2500, most_grams)
+  expect_covered(deck.lower(2500, 2.0), 2500, most_uncertainty(steady_grams))
 }
 
 test "so does any box, lowered at any pace onto any platform that's shown as ready" (seed: Int) {
@@ -141,5 +145,9 @@ test "so does any box, lowered at any pace onto any platform that's shown as rea
   var deck = ready_deck(Limits { ..exact, steady_grams }, 0.4 * rng.float())
   expect deck.change_load(rng.between(-49, 49), at_once, 200) == [] and deck.weigher.is_ready
   grams = rng.between(2500, 50_000)
-  expect_covered(deck.lower(grams, 0.01 + 1.99 * rng.float()), grams, 60 + 5 * steady_grams)
+  expect_covered(
+    deck.lower(grams, 0.01 + 1.99 * rng.float()),
+    grams,
+    most_uncertainty(steady_grams),
+  )
 }

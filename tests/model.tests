@@ -147,14 +147,16 @@ fn Model.judge(edit self, mass: Int) -> Status {
   if @was_empty and net >= @limits.min_box_grams * 1000 {
     grams = (net + 500) / 1000
     @boxes.push(CatchBox { species: "COD", grams, uncertainty_grams: @uncertainty_grams(net) })
+    @was_empty = false
   }
 
-  @was_empty = @is_empty_at(mass)
-  if not @was_empty {
+  if not @window().any(each => @is_empty_at(each)) { @was_empty = false }
+  if @is_empty_at(mass) { @was_empty = true }
+  if @was_empty { @last_empty = mass }
+  if not @is_empty_at(mass) {
     return if mass < @zero { :underweight } else { :occupied }
   }
 
-  @last_empty = mass
   if @frames_since_zero >= @limits.window_size and @window().all(each => @is_empty_at(each)) {
     @set_zero(min(mass, min(@zero + @possible_water(), @highest_zero())))
   }
