@@ -151,3 +151,11 @@ test "so does any box, lowered at any pace onto any platform that's shown as rea
     most_uncertainty(steady_grams),
   )
 }
+
+test "a splash stays in the uncertainty when a box's landing begins with a dip" {
+  var deck = ready_deck(Limits { ..exact, steady_grams: 15 })
+  expect deck.change_load(44, at_once, 200) == []
+
+  // The cubic undershoots just before so sharp a rise, by too little to unsettle the window.
+  expect_covered(deck.lower(42_538, 0.0705), 42_538, most_uncertainty(15))
+}
