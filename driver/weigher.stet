@@ -172,6 +172,9 @@ pub fn Weigher.push(edit self, frame: Frame) -> Weighing? {
   claim @zero.last_empty
     == if @has_settled() and @is_ready { @window.mean() } else { old @zero.last_empty }
 
+  // Nothing that's seen makes the zero more certain, until it's set again.
+  claim if @zero.age > 0 { @zero.uncertainty() >= (old @zero).uncertainty() }
+
   claim never panics
   claim never allocates
   claim terminates
