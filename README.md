@@ -63,7 +63,7 @@ If a converter or its cell gives out before the ends of the 24-bit range, set it
 A box's uncertainty is a cautious allowance, and not a standard error. It's the sum of:
 - the scatter under the box, and how far its weight would drift in 2 s more, in case it's still being let down
 - the same at the zero, in case the last box was still being lifted
-- any water that the zero had yet to follow, or that may have come since
+- the most water that the zero was seen to lag by since it was set, and any more that may have come
 - 500 ppm for the calibration, and half a gram for the rounding
 
 **It leaves out** what one short window can't show:

@@ -139,13 +139,13 @@ pub fn run_without_button(edit scale: Scale, steps: [Step]) {
 }
 
 // Water can't put a box out by more than its uncertainty, however far the zero has lagged behind.
-// That's for any amount that could have come since the platform was last seen empty.
-pub fn weigh_with_water(edit scale: Scale, frame: Frame, water: Size) -> CatchBox? {
+// That's for any lag that was seen since the zero was set, and any water that could have come too.
+pub fn weigh_with_water(edit scale: Scale, frame: Frame, lag: Int, water: Size) -> CatchBox? {
   claim if result is some(box) {
     weigher = scale.weigher
-    truth = weigher.window.mean() - weigher.zero.last_empty - water
+    truth = weigher.window.mean() - weigher.zero.level - lag - water
     most = min(weigher.water_in(weigher.zero.age), weigher.zero.limits.max_water_grams * 1000)
-    if water <= most {
+    if lag.abs() <= weigher.zero.unfollowed and water <= most {
       (box.grams * 1000 - truth).abs() <= box.uncertainty_grams * 1000
     }
   }

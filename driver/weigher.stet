@@ -79,10 +79,9 @@ pub spec fn Weigher.unrest(self) -> Int {
 
 // Whether `grams` is the sum of the terms that README.md lists, rounded up.
 pub spec fn Weigher.is_uncertainty(self, grams: Int) -> Bool {
-  unfollowed = (@zero.last_empty - @zero.level).abs()
   unseen = min(@water_in(@zero.age), @zero.limits.max_water_grams * 1000)
   calibration = ((@window.mean() - @zero.level) * @zero.limits.calibration_ppm).ceil_div(1_000_000)
-  total = @unrest() + @zero.unrest + unfollowed + unseen + calibration + 500
+  total = @unrest() + @zero.unrest + @zero.unfollowed + unseen + calibration + 500
   total <= grams * 1000 < total + 1000
 }
 
@@ -169,8 +168,11 @@ pub fn Weigher.push(edit self, frame: Frame) -> Weighing? {
     @zero.level == old_zero and @zero.age == age and @zero.unrest == old @zero.unrest
   }
 
-  claim @zero.last_empty
-    == if @has_settled() and @is_ready { @window.mean() } else { old @zero.last_empty }
+  // Since it was set, each window of the empty platform counts toward how far it may lag.
+  claim @zero.unfollowed == max(
+    if @zero.age == 0 { 0 } else { old @zero.unfollowed },
+    if @has_settled() and @is_ready { (@window.mean() - @zero.level).abs() } else { 0 },
+  )
 
   // Nothing that's seen makes the zero more certain, until it's set again.
   claim if @zero.age > 0 { @zero.uncertainty() >= (old @zero).uncertainty() }
@@ -209,7 +211,7 @@ pub fn Weigher.zero_by_hand(edit self) fails ZeroError {
   claim @water_milligrams() == if succeeds { extra } else { (old self).water_milligrams() }
   claim @is_ready == old @is_ready
   claim if succeeds {
-    @zero.age == 0 and @zero.unrest == @unrest() and @zero.last_empty == @zero.level
+    @zero.age == 0 and @zero.unrest == @unrest() and @zero.unfollowed == 0
   } else {
     identical(self, old self)
   }

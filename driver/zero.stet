@@ -31,8 +31,9 @@ pub type Zero {
   pub readonly age: Age = 0,
   // How far from rest the window that it was set from may have been.
   pub readonly unrest: Allowance = 0,
-  // What the empty platform last weighed. The level may not have been allowed to follow.
-  pub readonly last_empty: Milligrams,
+  // The farthest that the empty platform has been from the level since then. The latest window
+  // wouldn't do, since that's the one that a box disturbs as it lands.
+  pub readonly unfollowed: Allowance = 0,
 }
   // The zero can't wander, however it's led.
   claim -@limits.empty_grams * 1000 <= @level - @dry_grams * 1000 <= @limits.max_water_grams * 1000
@@ -45,8 +46,7 @@ pub fn Zero.new(calibration: Calibration, limits: Limits) -> Zero {
   }
 
   dry_grams = calibration.platform_grams
-  level = dry_grams * 1000
-  Zero { limits, dry_grams, level, period_us: calibration.period_us, last_empty: level }
+  Zero { limits, dry_grams, level: dry_grams * 1000, period_us: calibration.period_us }
 }
 
 // What's on the platform, if the fish cell has settled at `mass`.
@@ -72,19 +72,21 @@ pub spec fn Zero.is_older_by(self, before: Zero, frames: Int) -> Bool {
 // in each window's length. It rises only as fast as water could, but falls at once, since a lower
 // zero can't hide a load.
 pub fn Zero.track(edit self, window: Window) {
-  @last_empty = window.mean()
+  mass = window.mean()
+  @unfollowed = max(@unfollowed, (mass - @level).abs())
   if @age < window.size { return }
 
   // The mean isn't enough, since a window can still be steady as a load or a lift begins.
   if window.samples().any(sample => @load_at(sample) is not :nothing) { return }
   proof sum_bounds(
     window.samples(),
-    mass => mass,
+    sample => sample,
     @lowest_level(),
     @level + @limits.empty_grams * 1000,
   )
-  prove @load_at(@last_empty) is :nothing
-  @level = min(@last_empty, min(@level + @possible_water(), @highest_level()))
+  prove @load_at(mass) is :nothing
+  @level = min(mass, min(@level + @possible_water(), @highest_level()))
+  @unfollowed = mass - @level
   @unrest = @unrest_of(window)
   @age = 0
 }
@@ -94,7 +96,7 @@ pub fn Zero.set(edit self, window: Window) fails ZeroError {
   mass = window.mean()
   if not (@lowest_level() <= mass <= @highest_level()) { fail :out_of_range }
   @level = mass
-  @last_empty = mass
+  @unfollowed = 0
   @unrest = @unrest_of(window)
   @age = 0
 }
@@ -109,7 +111,7 @@ pub fn Zero.unrest_of(self, window: Window) -> Allowance {
 }
 
 // How far the level may be from what the platform would weigh if it were emptied, in milligrams.
-pub fn Zero.uncertainty(self) -> Int { @unrest + (@last_empty - @level).abs() + @possible_water() }
+pub fn Zero.uncertainty(self) -> Int { @unrest + @unfollowed + @possible_water() }
 
 fn Zero.lowest_level(self) -> Int { (@dry_grams - @limits.empty_grams) * 1000 }
 

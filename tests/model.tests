@@ -16,14 +16,14 @@ type Model {
   zero: Int,
   frames_since_zero: Int = 0,
   masses_at_zero: List<Int> = [],
-  last_empty: Int,
+  empties_since_zero: List<Int> = [],
   was_empty: Bool = false,
   boxes: List<CatchBox> = [],
 }
 
 fn Model.new(setup: Setup) -> Model {
   dry = setup.calibration.platform_grams * 1000
-  Model { calibration: setup.calibration, limits: setup.limits, zero: dry, last_empty: dry }
+  Model { calibration: setup.calibration, limits: setup.limits, zero: dry }
 }
 
 fn Model.dry(self) -> Int { @calibration.platform_grams * 1000 }
@@ -77,7 +77,7 @@ fn Model.uncertainty_grams(self, net: Int) -> Int {
   terms = [
     scatter_of(@window()) + @drift_of(@window()),
     scatter_of(@masses_at_zero) + @drift_of(@masses_at_zero),
-    (@last_empty - @zero).abs(),
+    @empties_since_zero.map(mass => (mass - @zero).abs()).max() else 0,
     @possible_water(),
     (net * @limits.calibration_ppm).ceil_div(1_000_000),
     500,
@@ -90,10 +90,11 @@ fn Model.forget(edit self) {
   @masses.clear()
 }
 
-fn Model.set_zero(edit self, zero: Int) {
+fn Model.set_zero(edit self, zero: Int, mass: Int) {
   @zero = zero
   @frames_since_zero = 0
   @masses_at_zero = @window()
+  @empties_since_zero = [mass]
 }
 
 // The force on a cell at the moment that the slower converter reported one frame ago. It's read off
@@ -152,13 +153,13 @@ fn Model.judge(edit self, mass: Int) -> Status {
 
   if not @window().any(each => @is_empty_at(each)) { @was_empty = false }
   if @is_empty_at(mass) { @was_empty = true }
-  if @was_empty { @last_empty = mass }
+  if @was_empty { @empties_since_zero.push(mass) }
   if not @is_empty_at(mass) {
     return if mass < @zero { :underweight } else { :occupied }
   }
 
   if @frames_since_zero >= @limits.window_size and @window().all(each => @is_empty_at(each)) {
-    @set_zero(min(mass, min(@zero + @possible_water(), @highest_zero())))
+    @set_zero(min(mass, min(@zero + @possible_water(), @highest_zero())), mass)
   }
 
   :empty
@@ -167,8 +168,7 @@ fn Model.judge(edit self, mass: Int) -> Status {
 fn Model.zero_by_hand(edit self) -> Bool {
   mass = @settled_mass() else return false
   if not (@lowest_zero() <= mass <= @highest_zero()) { return false }
-  @set_zero(mass)
-  @last_empty = mass
+  @set_zero(mass, mass)
   true
 }
 
