@@ -159,3 +159,8 @@ test "a splash stays in the uncertainty when a box's landing begins with a dip" 
   // The cubic undershoots just before so sharp a rise, by too little to unsettle the window.
   expect_covered(deck.lower(42_538, 0.0705), 42_538, most_uncertainty(15))
 }
+
+test "a box that's just heavy enough counts, though it first looks settled when it's too light" {
+  var deck = ready_deck(Limits {})
+  expect_covered(deck.change_load(2040, Easing { seconds: 1.0 }, 3000), 2040, 125)
+}
