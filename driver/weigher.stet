@@ -51,6 +51,12 @@ pub spec fn Weigher.has_settled_box(self) -> Bool {
   @has_settled() and @window.mean() - @zero.level >= @zero.limits.min_box_grams * 1000
 }
 
+// Whether the load would weigh as much as a box after drifting for `easing_us` more.
+pub spec fn Weigher.may_reach_box(self) -> Bool {
+  drift = @window.drift(@zero.limits.easing_us, @sensor.calibration.period_us)
+  @window.mean() + drift - @zero.level >= @zero.limits.min_box_grams * 1000
+}
+
 pub spec fn Weigher.is_nearest_gram(self, grams: Int) -> Bool {
   (grams * 1000 - (@window.mean() - @zero.level)).abs() <= 500
 }
@@ -139,6 +145,9 @@ pub fn Weigher.push(edit self, frame: Frame) -> Weighing? {
   // A ready scale doesn't give up on a box for its first touch, while the window still has a mass
   // from the empty platform.
   claim if old @is_ready and @is_partly_empty(old_zero) { @is_ready or result is not none }
+
+  // Nor does it give up on a load that may yet creep up to a box's weight.
+  claim if old @is_ready and @may_reach_box() { @is_ready or result is not none }
 
   // Wherever the zero has gone, what's heavy enough to be recorded never passes for empty.
   claim if result is not none { @window.mean() >= lightest_box }

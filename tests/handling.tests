@@ -164,3 +164,15 @@ test "a box that's just heavy enough counts, though it first looks settled when 
   var deck = ready_deck(Limits {})
   expect_covered(deck.change_load(2040, Easing { seconds: 1.0 }, 3000), 2040, 125)
 }
+
+// A load that creeps is judged to the gram, but a swing can put a window's mean a few grams out.
+test "near the lightest box, what counts doesn't depend on how it's put down" (seed: Int) {
+  var rng = random.new(seed)
+  hertz = if rng.below(2) == 0 { 0.0 } else { 1.0 + 9.0 * rng.float() }
+  easing = Easing { seconds: 0.01 + 1.99 * rng.float(), hertz }
+  margin = rng.between(if hertz == 0.0 { 1 } else { 10 }, 120)
+  heave = 0.4 * rng.float()
+  var heavier = ready_deck(exact, heave), lighter = ready_deck(exact, heave)
+  expect_covered(heavier.change_load(2000 + margin, easing, 3000), 2000 + margin, 127)
+  expect lighter.change_load(2000 - margin, easing, 3000) == [] and not lighter.weigher.is_ready
+}
