@@ -16,8 +16,8 @@
 6. The boat's motion doesn't change a box's weight by more than the uncertainty that comes with it. Nor does letting it down gently, or lifting the last one gently, within `easing_us`.
 
 ## Other rules
-- A load that settles but is too light for a box, such as a stray fish or a splash, stops boxes from counting until it's cleared or zeroed by hand. Otherwise it would be weighed as part of the next box. It has to show in every mass of a window, since until then it could be a box's first touch.
-- Boxes go on full. One that's filled on the platform counts only if it's heavy enough the first time that it settles, and at that weight.
+- A load that settles but is too light for a box, such as a stray fish or a splash, stops boxes from counting until it's cleared or zeroed by hand. Otherwise it would be weighed as part of the next box. It has to show in every mass of a window, since until then it could be a box's first touch. One that's drifting fast enough to reach a box's weight within `easing_us` is waited for.
+- Boxes go on full. One that's filled on the platform counts only if it's heavy enough the first time that it comes to rest, and at that weight.
 - Lifting a box only empties the platform if it stays off long enough to settle.
 - A new scale counts nothing until it has seen its platform empty, so a restart doesn't repeat a box. It starts from the dry weight, so a wet platform may need wiping or zeroing by hand.
 - Saturation, free fall and lost frames restart the window, but don't change whether a box would count.

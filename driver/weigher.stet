@@ -22,7 +22,7 @@ pub type Status =
 
 pub type Weigher {
   pub readonly status: Status = :moving,
-  // Whether a box would count, which is when the platform was empty the last time that it settled.
+  // Whether a box would count, which is from when the platform settles empty until a load settles.
   // It starts false, so that a restart doesn't count a box that's still on the platform.
   pub readonly is_ready: Bool = false,
   internal readonly sensor: Sensor,
@@ -132,8 +132,8 @@ pub fn Weigher.push(edit self, frame: Frame) -> Weighing? {
   claim if result is some(box) { @is_uncertainty(box.uncertainty_grams) }
   claim if not @has_settled() { @is_ready == old @is_ready }
   claim if @has_settled() {
-    @is_ready
-      == (@status is :empty or (old @is_ready and result is none and @is_partly_empty(old_zero)))
+    may_be_landing = @is_partly_empty(old_zero) or @may_reach_box()
+    @is_ready == (@status is :empty or (old @is_ready and result is none and may_be_landing))
   }
 
   claim (@status is :empty)
@@ -180,7 +180,11 @@ pub fn Weigher.push(edit self, frame: Frame) -> Weighing? {
   // Since it was set, each window of the empty platform counts toward how far it may lag.
   claim @zero.unfollowed == max(
     if @zero.age == 0 { 0 } else { old @zero.unfollowed },
-    if @has_settled() and @is_ready { (@window.mean() - @zero.level).abs() } else { 0 },
+    if @has_settled() and @is_ready and (@status is :empty or @is_partly_empty(old_zero)) {
+      (@window.mean() - @zero.level).abs()
+    } else {
+      0
+    },
   )
 
   // Nothing that's seen makes the zero more certain, until it's set again.
@@ -246,16 +250,18 @@ fn Weigher.settle(edit self) -> Weighing? {
   load = @zero.load_at(mass)
   is_new_box = @is_ready and load is :box
 
-  // A box's first touch can tip the mean past empty before it unsettles the window.
-  is_still_empty = @is_ready and not is_new_box and @zero.is_empty_at_times(@window)
-  @is_ready = load is :nothing or is_still_empty
+  // A box on its way down can pass for a stray load. Its first touch can tip the mean past empty
+  // before it unsettles the window, and its last creep can look settled while it's still too light.
+  is_waiting = @is_ready and not is_new_box
+  is_empty = load is :nothing or (is_waiting and @zero.is_empty_at_times(@window))
+  @is_ready = is_empty or (is_waiting and @zero.may_creep_to_box(@window))
   @status = match load {
     :nothing => :empty
     :less_than_a_box | :box => :occupied
     :underweight => :underweight
   }
 
-  if @is_ready { @zero.track(@window) }
+  if is_empty { @zero.track(@window) }
   if not is_new_box { return none }
   net = mass - @zero.level
   Weighing { grams: (net + 500) / 1000, uncertainty_grams: @uncertainty(net).ceil_div(1000) }

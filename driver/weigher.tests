@@ -54,6 +54,15 @@ test "a box isn't recorded on top of a stray fish" {
   expect weigher.hold(25_700) == []
 }
 
+test "nor on top of a load that noise brings within reach of a box's weight" {
+  var weigher = ready_weigher()
+  for _ in 0..50 {
+    expect weigher.hold(2004, 1) == [] and weigher.hold(1994, 1) == []
+  }
+
+  expect not weigher.is_ready and weigher.hold(26_999) == []
+}
+
 test "the lightest box counts, and a gram less doesn't" {
   var lightest = ready_weigher(), lighter = ready_weigher()
   expect lightest.hold(2000) == [2000] and lighter.hold(1999) == []

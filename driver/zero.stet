@@ -61,6 +61,13 @@ pub fn Zero.is_empty_at_times(self, window: Window) -> Bool {
   window.samples().any(sample => @load_at(sample) is :nothing)
 }
 
+// Whether a settled window's load could weigh as much as a box by the time that it comes to rest.
+// The scatter is left out, or noise would keep a load that's just too light in doubt for good.
+pub fn Zero.may_creep_to_box(self, window: Window) -> Bool {
+  window.mean() + window.drift(@limits.easing_us, @period_us) - @level
+    >= @limits.min_box_grams * 1000
+}
+
 pub fn Zero.count_frames(edit self, frames: Size) { @age = @age.saturating_add(frames) }
 
 // Whether this is `before`, with no change but that `frames` have passed.

@@ -151,9 +151,13 @@ fn Model.judge(edit self, mass: Int) -> Status {
     @was_empty = false
   }
 
-  if not @window().any(each => @is_empty_at(each)) { @was_empty = false }
-  if @is_empty_at(mass) { @was_empty = true }
-  if @was_empty { @empties_since_zero.push(mass) }
+  if @is_empty_at(mass) or (@was_empty and @window().any(each => @is_empty_at(each))) {
+    @was_empty = true
+    @empties_since_zero.push(mass)
+  } else if net + @drift_of(@window()) < @limits.min_box_grams * 1000 {
+    @was_empty = false
+  }
+
   if not @is_empty_at(mass) {
     return if mass < @zero { :underweight } else { :occupied }
   }
