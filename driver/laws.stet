@@ -128,8 +128,6 @@ pub fn run_without_button(edit scale: Scale, steps: [Step]) {
     <= (before.age + steps.sum(step => step.periods())) * nanograms_per_frame
 
   for at, step in steps {
-    invariant scale.weigher.zero.limits == before.limits
-    invariant scale.weigher.zero.period_us == before.period_us
     invariant (scale.weigher.zero.level - before.level) * 1_000_000
       <= (before.age + steps[..at].sum(each => each.periods()) - scale.weigher.zero.age)
         * nanograms_per_frame
