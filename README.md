@@ -52,13 +52,13 @@ calibration = Calibration {
 }
 ```
 
-If a converter or its cell gives out before the ends of the 24-bit range, set its Channel's `low_rail` and `high_rail`. The thresholds below are the defaults of `Limits` (driver/limits.stet).
+**If a converter has fewer than 24 bits,** or it or its cell gives out before the ends of that range, set its Channel's `low_rail` and `high_rail`. Otherwise its saturation isn't noticed. The thresholds below are the defaults of `Limits` (driver/limits.stet).
 
 ## How it works
 1. **Align.** The quicker converter's stream is held back by the difference in the delays, with a cubic for the fraction of a frame.
 2. **Divide.** Both cells feel the same acceleration, so their ratio gives the mass on the platform.
 3. **Settle.** The platform has settled when the last 80 masses have a standard deviation of at most 10 g.
-4. **Judge.** If it settles no more than 50 g above its zero, it's empty, and the zero follows the water. If it was empty, and next settles at least 2 kg above its zero, that's a box.
+4. **Judge.** If it settles no more than 50 g above its zero, it's empty, and the zero follows the water. If it was empty, and next settles at least 2 kg above its zero, that's a box. A lighter load stops boxes from counting, unless it may be a box that's still landing.
 
 A box's uncertainty is a cautious allowance, and not a standard error. It's the sum of:
 - the scatter under the box, and how far its weight would drift in 2 s more, in case it's still being let down
@@ -78,11 +78,11 @@ It's all integer arithmetic. bench/main.stet runs a simulated day of 10,800 boxe
 ## What's proved
 These hold for any readings, and any setup that the scale accepts. The rules about whole runs of calls are in driver/laws.stet.
 - **Once only.** Once a box is recorded, no other is until the platform has settled empty, whatever else is called. Wherever the zero has drifted to, a mass that's heavy enough to be recorded never passes for empty.
-- **No box is missed.** A box that settles on a platform that was empty is recorded, once, under the selected species. The platform has settled exactly when a window's length of frames in a row have had a mass, and their exact variance is within the limit.
+- **A box that settles while the scale is ready is recorded,** once, under the selected species. The scale is ready from when the platform settles empty until it settles under a load or a lift. If that isn't a box, it stays ready while any mass in the window is an empty platform's, or the drift would bring the load up to a box's weight. The platform has settled exactly when a window's length of frames in a row have had a mass, and their exact variance is within the limit.
 - **Saturation.** Nothing is recorded at a frame where either cell is saturated, or until a window's length of frames has followed it. No saturated reading goes into a weight or a zero, and nor does one from before a saturation or a gap get into a later window.
 - **The weight** is the mean of the latest frames' masses less the zero, to the nearest gram. Each mass is the one that driver/ideal.stet defines. That definition's interpolation follows any cubic, to within its rounding, and an acceleration that's the same in both aligned readings divides out exactly.
 - **The zero** moves by itself only when the platform has settled and no mass in the window is more than `empty_grams` above the zero. It then follows the platform, but rises by no more than the water that could have come since it was last set, so from any one setting to any later one it rises no faster than `water_milligrams_per_second`. By itself or by hand, it never rises more than `max_water_grams` above the dry platform.
-- **The uncertainty** is the sum of the terms above, rounded up. It covers any water that the zero has yet to follow, and any more that has come within the limits, even during a gap. The size of the drift is only tested.
+- **The uncertainty** is the sum of the terms above, rounded up. It covers any water that the zero was seen to lag by, and any more that has come within the limits, even during a gap. The size of the drift is only tested.
 - **Totals.** Each species' total is exactly the sum of its boxes.
 - **A setup** is refused exactly when its delays, its span or its lightest box are outside the bounds that a `SetupError` states.
 - `Weigher.push` always ends, and never panics. The compiler checks that it doesn't allocate. A logbook panics only if a total reaches 2^63 grams.
@@ -92,6 +92,7 @@ The proofs stop at the readings. They take the calibration and your calls of `no
 ## What's only tested
 - That a real motion cancels, which takes holding back the right stream by the right time. This is tried on sine waves and on the simulated boat.
 - That the uncertainty covers the whole error. This is tried on the simulated boat, and on boxes that creep or swing to rest (tests/handling.tests).
+- That a box is never taken for a stray load as it lands. This is tried on boxes that are lowered smoothly in up to 2 s, or that creep or swing to rest.
 - The drift, the default limits and rails, and when a frame is `:unreadable` and not `:moving`.
 
 The whole driver is also compared, after every frame, with a plain version that works out its own uncertainties (tests/model.tests). That uses random calibrations and limits, with either cell the quicker. The simulator is the only sea that it has been to.
