@@ -26,6 +26,7 @@ pub type CatchBox = logbook.CatchBox
 
 // The ranges of the numbers that are passed in and out.
 pub type Counts = units.Counts
+pub type FrozenFrames = limits.FrozenFrames
 pub type Grams = units.Grams
 pub type Microseconds = units.Microseconds
 pub type Period = hardware.Period

@@ -151,6 +151,32 @@ test "so is spray that lands while the platform is out of sight for any reasons"
   expect (box.grams - 25_000).abs() <= box.uncertainty_grams <= seconds + 60
 }
 
+// Either converter sticks at its last reading, for a moment or for many seconds. That's at any time
+// from before a box lands until after it's weighed.
+test "whenever a converter sticks, a box is recorded once and within its uncertainty" (seed: Int) {
+  var rng = random.new(seed), boat = Simulator.new(Sea.all[rng.below(Sea.all.size)], seed)
+  var scale = ready_scale(edit boat), stuck = boat.next_frame()
+  _ = scale.push(stuck)
+  grams = rng.between(2100, 60_000)
+  is_fish = rng.below(2) == 0
+  start = rng.below(4 * frame_rate)
+  end = start + rng.between(1, if rng.below(2) == 0 { frame_rate } else { 20 * frame_rate })
+  for at in 0..end + 4 * frame_rate {
+    if at == frame_rate { boat.set_load(grams) }
+    var frame = boat.next_frame()
+    if at < start { stuck = frame }
+    if start <= at < end {
+      if is_fish { frame.fish = stuck.fish } else { frame.reference = stuck.reference }
+    }
+
+    _ = scale.push(frame)
+    expect scale.weigher.is_ready == scale.logbook.boxes.is_empty()
+  }
+
+  [box] = scale.logbook.boxes else panic("there should be one box")
+  expect (box.grams - grams).abs() <= box.uncertainty_grams
+}
+
 test "the uncertainty covers a delay that's half a millisecond out" {
   var told = calibration()
   told.reference.delay_us += each(-500, 500)

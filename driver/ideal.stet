@@ -3,6 +3,15 @@
 
 import ./hardware { Calibration, Frame }
 
+// Whether either converter's last `count` readings, up to and with frame `at`, are all equal.
+pub spec fn is_frozen_at(frames: [Frame], at: Int, count: Int) -> Bool {
+  first = at + 1 - count
+  if not (0 <= first <= at < frames.size) { return false }
+  is_fish_frozen = every other in first..at { frames[other].fish == frames[at].fish }
+  is_reference_frozen = every other in first..at { frames[other].reference == frames[at].reference }
+  is_fish_frozen or is_reference_frozen
+}
+
 // How far the quicker converter is ahead of the slower, in 65,536ths of a frame.
 pub spec fn lead(calibration: Calibration) -> Int {
   (calibration.reference.delay_us - calibration.fish.delay_us).abs() * 65_536

@@ -3,6 +3,9 @@
 import ./units { Grams, Microseconds }
 import ./window { WindowSize }
 
+// One reading is always equal to itself, so 1 would make every frame frozen.
+pub type FrozenFrames = Int where it == 0 or it >= 2
+
 // The defaults suit boxes of 2 to 60 kg, and about 100 frames a second.
 pub data Limits {
   // The platform has settled when this many masses in a row have a standard deviation of at most
@@ -21,4 +24,7 @@ pub data Limits {
   // The gentlest that a box is taken to be let down or lifted. What's left to come falls by a
   // factor of e in this time or less.
   easing_us: Microseconds = 2_000_000,
+  // A converter is frozen when this many of its readings in a row are exactly equal. Keep it to at
+  // most half of `window_size`. 0 turns the check off, for a very quiet converter.
+  frozen_frames: FrozenFrames = 40,
 }

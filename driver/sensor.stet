@@ -19,6 +19,8 @@ pub type Sensor {
   // The mass that raises the fish cell's reading as far as the known mass raises the reference's.
   span: Span,
   aligner: Aligner,
+  // Every frame that it has been given, whatever came between them.
+  pub readonly pushed: ProofOnly<List<Frame>> = proof_only([]),
 }
   claim @span == ideal.span(@calibration) and @aligner.calibration == @calibration
   claim every frame in @frames() { not @calibration.is_saturated(frame) }
@@ -41,13 +43,14 @@ pub fn Sensor.new(calibration: Calibration) -> Sensor {
 
 pub fn Sensor.push(edit self, frame: Frame) -> Sample {
   claim (result is :saturated) == @calibration.is_saturated(frame)
-  claim @calibration == old @calibration
+  claim @calibration == old @calibration and @pushed == old @pushed + [frame]
   claim @frames() == if result is :saturated { [] } else { (old self).frames() + [frame] }
   claim (result is :mass(_)) == @has_mass()
   claim if result is :mass(mass) {
     mass == ideal.mass_at(@calibration, @frames(), @frames().size - 1)
   }
 
+  @pushed = proof_only(@pushed + [frame])
   if @calibration.is_saturated(frame) {
     @restart()
     return :saturated

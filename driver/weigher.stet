@@ -47,6 +47,11 @@ pub type Weigher {
 
 pub spec fn Weigher.has_settled(self) -> Bool { @window.is_steady(@zero.limits.steady_grams) }
 
+// Whether either converter was frozen at the latest frame.
+pub spec fn Weigher.is_frozen(self) -> Bool {
+  ideal.is_frozen_at(@sensor.pushed, @sensor.pushed.size - 1, @zero.limits.frozen_frames)
+}
+
 pub spec fn Weigher.has_settled_box(self) -> Bool {
   @has_settled() and @window.mean() - @zero.level >= @zero.limits.min_box_grams * 1000
 }
@@ -156,6 +161,15 @@ pub fn Weigher.push(edit self, frame: Frame) -> Weighing? {
   claim if @sensor.calibration.is_saturated(frame) { result is none and @window.fresh == 0 }
   claim @sensor.frames()
     == if @sensor.calibration.is_saturated(frame) { [] } else { old @sensor.frames() + [frame] }
+
+  // A frozen frame records nothing and empties the window. All else that it does is let time pass.
+  claim @sensor.pushed == old @sensor.pushed + [frame]
+  claim if @is_frozen() {
+    result is none
+      and @window.fresh == 0
+      and @is_ready == old @is_ready
+      and @zero.is_older_by(old @zero, 1)
+  }
 
   // Every frame that has a mass brings the window closer to being full, and any other empties it.
   claim @window.fresh

@@ -124,6 +124,7 @@ test "the default limits are the ones that README.md and NOTES.md give" {
     water_milligrams_per_second: 1000,
     calibration_ppm: 500,
     easing_us: 2_000_000,
+    frozen_frames: 40,
   }
 }
 
