@@ -4,7 +4,6 @@
 - **What is a load, and what is water?** A scale can't tell them apart, except by size and speed. Here a load is anything more than 50 g above the current zero. Less than that counts as water, which is zeroed at up to 1 g a second and 1 kg in all. Each figure can be set.
 - **Is the box's own weight part of the catch?** The spec has no tare, so a box's weight is all that was put on the platform, with its plastic and its ice.
 - **Who says what species is in a box?** The caller does. A box goes under the species that's selected when it settles.
-- **What if a cell or a converter fails without saturating?** The spec only speaks of saturation. A reference that freezes at a plausible reading isn't noticed, and a box could then settle at the crest of a wave with a wrong weight. In a slow swell of 2% of gravity, a 25 kg box was 591 g light, give or take 99. The other choice is to refuse a reading that doesn't change for a window's length, which would also refuse a very quiet converter.
 - **Should every setup have to give its rails?** They default to the ends of the 24-bit range, so a narrower converter that's set up without them saturates unnoticed. With 23 bits, a 50 kg box was recorded as 36,943 g, give or take 21. The other choice is to have no default.
 - **May a box follow straight on from a wipe or a splash?** If the platform doesn't settle in between, the scale stays ready and keeps its old zero. A box was 799 g light after a wipe, give or take 18, and 400 g heavy after a splash. The other choice is to stop being ready once the platform has been unsettled for a few seconds, which would miss boxes that are slow to settle.
 - **Should the scale carry on after a long stay in spray?** A box that stays 2 minutes at 0.5 g a second leaves 60 g of water, which is a load. No later box counts until someone wipes or zeroes the platform, and only `is_ready` and `status` show it. So too after a long gap or saturation. The other choice is to take as water all that could have come in the time, which could zero a stray fish away.
@@ -20,6 +19,8 @@
 4. Each species' total is exactly the sum of its boxes, in grams.
 5. A box that settles on a platform that was empty is recorded, even if it's lowered smoothly or creeps to rest within `easing_us`.
 6. The boat's motion doesn't change a box's weight by more than the uncertainty that comes with it. Nor does letting it down gently, or lifting the last one gently, within `easing_us`.
+7. Nothing is recorded while either converter is frozen, or until a window's length of frames has followed, and no frozen reading gets into a later window.
+8. A freeze never makes a recorded box count again, and never stops a ready scale from being ready.
 
 ## Other rules
 - A load that settles but is too light for a box, such as a stray fish or a splash, stops boxes from counting until it's cleared or zeroed by hand. Otherwise it would be weighed as part of the next box. It has to show in every mass of a window, since until then it could be a box's first touch. One that's drifting fast enough to reach a box's weight within `easing_us` is waited for.
@@ -27,11 +28,13 @@
 - A load that's within its uncertainty of `min_box_grams` may or may not count as a box.
 - Lifting a box only empties the platform if it stays off long enough to settle.
 - A new scale counts nothing until it has seen its platform empty, so a restart doesn't repeat a box. It starts from the dry weight, so a wet platform may need wiping or zeroing by hand.
-- Saturation, free fall and lost frames restart the window, but don't change whether a box would count.
+- Saturation, a freeze, free fall and lost frames restart the window, but don't change whether a box would count.
+- Each converter's equal readings are counted alone, over every frame that's pushed. A gap, or anything that the other converter does, doesn't restart the count, and lost frames don't add to it.
+- A frame that's both frozen and saturated is `:saturated`.
 - Below a quarter of usual gravity, or above ten tonnes, a frame is `:unreadable`.
 - A platform that settles more than 50 g under its dry weight is `:underweight`. It isn't zeroed, and once every mass of a window shows that, it has to settle empty before a box counts.
 - The zero falls at once when water is wiped off. It's updated at most once in each window's length, and rises by whole milligrams, so it doesn't rise at all if the water limit allows less than one in that time.
-- Time under a box or in a gap counts toward the water that may have come. So a scrap of up to 50 g that's left by a box which stayed a minute is zeroed at once.
+- Time under a box, in a gap, saturated or frozen counts toward the water that may have come. So a scrap of up to 50 g that's left by a box which stayed a minute is zeroed at once.
 - Zeroing by hand needs a settled platform, from 50 g under its dry weight to 1 kg over it.
 - Species are compared exactly, so "cod" and "COD" have separate totals.
 - A setup is refused if the lightest box could pass for a wet platform, the delays differ by 253 periods or more, or the reference reads like less than 1 g or more than 10 t on the fish cell.

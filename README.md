@@ -30,7 +30,7 @@ demo/main.stet weighs a whole haul, with spray and a slam. Build it with `stet b
 | `scale.species = "HAD"` | Sets what the next box is recorded as. |
 | `scale.logbook` | Has the `boxes`, the `totals` and `total(species)`. |
 | `scale.weigher.is_ready` | Says whether a box would count. **Show this to the crew,** since a box that's put on too soon isn't recorded. |
-| `scale.weigher.status` | Is `:moving`, `:empty`, `:occupied`, `:underweight`, `:saturated` or `:unreadable`. |
+| `scale.weigher.status` | Is `:moving`, `:empty`, `:occupied`, `:underweight`, `:saturated`, `:frozen` or `:unreadable`. |
 | `scale.weigher.water_milligrams()` | Says how much water has been zeroed away. |
 | `scale.zero_by_hand()` | Zeroes a splash that came too suddenly to be tracked. |
 | `scale.note_gap(lost_frames)` | Tells the driver that frames were lost. If you don't know how many, give the most that it could have been. |
@@ -52,7 +52,11 @@ calibration = Calibration {
 }
 ```
 
-**If a converter has fewer than 24 bits,** or it or its cell gives out before the ends of that range, set its Channel's `low_rail` and `high_rail`. Otherwise its saturation isn't noticed. The thresholds below are the defaults of `Limits` (driver/limits.stet).
+**If a converter has fewer than 24 bits,** or it or its cell gives out before the ends of that range, set its Channel's `low_rail` and `high_rail`. Otherwise its saturation isn't noticed.
+
+**A converter is frozen** when its last 40 readings are all exactly equal. The scale then shows `:frozen`, and waits as it does while a cell is saturated. `frozen_frames` sets that number, which can't be 1, and 0 turns the check off for a very quiet converter. A shorter freeze isn't noticed, so `frozen_frames` should be at most half the window. A converter that fails but still flickers isn't noticed either.
+
+That 40 and the thresholds below are the defaults of `Limits` (driver/limits.stet).
 
 ## How it works
 1. **Align.** The quicker converter's stream is held back by the difference in the delays, with a cubic for the fraction of a frame.
@@ -71,7 +75,7 @@ A box's uncertainty is a cautious allowance, and not a standard error. It's the 
 - A load that swings less often than once a second, or that a hand or a rope holds still for a window's length.
 - A splash, or water that's wiped off, between the last empty platform and the box. So too for water that comes faster than its limit.
 - A wrong offset or delay, which lets some of the swell through, and any other error in the calibration beyond `calibration_ppm`.
-- A converter that has failed, that's too coarse for its noise to show as scatter, or that lets through vibration near its frame rate.
+- A converter that has failed without being seen as frozen, that's too coarse for its noise to show as scatter, or that lets through vibration near its frame rate.
 
 It's all integer arithmetic. bench/main.stet runs a simulated day of 10,800 boxes in each sea. A frame took 20 to 30 ns on one x86-64 core. In the gale no box was more than 4 g out, and boxes averaged 1 g heavy, from the spray that lands while they settle.
 

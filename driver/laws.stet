@@ -31,9 +31,13 @@ pub fn take_step(edit scale: Scale, step: Step) {
   spec frames = old scale.weigher.sensor.frames()
   spec calibration = old scale.weigher.sensor.calibration
 
-  // The sensor's frames are just those that were pushed since the last saturation or gap.
+  // The sensor's frames are just those that were pushed since the last saturation, freeze or gap.
   claim scale.weigher.sensor.frames() == match step {
-    :push(frame) => if calibration.is_saturated(frame) { [] } else { frames + [frame] }
+    :push(frame) => if calibration.is_saturated(frame) or scale.weigher.sensor.is_frozen() {
+      []
+    } else {
+      frames + [frame]
+    }
     :gap(_) => []
     :zero_by_hand | :select(_) => frames
   }

@@ -4,11 +4,14 @@
 import ./aligner { Aligner, Pair }
 import ./hardware { Calibration, Frame, SetupError }
 import ./ideal
+import ./limits { FrozenFrames, Limits }
+import ./streak { Streak }
 import ./units { Milligrams, max_milligrams }
 
 pub type Sample =
   | mass(Milligrams)  // All that's on the fish cell, with the platform.
   | saturated
+  | frozen
   | filling     // There aren't yet enough frames to align.
   | unreadable  // The deck is close to free fall, or the mass is absurd.
 
@@ -19,13 +22,23 @@ pub type Sensor {
   // The mass that raises the fish cell's reading as far as the known mass raises the reference's.
   span: Span,
   aligner: Aligner,
+  pub readonly frozen_frames: FrozenFrames,
+  fish_streak: Streak = Streak.new(),
+  reference_streak: Streak = Streak.new(),
   // Every frame that it has been given, whatever came between them.
   pub readonly pushed: ProofOnly<List<Frame>> = proof_only([]),
 }
   claim @span == ideal.span(@calibration) and @aligner.calibration == @calibration
   claim every frame in @frames() { not @calibration.is_saturated(frame) }
+  claim @fish_streak.ends(@pushed.map(frame => frame.fish), @frozen_frames)
+  claim @reference_streak.ends(@pushed.map(frame => frame.reference), @frozen_frames)
 
-// The frames since the last saturation or restart. Masses are made from these alone.
+// Whether either converter was frozen at the latest frame.
+pub spec fn Sensor.is_frozen(self) -> Bool {
+  ideal.is_frozen_at(@pushed, @pushed.size - 1, @frozen_frames)
+}
+
+// The frames since the last saturation, freeze or restart. Masses are made from these alone.
 pub spec fn Sensor.frames(self) -> [Frame] { @aligner.frames }
 
 // Whether the latest frame completed a mass.
@@ -33,34 +46,45 @@ pub spec fn Sensor.has_mass(self) -> Bool {
   ideal.has_mass_at(@calibration, @frames(), @frames().size - 1)
 }
 
-pub fn Sensor.new(calibration: Calibration) -> Sensor {
+pub fn Sensor.new(calibration: Calibration, limits: Limits = Limits {}) -> Sensor {
   claim if succeeds { result.calibration == calibration and result.frames() == [] }
 
   milligrams = calibration.test_grams * 1000 * calibration.reference_rise / calibration.test_rise
   span = Span.of(milligrams) else fail SetupError.span_out_of_range
-  Sensor { calibration, span, aligner: Aligner.new(calibration) }
+  Sensor {
+    calibration,
+    span,
+    aligner: Aligner.new(calibration),
+    frozen_frames: limits.frozen_frames,
+  }
 }
 
 pub fn Sensor.push(edit self, frame: Frame) -> Sample {
   claim (result is :saturated) == @calibration.is_saturated(frame)
-  claim @calibration == old @calibration and @pushed == old @pushed + [frame]
-  claim @frames() == if result is :saturated { [] } else { (old self).frames() + [frame] }
+  claim (result is :frozen) == (@is_frozen() and not @calibration.is_saturated(frame))
+  claim @calibration == old @calibration and @frozen_frames == old @frozen_frames
+  claim @pushed == old @pushed + [frame]
+  claim @frames() == if result is :saturated | :frozen { [] } else { (old self).frames() + [frame] }
   claim (result is :mass(_)) == @has_mass()
   claim if result is :mass(mass) {
     mass == ideal.mass_at(@calibration, @frames(), @frames().size - 1)
   }
 
+  // Both converters are counted at every frame, whatever else is wrong with it.
   @pushed = proof_only(@pushed + [frame])
-  if @calibration.is_saturated(frame) {
+  is_fish_frozen = @fish_streak.push(frame.fish, @frozen_frames)
+  is_reference_frozen = @reference_streak.push(frame.reference, @frozen_frames)
+  is_saturated = @calibration.is_saturated(frame)
+  if is_saturated or is_fish_frozen or is_reference_frozen {
     @restart()
-    return :saturated
+    return if is_saturated { :saturated } else { :frozen }
   }
 
   pair = @aligner.push(frame) else return :filling
   @divide(pair)
 }
 
-// Disowns the frames so far, so that no later mass is made from them.
+// Disowns the frames so far, so that no later mass is made from them. The streaks carry on.
 pub fn Sensor.restart(edit self) { @aligner.restart() }
 
 fn Sensor.divide(self, pair: Pair) -> Sample {

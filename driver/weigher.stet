@@ -18,6 +18,7 @@ pub type Status =
   | occupied     // It has settled under a load.
   | underweight  // It weighs less than when it's dry, so it's lifted, jammed or missing.
   | saturated
+  | frozen      // A converter keeps giving the same reading, and neither cell is saturated.
   | unreadable  // The deck is close to free fall, or the mass is over ten tonnes.
 
 pub type Weigher {
@@ -31,7 +32,9 @@ pub type Weigher {
 }
   claim @window.size == @zero.limits.window_size
   claim @zero.period_us == @sensor.calibration.period_us
-  // Each mass that counts comes from the latest frames, all since the last saturation or gap.
+  claim @sensor.frozen_frames == @zero.limits.frozen_frames
+  // Each mass that counts comes from the latest frames, all since the last saturation, freeze or
+  // gap.
   claim every ago in 0..@window.fresh {
     frames = @sensor.frames()
     at = frames.size - 1 - ago
@@ -46,11 +49,6 @@ pub type Weigher {
   }
 
 pub spec fn Weigher.has_settled(self) -> Bool { @window.is_steady(@zero.limits.steady_grams) }
-
-// Whether either converter was frozen at the latest frame.
-pub spec fn Weigher.is_frozen(self) -> Bool {
-  ideal.is_frozen_at(@sensor.pushed, @sensor.pushed.size - 1, @zero.limits.frozen_frames)
-}
 
 pub spec fn Weigher.has_settled_box(self) -> Bool {
   @has_settled() and @window.mean() - @zero.level >= @zero.limits.min_box_grams * 1000
@@ -114,10 +112,11 @@ pub fn Weigher.new(calibration: Calibration, limits: Limits = Limits {}) -> Weig
       and result.water_milligrams() == 0
       and result.zero.age == 0
       and result.sensor.frames() == []
+      and result.sensor.pushed == []
   }
 
   Weigher {
-    sensor: Sensor.new(calibration),
+    sensor: Sensor.new(calibration, limits),
     window: Window.new(limits.window_size),
     zero: Zero.new(calibration, limits),
   }
@@ -146,6 +145,7 @@ pub fn Weigher.push(edit self, frame: Frame) -> Weighing? {
   claim (@status is :occupied) == (@has_settled() and @window.mean() > old_zero + margin)
   claim (@status is :underweight) == (@has_settled() and @window.mean() < dry - margin)
   claim (@status is :saturated) == @sensor.calibration.is_saturated(frame)
+  claim (@status is :frozen) == (@sensor.is_frozen() and @status is not :saturated)
 
   // A ready scale doesn't give up on a box for its first touch, while the window still has a mass
   // from the empty platform.
@@ -160,11 +160,11 @@ pub fn Weigher.push(edit self, frame: Frame) -> Weighing? {
 
   claim if @sensor.calibration.is_saturated(frame) { result is none and @window.fresh == 0 }
   claim @sensor.frames()
-    == if @sensor.calibration.is_saturated(frame) { [] } else { old @sensor.frames() + [frame] }
+    == if @status is :saturated | :frozen { [] } else { old @sensor.frames() + [frame] }
 
   // A frozen frame records nothing and empties the window. All else that it does is let time pass.
   claim @sensor.pushed == old @sensor.pushed + [frame]
-  claim if @is_frozen() {
+  claim if @sensor.is_frozen() {
     result is none
       and @window.fresh == 0
       and @is_ready == old @is_ready
@@ -218,6 +218,7 @@ pub fn Weigher.push(edit self, frame: Frame) -> Weighing? {
   @status = match sample {
     :mass(_) | :filling => :moving
     :saturated => :saturated
+    :frozen => :frozen
     :unreadable => :unreadable
   }
 

@@ -1,5 +1,8 @@
 import ./samples { bench_calibration, bench_frame }
 
+// The bench's readings have no noise, so they'd pass for frozen.
+const quiet = Limits { frozen_frames: 0 }
+
 // The bench's platform weighs 5 kg.
 fn frame_with(grams: Int) -> Frame { bench_frame(5000 + grams) }
 
@@ -13,7 +16,7 @@ fn Weigher.hold(edit self, grams: Int, frames: Int = 100) -> List<Int> {
   recorded
 }
 
-fn ready_weigher(limits: Limits = Limits {}) -> Weigher {
+fn ready_weigher(limits: Limits = quiet) -> Weigher {
   var weigher = Weigher.new(bench_calibration(), limits)
   expect weigher.hold(0) == [] and weigher.is_ready and weigher.status == :empty
   weigher
@@ -44,7 +47,7 @@ test "a box that's topped up, picked over or briefly lifted isn't recorded again
 }
 
 test "a box that's there when the scale starts isn't recorded" {
-  var weigher = Weigher.new(bench_calibration())
+  var weigher = Weigher.new(bench_calibration(), quiet)
   expect weigher.hold(25_000, 1000) == [] and weigher.status == :occupied
 }
 
@@ -70,7 +73,7 @@ test "the lightest box counts, and a gram less doesn't" {
 
 test "the platform is empty within 50 g of its zero" {
   (grams, status) = each((-51, Status.underweight), (-50, :empty), (50, :empty), (51, :occupied))
-  var weigher = Weigher.new(bench_calibration())
+  var weigher = Weigher.new(bench_calibration(), quiet)
   expect weigher.hold(grams, 85) == [] and weigher.status == status
 }
 
@@ -175,7 +178,7 @@ test "the zero rises no faster than water builds up" {
 
 test "the zero rises at the rate that's set" {
   rate = each(0, 250, 1500)
-  var weigher = ready_weigher(Limits { water_milligrams_per_second: u32(rate) })
+  var weigher = ready_weigher(Limits { ..quiet, water_milligrams_per_second: u32(rate) })
 
   // 19 g is too little to unsettle the window, so the zero is set every 0.8 s, twelve times.
   expect weigher.hold(19, 960) == []
@@ -245,7 +248,7 @@ test "a still box's uncertainty grows with its weight" {
 
 test "the calibration's share of it is as set" {
   (ppm, grams) = each((0, 2), (100, 4), (2000, 42))
-  var weigher = ready_weigher(Limits { calibration_ppm: u16(ppm) })
+  var weigher = ready_weigher(Limits { ..quiet, calibration_ppm: u16(ppm) })
   expect weigher.uncertainty_of(20_000) == grams
 }
 
@@ -255,7 +258,7 @@ test "scatter under the box adds to it" {
 }
 
 test "scatter at the zero adds to it" {
-  var weigher = Weigher.new(bench_calibration())
+  var weigher = Weigher.new(bench_calibration(), quiet)
   for _ in 0..50 {
     expect weigher.hold(6, 1) == [] and weigher.hold(-6, 1) == []
   }

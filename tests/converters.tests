@@ -1,7 +1,7 @@
 // Converters that stop following their cells, on the scale that README.md sets up.
 
 import math { tau }
-import seascale { Calibration, Channel, Frame, Limits, Status, Weigher, Weighing }
+import seascale { Calibration, Channel, Frame, FrozenFrames, Limits, Status, Weigher, Weighing }
 
 const calibration = Calibration {
   period_us: 10_000,
@@ -34,6 +34,10 @@ fn Trial.run_to(edit self, last: Int, frame_at: fn(Int) -> Frame) {
   }
 }
 
+fn Trial.shows(self, status: Status, first: Int, last: Int) -> Bool {
+  @statuses[first..last + 1].all(shown => shown == status)
+}
+
 // Frames 0 to 199 are live and empty.
 fn ready_trial(limits: Limits = Limits {}) -> Trial {
   var trial = Trial { weigher: Weigher.new(calibration, limits) }
@@ -49,7 +53,70 @@ test "a fish converter that sticks as a box lands records nothing" {
   var trial = ready_trial()
   trial.run_to(399, stuck_landing)
   expect trial.boxes == [] and trial.weigher.is_ready
+  expect trial.statuses[238] == :moving and trial.shows(:frozen, 239, 399)
   expect trial.weigher.zero_by_hand() fails :not_settled
+}
+
+test "once it's live again, the box is weighed from a whole new window" {
+  var trial = ready_trial()
+  trial.run_to(399, stuck_landing)
+  trial.run_to(599, at => live(at, 25_000))
+  expect trial.shows(:moving, 400, 484)
+  expect trial.boxes == [(485, Weighing { grams: 25_000, uncertainty_grams: 17 })]
+}
+
+test "a freeze doesn't make a recorded box new" {
+  var trial = ready_trial()
+  trial.run_to(399, at => live(at, 25_000))
+  trial.run_to(499, at => Frame { ..live(at, 25_000), reference: 2_481_760 })
+  trial.run_to(699, at => live(at, 25_000))
+  expect trial.boxes == [(285, Weighing { grams: 25_000, uncertainty_grams: 15 })]
+  expect trial.statuses[438] == :occupied and trial.shows(:frozen, 439, 499)
+  expect trial.shows(:moving, 500, 584) and trial.shows(:occupied, 585, 699)
+}
+
+test "one reading short of a freeze changes nothing" {
+  var trial = ready_trial()
+  trial.run_to(238, at => Frame { ..live(at, 0), reference: 2_481_752 })
+  trial.run_to(299, at => live(at, 0))
+  expect trial.shows(:empty, 200, 299)
+}
+
+test "a gap neither restarts a converter's count nor adds to it" {
+  var trial = ready_trial()
+  trial.run_to(219, stuck_landing)
+  trial.weigher.note_gap(5)
+  trial.run_to(399, stuck_landing)
+  expect trial.statuses.find(:frozen) == 239 and trial.boxes == []
+}
+
+test "nor does the other cell's saturation restart it" {
+  var trial = ready_trial()
+  trial.run_to(219, stuck_landing)
+  trial.run_to(229, at => Frame { ..stuck_landing(at), reference: 8_388_607 })
+  trial.run_to(399, stuck_landing)
+  expect trial.shows(:saturated, 220, 229) and trial.statuses.find(:frozen) == 239
+}
+
+test "with the check off, a stuck reading is taken for a true one" {
+  var trial = ready_trial(Limits { frozen_frames: 0 })
+  trial.run_to(399, stuck_landing)
+  expect trial.boxes == [(285, Weighing { grams: 12_375, uncertainty_grams: 8 })]
+}
+
+test "the check can't be set to one frame, or to less than none" {
+  frames = each(-1, 0, 1, 2, Int.max_value())
+  expect (FrozenFrames.of(frames) is none) == (frames is -1 | 1)
+}
+
+test "a converter that stays at its rail is saturated, and never frozen" {
+  var narrow = calibration
+  narrow.fish.low_rail = -4_194_304
+  narrow.fish.high_rail = 4_194_303
+  var trial = Trial { weigher: Weigher.new(narrow) }
+  trial.run_to(199, at => live(at, 0))
+  trial.run_to(399, at => Frame { ..live(at, 0), fish: 4_194_303 })
+  expect trial.shows(:saturated, 200, 399) and trial.boxes == []
 }
 
 // What `counts` at usual gravity reads as in a slow swell, through a converter with this delay.
@@ -58,7 +125,7 @@ fn in_swell(counts: Int, at: Int, delay_seconds: F64) -> Int {
   (F64(counts) * gravity).round().to_int() else panic("a sine is finite")
 }
 
-test "nor does a reference that sticks in a swell" {
+test "a reference that sticks in a swell records nothing" {
   var trial = Trial { weigher: Weigher.new(calibration) }
   trial.run_to(2999, at => {
     grams = if at >= 300 { 25_000 } else { 0 }
@@ -68,5 +135,5 @@ test "nor does a reference that sticks in a swell" {
     }
   })
 
-  expect trial.boxes == []
+  expect trial.boxes == [] and trial.statuses[328] == :moving and trial.shows(:frozen, 329, 2999)
 }

@@ -35,7 +35,12 @@ type Deck {
 }
 
 fn ready_deck(limits: Limits, heave: F64 = 0.0) -> Deck {
-  var deck = Deck { weigher: Weigher.new(calibration, limits), heave }
+  // These readings have no noise, so in still water they'd pass for frozen.
+  var deck = Deck {
+    weigher: Weigher.new(calibration, Limits { ..limits, frozen_frames: 0 }),
+    heave,
+  }
+
   expect deck.change_load(0, at_once, 300) == [] and deck.weigher.is_ready
   deck
 }

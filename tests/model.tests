@@ -269,7 +269,7 @@ const round_setup = Setup {
     platform_grams: 5000,
   },
   // With a short window, slow frames and little room for water, a few steps reach every limit.
-  limits: Limits { window_size: 4, max_water_grams: 60 },
+  limits: Limits { window_size: 4, max_water_grams: 60, frozen_frames: 0 },
 }
 
 test "the driver agrees with the plain version after every frame" (steps: List<Step>) {
@@ -303,6 +303,7 @@ fn random_setup(edit rng: random.Rng) -> Setup {
     water_milligrams_per_second: u32(one_of(edit rng, [0, 333, 1000, 90_000])),
     calibration_ppm: u16(one_of(edit rng, [0, 77, 500, 65_535])),
     easing_us: one_of(edit rng, [0, 7000, 2_000_000, 10_000_000]),
+    frozen_frames: 0,
   }
 
   Setup { calibration, limits }
