@@ -10,6 +10,7 @@ pub fn start(calibration: Calibration, limits: Limits) -> Scale {
       and result.weigher.zero.limits == limits
       and result.weigher.zero.level == calibration.platform_grams * 1000
       and result.weigher.zero.age == 0
+      and result.weigher.sensor.pushed == []
   }
 
   Scale.new(calibration, "COD", limits)
@@ -41,6 +42,11 @@ pub fn take_step(edit scale: Scale, step: Step) {
     :gap(_) => []
     :zero_by_hand | :select(_) => frames
   }
+
+  // A freeze is judged from every frame that's pushed. No other step adds to those or forgets any.
+  spec pushed = old scale.weigher.sensor.pushed
+
+  claim scale.weigher.sensor.pushed == if step is :push(frame) { pushed + [frame] } else { pushed }
 
   // The zero's age is the time that's left for water to have come in. A rise uses it up.
   spec before = old scale.weigher.zero
@@ -100,19 +106,44 @@ pub fn run_after_saturation(edit scale: Scale, frame: Frame, steps: [Step]) {
   }
 }
 
+// So too at a frozen frame. And all that time, whether a box would count stays as it was.
+pub fn run_after_freeze(edit scale: Scale, frame: Frame, steps: [Step]) {
+  spec pushed = old scale.weigher.sensor.pushed
+  spec limits = old scale.weigher.zero.limits
+  spec was_ready = old scale.weigher.is_ready
+
+  proved require ideal.is_frozen_at(pushed + [frame], pushed.size, limits.frozen_frames)
+  require steps.size < scale.weigher.zero.limits.window_size
+
+  claim scale.logbook.boxes == old scale.logbook.boxes and scale.weigher.is_ready == was_ready
+
+  _ = scale.push(frame)
+  for at, step in steps {
+    invariant scale.weigher.window.fresh <= at and scale.weigher.is_ready == was_ready
+
+    take_step(edit scale, step)
+  }
+}
+
 // Whenever the platform has settled, its mean is that of the masses of the latest frames. Weights
-// and zeros are only taken from such a mean, so no saturated reading gets into either, nor any
-// reading from before a saturation or a gap.
+// and zeros are only taken from such a mean, so no saturated or frozen reading gets into either,
+// nor any reading from before a saturation, a freeze or a gap.
 pub proof fn settles_on_clean_frames(scale: Scale) {
   require scale.weigher.has_settled()
 
   spec calibration = scale.weigher.sensor.calibration
   spec frames = scale.weigher.sensor.frames()
+  spec pushed = scale.weigher.sensor.pushed
   spec size = scale.weigher.zero.limits.window_size
   spec masses =
     range_list(frames.size - size, frames.size).map(at => ideal.mass_at(calibration, frames, at))
 
   claim every frame in frames { not calibration.is_saturated(frame) }
+  claim frames.size <= pushed.size and frames == pushed[pushed.size - frames.size..]
+  claim every at in pushed.size - frames.size..pushed.size {
+    not ideal.is_frozen_at(pushed, at, scale.weigher.zero.limits.frozen_frames)
+  }
+
   claim frames.size >= ideal.warm_up(calibration) + size
   claim scale.weigher.window.mean() == masses.sum() / size
 

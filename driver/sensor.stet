@@ -30,6 +30,11 @@ pub type Sensor {
 }
   claim @span == ideal.span(@calibration) and @aligner.calibration == @calibration
   claim every frame in @frames() { not @calibration.is_saturated(frame) }
+  // The frames that it keeps are the last that were pushed, and no converter was frozen at any.
+  claim @frames().size <= @pushed.size and @frames() == @pushed[@pushed.size - @frames().size..]
+  claim every at in @pushed.size - @frames().size..@pushed.size {
+    not ideal.is_frozen_at(@pushed, at, @frozen_frames)
+  }
   claim @fish_streak.ends(@pushed.map(frame => frame.fish), @frozen_frames)
   claim @reference_streak.ends(@pushed.map(frame => frame.reference), @frozen_frames)
 
@@ -76,7 +81,7 @@ pub fn Sensor.push(edit self, frame: Frame) -> Sample {
   is_reference_frozen = @reference_streak.push(frame.reference, @frozen_frames)
   is_saturated = @calibration.is_saturated(frame)
   if is_saturated or is_fish_frozen or is_reference_frozen {
-    @restart()
+    @aligner.restart()
     return if is_saturated { :saturated } else { :frozen }
   }
 
