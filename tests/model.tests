@@ -10,7 +10,8 @@ data Setup { calibration: Calibration, limits: Limits }
 type Model {
   calibration: Calibration,
   limits: Limits,
-  // Both lists go back to the last thing that spoiled them.
+  pushed: List<Frame> = [],
+  // These two lists go back to the last thing that spoiled them.
   frames: List<Frame> = [],
   masses: List<Int> = [],
   zero: Int,
@@ -122,12 +123,25 @@ fn is_saturated(channel: Channel, reading: Int) -> Bool {
   not (channel.low_rail < reading < channel.high_rail)
 }
 
+fn Model.is_frozen(self) -> Bool {
+  last = @pushed.last_items(@limits.frozen_frames)
+  fish = Set.of(last.map(frame => frame.fish))
+  reference = Set.of(last.map(frame => frame.reference))
+  last.size == @limits.frozen_frames and (fish.size == 1 or reference.size == 1)
+}
+
 fn Model.push(edit self, frame: Frame) -> Status {
   Calibration { fish, reference, reference_rise, test_grams, test_rise, .. } = @calibration
   @frames_since_zero += 1
+  @pushed.push(frame)
   if is_saturated(fish, frame.fish) or is_saturated(reference, frame.reference) {
     @forget()
     return :saturated
+  }
+
+  if @is_frozen() {
+    @forget()
+    return :frozen
   }
 
   @frames.push(frame)
@@ -205,6 +219,17 @@ type Step =
   | saturate_reference
   | gap(Frames)
   | zero
+  | flicker(Flicker)
+
+// Which converters read a count more at every other frame. At first neither does.
+data Flicker { fish: Bool = false, reference: Bool = false }
+
+fn Flicker.add_to(self, frame: Frame, at: Int) -> Frame {
+  Frame {
+    fish: frame.fish + Int(@fish) * (at % 2),
+    reference: frame.reference + Int(@reference) * (at % 2),
+  }
+}
 
 // What the converters read with `grams` on the platform.
 fn Setup.frame(self, grams: Int, gravity: Gravity = :usual) -> Frame {
@@ -226,14 +251,16 @@ fn Setup.frames_of(self, step: Step) -> List<Frame> {
     }
     :saturate_fish => [Frame { ..@frame(0), fish: @calibration.fish.high_rail }]
     :saturate_reference => [Frame { ..@frame(0), reference: @calibration.reference.low_rail }]
-    :gap(_) | :zero => []
+    :gap(_) | :zero | :flicker(_) => []
   }
 }
 
 // Returns how many boxes were recorded.
 fn compare(setup: Setup, steps: [Step]) -> Int {
   var scale = Scale.new(setup.calibration, "COD", setup.limits), model = Model.new(setup)
+  var flicker = Flicker {}
   for step in steps {
+    if step is :flicker(next) { flicker = next }
     if step is :gap(lost) {
       scale.note_gap(lost)
       model.frames_since_zero += lost
@@ -244,7 +271,8 @@ fn compare(setup: Setup, steps: [Step]) -> Int {
       if model.zero_by_hand() { scale.zero_by_hand() } else { expect scale.zero_by_hand() fails _ }
     }
 
-    for frame in setup.frames_of(step) {
+    for exact in setup.frames_of(step) {
+      frame = flicker.add_to(exact, model.pushed.size)
       _ = scale.push(frame)
       expect model.push(frame) == scale.weigher.status
       expect scale.weigher.is_ready == model.was_empty
@@ -342,6 +370,22 @@ test "so it does with any delays, calibration and limits" (seed: Int) {
   _ = compare_at_random(seed)
 }
 
+// The readings have no other noise, so a converter sticks for as long as it doesn't flicker.
+fn compare_with_freezes(seed: Int) -> Int {
+  var rng = random.new(seed), steps = List<Step>()
+  var setup = random_setup(edit rng)
+  setup.limits.frozen_frames = one_of(edit rng, [2, 3, 5, 12, 40])
+  for _ in 0..40 {
+    steps.push(:flicker(Flicker { fish: rng.below(4) > 0, reference: rng.below(4) > 0 }))
+    steps.push(random_step(edit rng))
+  }
+
+  compare(setup, steps)
+}
+
+test "and with converters that freeze" (seed: Int) { _ = compare_with_freezes(seed) }
+
 test "those runs record plenty of boxes" {
   expect List.filled_by(60, seed => compare_at_random(seed)).sum() >= 150
+  expect List.filled_by(60, seed => compare_with_freezes(seed)).sum() >= 100
 }
