@@ -1,5 +1,5 @@
 #!/bin/sh
-# A setup that leaves out a converter's rails mustn't compile.
+# The driver can't guess a fact about the hardware, so a setup that leaves any out mustn't compile.
 set -eu
 
 mkdir -p tmp
@@ -40,8 +40,17 @@ END
 setup > $program
 stet check $program
 
-setup | grep -v _rail > $program
-if stet check $program; then
-  echo "a setup with no rails compiles"
-  exit 1
-fi
+status=0
+
+# Takes a sed command that deletes some of the setup.
+expect_refused() {
+  setup | sed "$1" > $program
+  if report=$(stet check $program 2>&1) || ! echo "$report" | grep -q 'error: missing-field'; then
+    echo "not refused for leaving out:" $(setup | diff - $program | sed -n 's/^<//p')
+    status=1
+  fi
+}
+
+expect_refused '/_rail/d'
+for line in $(setup | sed -n '/: [-0-9_]*,$/='); do expect_refused "${line}d"; done
+exit $status
