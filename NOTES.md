@@ -4,7 +4,6 @@
 - **What is a load, and what is water?** A scale can't tell them apart, except by size and speed. Here a load is anything more than 50 g above the current zero. Less than that counts as water, which is zeroed at up to 1 g a second and 1 kg in all. Each figure can be set.
 - **Is the box's own weight part of the catch?** The spec has no tare, so a box's weight is all that was put on the platform, with its plastic and its ice.
 - **Who says what species is in a box?** The caller does. A box goes under the species that's selected when it settles.
-- **Should every setup have to give its rails?** They default to the ends of the 24-bit range, so a narrower converter that's set up without them saturates unnoticed. With 23 bits, a 50 kg box was recorded as 36,943 g, give or take 21. The other choice is to have no default.
 - **May a box follow straight on from a wipe or a splash?** If the platform doesn't settle in between, the scale stays ready and keeps its old zero. A box was 799 g light after a wipe, give or take 18, and 400 g heavy after a splash. The other choice is to stop being ready once the platform has been unsettled for a few seconds, which would miss boxes that are slow to settle.
 - **Should the scale carry on after a long stay in spray?** A box that stays 2 minutes at 0.5 g a second leaves 60 g of water, which is a load. No later box counts until someone wipes or zeroes the platform, and only `is_ready` and `status` show it. So too after a long gap or saturation. The other choice is to take as water all that could have come in the time, which could zero a stray fish away.
 - **Can a load swing slowly?** One that sloshes less often than once a second can look settled at the end of a swing. At once in 5 s, a box was up to 251 g out, give or take 31. The other choice is a longer window, which slows every box.

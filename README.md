@@ -43,8 +43,14 @@ For a real scale, fill in a `Calibration` at the quay. Both converters have to b
 calibration = Calibration {
   period_us: 10_000,
   // An offset is the reading with no force on the cell, not even the platform's weight.
-  fish: Channel { offset: 41_300, delay_us: 12_500 },
-  reference: Channel { offset: -18_250, delay_us: 47_000 },
+  // These rails are for 24-bit converters. Give your own converters' rails.
+  fish: Channel { offset: 41_300, delay_us: 12_500, low_rail: -8_388_608, high_rail: 8_388_607 },
+  reference: Channel {
+    offset: -18_250,
+    delay_us: 47_000,
+    low_rail: -8_388_608,
+    high_rail: 8_388_607,
+  },
   reference_rise: 2_500_000,  // The known mass adds this many counts.
   test_grams: 20_000,  // A test mass of this weight
   test_rise: 1_600_000,  // adds this many counts to the fish cell.
@@ -52,7 +58,7 @@ calibration = Calibration {
 }
 ```
 
-**If a converter has fewer than 24 bits,** or it or its cell gives out before the ends of that range, set its Channel's `low_rail` and `high_rail`. Otherwise its saturation isn't noticed.
+**Each Channel has to give its rails,** and a reading at or past either is saturated. For a 24-bit converter they're -8,388,608 and 8,388,607, and for a 23-bit one -4,194,304 and 4,194,303. If a converter or its cell gives out before the ends of its range, give the readings where it does. Rails that are too wide hide a saturation.
 
 **A converter is frozen** when its last 40 readings are all exactly equal. The scale then shows `:frozen`, and waits as it does while a cell is saturated. `frozen_frames` sets that number, which can't be 1, and 0 turns the check off for a very quiet converter. A shorter freeze isn't noticed, so `frozen_frames` should be at most half the window. A converter that fails but still flickers isn't noticed either.
 
@@ -97,7 +103,8 @@ The proofs stop at the readings. They take the calibration and your calls of `no
 - That a real motion cancels, which takes holding back the right stream by the right time. This is tried on sine waves and on the simulated boat.
 - That the uncertainty covers the whole error. This is tried on the simulated boat, and on boxes that creep or swing to rest (tests/handling.tests).
 - That a box is never taken for a stray load as it lands. This is tried on boxes that are lowered smoothly in up to 2 s, or that creep or swing to rest.
-- The drift, the default limits and rails, and when a frame is `:unreadable` and not `:moving`.
+- That a setup which leaves out a rail doesn't compile (test/setup.sh).
+- The drift, the default limits, and when a frame is `:unreadable` and not `:moving`.
 
 The whole driver is also compared, after every frame, with a plain version that works out its own uncertainties (tests/model.tests). That uses random calibrations and limits, with either cell the quicker. The simulator is the only sea that it has been to.
 

@@ -51,8 +51,8 @@ const reference_cell = Cell {
 pub fn calibration() -> Calibration {
   Calibration {
     period_us,
-    fish: Channel { offset: fish_cell.offset, delay_us: fish_cell.delay_us },
-    reference: Channel { offset: reference_cell.offset, delay_us: reference_cell.delay_us },
+    fish: fish_cell.channel(),
+    reference: reference_cell.channel(),
     reference_rise: reference_grams * reference_cell.counts_per_gram,
     test_grams: 20_000,
     test_rise: 20_000 * fish_cell.counts_per_gram,
@@ -124,6 +124,10 @@ fn LoadChange.grams_at(self, time: F64) -> F64 {
 fn Slam.acceleration_at(self, time: F64) -> F64 {
   progress = (time - @at) / slam_seconds
   if 0.0 < progress < 1.0 { @peak * (pi * progress).sin().powi(2) } else { 0.0 }
+}
+
+fn Cell.channel(self) -> Channel {
+  Channel { offset: @offset, delay_us: @delay_us, low_rail: min_counts, high_rail: max_counts }
 }
 
 // A converter stops at its rails.

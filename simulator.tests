@@ -42,6 +42,11 @@ test "a slam saturates the fish cell under a box, and the reference under none" 
   expect frames.any(frame => frame.reference == max_counts) == (grams == 0)
 }
 
+test "its rails are the ends of the 24-bit range" {
+  channel = each(calibration().fish, calibration().reference)
+  expect channel.low_rail == -8_388_608 and channel.high_rail == 8_388_607
+}
+
 test "spray builds up on the platform" {
   var boat = Simulator.new(:harbor)
   boat.spray_grams_per_second = 0.5

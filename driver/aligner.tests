@@ -9,8 +9,18 @@ fn aligner_for(fish_delay_us: Int, reference_delay_us: Int) -> Aligner {
   Aligner.new(Calibration {
     ..bench_calibration(),
     period_us,
-    fish: Channel { offset: 0, delay_us: fish_delay_us },
-    reference: Channel { offset: 0, delay_us: reference_delay_us },
+    fish: Channel {
+      offset: 0,
+      delay_us: fish_delay_us,
+      low_rail: min_counts,
+      high_rail: max_counts,
+    },
+    reference: Channel {
+      offset: 0,
+      delay_us: reference_delay_us,
+      low_rail: min_counts,
+      high_rail: max_counts,
+    },
   })
 }
 

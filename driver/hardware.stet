@@ -11,9 +11,10 @@ pub data Channel {
   offset: Counts,
   // How long ago the cell felt the force that a reading reports.
   delay_us: Microseconds,
-  // A reading at or past either of these is saturated.
-  low_rail: Counts = min_counts,
-  high_rail: Counts = max_counts,
+  // A reading at or past either of these is saturated. They have no default, since with too wide a
+  // guess, a converter would saturate unnoticed.
+  low_rail: Counts,
+  high_rail: Counts,
 }
 
 pub type Period = Microseconds where it > 0

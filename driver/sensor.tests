@@ -42,8 +42,8 @@ test "a reading just inside its rail counts" {
   expect sample_of(Frame { fish: 7_999_999, reference: 3_999_999 }) is :mass(_)
 }
 
-test "unless they're set, the rails are the ends of the 24-bit range" {
-  channel = Channel { offset: 0, delay_us: 0 }
+test "the rails may be the ends of the 24-bit range" {
+  channel = Channel { offset: 0, delay_us: 0, low_rail: -8_388_608, high_rail: 8_388_607 }
   calibration = Calibration { ..bench_calibration(), fish: channel, reference: channel }
   reading = each(-8_388_608, -8_388_607, 8_388_606, 8_388_607)
   frame = each(Frame { fish: reading, reference: 0 }, Frame { fish: 0, reference: reading })

@@ -10,8 +10,8 @@ const period_seconds = 0.01
 // The fish cell reads 100 counts a gram, and is a frame and a half ahead of the reference.
 const calibration = Calibration {
   period_us: 10_000,
-  fish: Channel { offset: 0, delay_us: 0 },
-  reference: Channel { offset: 0, delay_us: 15_000 },
+  fish: Channel { offset: 0, delay_us: 0, low_rail: -8_388_608, high_rail: 8_388_607 },
+  reference: Channel { offset: 0, delay_us: 15_000, low_rail: -8_388_608, high_rail: 8_388_607 },
   reference_rise: 4_000_000,
   test_grams: 20_000,
   test_rise: 2_000_000,

@@ -289,8 +289,8 @@ const round_setup = Setup {
   // Each count of the fish cell is 10 mg at usual gravity, and the reference is two frames behind.
   calibration: Calibration {
     period_us: 1_000_000,
-    fish: Channel { offset: 0, delay_us: 0, high_rail: 8_000_000 },
-    reference: Channel { offset: 0, delay_us: 2_000_000, low_rail: -5 },
+    fish: Channel { offset: 0, delay_us: 0, low_rail: -8_388_608, high_rail: 8_000_000 },
+    reference: Channel { offset: 0, delay_us: 2_000_000, low_rail: -5, high_rail: 8_388_607 },
     reference_rise: 1000,
     test_grams: 1,
     test_rise: 100,
