@@ -1,15 +1,7 @@
 # Notes
 
 ## Open questions about the spec
-- **What is a load, and what is water?** A scale can't tell them apart, except by size and speed. Here a load is anything more than 50 g above the current zero. Less than that counts as water, which is zeroed at up to 1 g a second and 1 kg in all. Each figure can be set.
-- **Is the box's own weight part of the catch?** The spec has no tare, so a box's weight is all that was put on the platform, with its plastic and its ice.
-- **Who says what species is in a box?** The caller does. A box goes under the species that's selected when it settles.
-- **May a box follow straight on from a wipe or a splash?** If the platform doesn't settle in between, the scale stays ready and keeps its old zero. A box was 799 g light after a wipe, give or take 18, and 400 g heavy after a splash. The other choice is to stop being ready once the platform has been unsettled for a few seconds, which would miss boxes that are slow to settle.
-- **Should the scale carry on after a long stay in spray?** A box that stays 2 minutes at 0.5 g a second leaves 60 g of water, which is a load. No later box counts until someone wipes or zeroes the platform, and only `is_ready` and `status` show it. So too after a long gap or saturation. The other choice is to take as water all that could have come in the time, which could zero a stray fish away.
-- **Can a load swing slowly?** One that sloshes less often than once a second can look settled at the end of a swing. At once in 5 s, a box was up to 251 g out, give or take 31. The other choice is a longer window, which slows every box.
-- **How exact are the offsets?** The uncertainty takes them on trust. With the reference's out by 0.1% of its rise, 19 boxes of 200 in a gale were outside theirs, by errors of up to 48 g. The other choice is a limit for that, which would add to every box's uncertainty.
-- **Is a box that's lifted and put back a new box?** Here it is, if the platform settled empty in between, and the logbook has no way to strike one out. A swap that's quicker than that misses the second box. An empty tub of 2 kg or more is a box too, and what's then put in it isn't counted.
-- **How gently may a box be let down?** One that's still creeping can look settled, and is then recorded light. Its uncertainty allows for that if what's left to come falls by a factor of e in 2 s or less, which can be set. The weight isn't corrected, so a crew that's always gentle makes the totals low, by about 43 g a box at a factor of e each second. The other choice is to make such a box wait longer.
+There are none.
 
 ## Rules that must always hold
 1. A box is recorded once. No other counts until the platform has been seen empty.

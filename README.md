@@ -27,13 +27,17 @@ demo/main.stet weighs a whole haul, with spray and a slam. Build it with `stet b
 |-|-|
 | `Scale.new(calibration, species, limits, saved)` | Makes a scale. The last two are optional. |
 | `scale.push(frame)` | Takes one reading from each converter. If a box has just settled, records it and returns it. |
-| `scale.species = "HAD"` | Sets what the next box is recorded as. |
+| `scale.species = "HAD"` | Sets what the next box is recorded as. The caller chooses, and a box goes under the species that's selected when it settles. |
 | `scale.logbook` | Has the `boxes`, the `totals` and `total(species)`. |
 | `scale.weigher.is_ready` | Says whether a box would count. **Show this to the crew,** since a box that's put on too soon isn't recorded. |
 | `scale.weigher.status` | Is `:moving`, `:empty`, `:occupied`, `:underweight`, `:saturated`, `:frozen` or `:unreadable`. |
 | `scale.weigher.water_milligrams()` | Says how much water has been zeroed away. |
 | `scale.zero_by_hand()` | Zeroes a splash that came too suddenly to be tracked. |
 | `scale.note_gap(lost_frames)` | Tells the driver that frames were lost. If you don't know how many, give the most that it could have been. |
+
+**The crew must let the platform settle after a wipe or a splash.** A box that follows straight on from either still counts, but is weighed from the old zero.
+
+There's no tare, so a box's weight is all that was put on the platform, and an empty tub of 2 kg is a box too. A box that's put back on an emptied platform is a new box.
 
 The logbook is in memory. Save each box that `push` returns, and pass them as `saved` after a restart. If you keep your own records, or have no heap, use a `Weigher`, which is a Scale without the species or the logbook.
 
@@ -69,6 +73,10 @@ That 40 and the thresholds below are the defaults of `Limits` (driver/limits.ste
 2. **Divide.** Both cells feel the same acceleration, so their ratio gives the mass on the platform.
 3. **Settle.** The platform has settled when the last 80 masses have a standard deviation of at most 10 g.
 4. **Judge.** If it settles no more than 50 g above its zero, it's empty, and the zero follows the water. If it was empty, and next settles at least 2 kg above its zero, that's a box. A lighter load stops boxes from counting, unless it may be a box that's still landing.
+
+Water and load are told apart only by size and speed. Anything more than 50 g above the zero is a load, and less is water, which is zeroed at up to 1 g a second and 1 kg in all. So after a long stay in spray, under a box or out of sight, the scale waits for a wipe or the zero button, since it mustn't zero a fish away.
+
+A box that's let down gently isn't made to wait until it's at rest, so it's recorded a little light.
 
 A box's uncertainty is a cautious allowance, and not a standard error. It's the sum of:
 - the scatter under the box, and how far its weight would drift in 2 s more, in case it's still being let down
