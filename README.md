@@ -64,7 +64,7 @@ calibration = Calibration {
 
 **Each Channel has to give its rails,** and a reading at or past either is saturated. For a 24-bit converter they're -8,388,608 and 8,388,607, and for a 23-bit one -4,194,304 and 4,194,303. If a converter or its cell gives out before the ends of its range, give the readings where it does. Rails that are too wide hide a saturation.
 
-**A converter is frozen** when its last 40 readings are all exactly equal. The scale then shows `:frozen`, and waits as it does while a cell is saturated. `frozen_frames` sets that number, which can't be 1, and 0 turns the check off for a very quiet converter. A shorter freeze isn't noticed, so `frozen_frames` should be at most half the window. A converter that fails but still flickers isn't noticed either.
+**A converter is frozen** when its last 40 readings are all exactly equal. The scale then shows `:frozen`, and waits as it does while a cell is saturated. `frozen_frames` sets that number, which can't be 1, and 0 turns the check off for a very quiet converter. A shorter freeze isn't noticed, and nor is the start of a longer one, so `frozen_frames` should be at most half the window. If you shorten the window, lower it too. A converter that fails but still flickers isn't noticed either.
 
 That 40 and the thresholds below are the defaults of `Limits` (driver/limits.stet).
 
@@ -98,6 +98,7 @@ These hold for any readings, and any setup that the scale accepts. The rules abo
 - **Once only.** Once a box is recorded, no other is until the platform has settled empty, whatever else is called. Wherever the zero has drifted to, a mass that's heavy enough to be recorded never passes for empty.
 - **A box that settles while the scale is ready is recorded,** once, under the selected species. The scale is ready from when the platform settles empty until it settles under a load or a lift. If that isn't a box, it stays ready while any mass in the window is an empty platform's, or the drift would bring the load up to a box's weight. The platform has settled exactly when a window's length of frames in a row have had a mass, and their exact variance is within the limit.
 - **Saturation.** Nothing is recorded at a frame where either cell is saturated, or until a window's length of frames has followed it. No saturated reading goes into a weight or a zero, and nor does one from before a saturation or a gap get into a later window.
+- **Freezes.** The status is `:frozen` exactly when either converter is frozen and neither cell is saturated. Nothing is recorded at a frozen frame, or until a window's length of frames has followed it, and all that time `is_ready` stays as it was. The zero stays at a frozen frame, and the time counts toward the water that may have come. No frozen reading, and none from before a freeze, gets into a later window.
 - **The weight** is the mean of the latest frames' masses less the zero, to the nearest gram. Each mass is the one that driver/ideal.stet defines. That definition's interpolation follows any cubic, to within its rounding, and an acceleration that's the same in both aligned readings divides out exactly.
 - **The zero** moves by itself only when the platform has settled and no mass in the window is more than `empty_grams` above the zero. It then follows the platform, but rises by no more than the water that could have come since it was last set, so from any one setting to any later one it rises no faster than `water_milligrams_per_second`. By itself or by hand, it never rises more than `max_water_grams` above the dry platform.
 - **The uncertainty** is the sum of the terms above, rounded up. It covers any water that the zero was seen to lag by, and any more that has come within the limits, even during a gap. The size of the drift is only tested.
@@ -111,10 +112,11 @@ The proofs stop at the readings. They take the calibration and your calls of `no
 - That a real motion cancels, which takes holding back the right stream by the right time. This is tried on sine waves and on the simulated boat.
 - That the uncertainty covers the whole error. This is tried on the simulated boat, and on boxes that creep or swing to rest (tests/handling.tests).
 - That a box is never taken for a stray load as it lands. This is tried on boxes that are lowered smoothly in up to 2 s, or that creep or swing to rest.
+- That a converter which sticks does no harm before it counts as frozen. This is tried on the simulated boat with the default limits, where the box has to be recorded once and within its uncertainty.
 - That a setup which leaves out a rail doesn't compile (test/setup.sh).
 - The drift, the default limits, and when a frame is `:unreadable` and not `:moving`.
 
 The whole driver is also compared, after every frame, with a plain version that works out its own uncertainties (tests/model.tests). That uses random calibrations and limits, with either cell the quicker. The simulator is the only sea that it has been to.
 
 ## What's checked at run time
-A number outside its type's range, such as a reading of more than 24 bits, panics where your code passes it, so use `Counts.of` for one that you don't trust.
+A number outside its type's range, such as a reading of more than 24 bits or a `frozen_frames` of 1, panics where your code passes it, so use `Counts.of` for one that you don't trust.
