@@ -1,17 +1,19 @@
 # Notes
 
 ## Open questions about the spec
-There are none.
+- **Does a pattern that names every field have to keep compiling?** A box has to carry its corrections through a restart, and `Limits` has to hold the new limit, so each gains fields with defaults. Old code builds, reads, compares and loads them as before. But Stet refuses a pattern such as `CatchBox { species, grams, uncertainty_grams }` until it ends in `..`. Keeping corrections apart from the boxes would avoid that, but then a restart from `logbook.boxes` would put void boxes back in the quota.
 
 ## Rules that must always hold
 1. A box is recorded once. No other counts until the platform has been seen empty.
 2. Nothing is recorded while either cell is saturated, and no saturated reading goes into a weight.
 3. The scale never zeroes itself under a load.
-4. Each species' total is exactly the sum of its boxes, in grams.
+4. Each species' total is exactly the sum of its boxes that aren't void, in grams, after any corrections and restarts.
 5. A box that settles on a platform that was empty is recorded, even if it's lowered smoothly or creeps to rest within `easing_us`.
 6. The boat's motion doesn't change a box's weight by more than the uncertainty that comes with it. Nor does letting it down gently, or lifting the last one gently, within `easing_us`.
 7. Nothing is recorded while either converter is frozen, or until a window's length of frames has followed, and no frozen reading gets into a later window.
 8. A freeze never makes a recorded box count again, and never stops a ready scale from being ready.
+9. Every load that comes on and goes off is recorded as one box or noted as one miss, never both.
+10. Misses and corrections never change what the scale weighs, when it's ready, or its zero.
 
 ## Other rules
 - A load that settles but is too light for a box, such as a stray fish or a splash, stops boxes from counting until it's cleared or zeroed by hand. Otherwise it would be weighed as part of the next box. It has to show in every mass of a window, since until then it could be a box's first touch. One that's drifting fast enough to reach a box's weight within `easing_us` is waited for.
@@ -29,3 +31,8 @@ There are none.
 - Zeroing by hand needs a settled platform, from 50 g under its dry weight to 1 kg over it.
 - Species are compared exactly, so "cod" and "COD" have separate totals.
 - A setup is refused if the lightest box could pass for a wet platform, the delays differ by 253 periods or more, or the reference reads like less than 1 g or more than 10 t on the fish cell.
+- A load is on from the frame where it comes on until just before the one where it goes off. Only what happens in that time counts toward a miss's reason and weight, so a gap among its first 19 heavy frames only delays it.
+- A settled platform outranks a run at the same frame. A load doesn't go off at the frame that records it, or come on while the platform is settled empty. A run that's already long enough then counts at its next frame.
+- The frames that the driver needs to align after an interruption have no mass, so they're neither heavy nor light.
+- A load that hasn't been recorded when the scale restarts is forgotten, and isn't a miss.
+- A void box is refused even its present species. A box that's changed back to its first species still shows that it was changed.
