@@ -7,6 +7,7 @@ must only panic explicitly
 import ./driver/hardware
 import ./driver/limits
 import ./driver/units
+import ./driver/watch
 import ./driver/weigher
 import ./driver/window
 import ./driver/zero
@@ -19,6 +20,8 @@ pub type Limits = limits.Limits
 pub type SetupError = hardware.SetupError
 pub type Weigher = weigher.Weigher
 pub type Weighing = weigher.Weighing
+pub type MissedLoad = watch.MissedLoad
+pub type MissReason = watch.MissReason
 pub type Status = weigher.Status
 pub type ZeroError = zero.ZeroError
 pub type Logbook = logbook.Logbook
@@ -28,6 +31,7 @@ pub type CatchBox = logbook.CatchBox
 pub type Counts = units.Counts
 pub type FrozenFrames = limits.FrozenFrames
 pub type Grams = units.Grams
+pub type LoadFrames = limits.LoadFrames
 pub type Microseconds = units.Microseconds
 pub type Period = hardware.Period
 pub type Rise = hardware.Rise

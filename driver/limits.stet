@@ -6,6 +6,8 @@ import ./window { WindowSize }
 // One reading is always equal to itself, so 1 would make every frame frozen.
 pub type FrozenFrames = Int where it == 0 or it >= 2
 
+pub type LoadFrames = Int where it >= 1
+
 // The defaults suit boxes of 2 to 60 kg, and about 100 frames a second.
 pub data Limits {
   // The platform has settled when this many masses in a row have a standard deviation of at most
@@ -27,4 +29,7 @@ pub data Limits {
   // A converter is frozen when this many of its readings in a row are exactly equal. Keep it to at
   // most half of `window_size`. 0 turns the check off, for a very quiet converter.
   frozen_frames: FrozenFrames = 40,
+  // A load comes on after this many heavy frames in a row, and goes off after as many light ones.
+  // That only decides what's noted as a miss.
+  load_frames: LoadFrames = 20,
 }

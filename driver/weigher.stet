@@ -3,8 +3,9 @@
 import ./hardware { Calibration, Frame, SetupError }
 import ./ideal
 import ./limits { Limits }
-import ./sensor { Sensor }
+import ./sensor { Sample, Sensor }
 import ./units { max_milligrams }
+import ./watch { Heft, MissedLoad, Sight, Watch }
 import ./window { Window }
 import ./zero { Zero, ZeroError }
 
@@ -26,9 +27,12 @@ pub type Weigher {
   // Whether a box would count, which is from when the platform settles empty until a load settles.
   // It starts false, so that a restart doesn't count a box that's still on the platform.
   pub readonly is_ready: Bool = false,
+  // The load that went off at the latest frame, if it wasn't recorded. The next `push` clears it.
+  pub readonly missed: MissedLoad? = none,
   internal readonly sensor: Sensor,
   internal readonly window: Window,
   internal readonly zero: Zero,
+  internal readonly watch: Watch = Watch.new(),
 }
   claim @window.size == @zero.limits.window_size
   claim @zero.period_us == @sensor.calibration.period_us
@@ -214,15 +218,29 @@ pub fn Weigher.push(edit self, frame: Frame) -> Weighing? {
   // A restart leaves `is_ready` alone. A slam neither makes a recorded box new, nor loses one
   // that's landing.
   if sample is :mass(mass) { @window.push(mass) } else { @window.restart() }
-  if @window.is_steady(@zero.limits.steady_grams) { return @settle() }
-  @status = match sample {
-    :mass(_) | :filling => :moving
-    :saturated => :saturated
-    :frozen => :frozen
-    :unreadable => :unreadable
+  var box: Weighing? = none
+  if @window.is_steady(@zero.limits.steady_grams) {
+    box = @settle()
+  } else {
+    @status = match sample {
+      :mass(_) | :filling => :moving
+      :saturated => :saturated
+      :frozen => :frozen
+      :unreadable => :unreadable
+    }
   }
 
-  none
+  sight = Sight {
+    heft: @heft_of(frame, sample),
+    is_interrupted: @status is :saturated | :frozen | :unreadable,
+    is_ready: @is_ready,
+    is_settled_empty: @status is :empty,
+    is_recorded: box is not none,
+    grams: @settled_box_grams(),
+  }
+
+  @missed = @watch.push(sight, @zero.limits.load_frames)
+  box
 }
 
 // How much the zero has moved from the dry platform's weight. It's mostly water.
@@ -257,6 +275,7 @@ pub fn Weigher.note_gap(edit self, lost_frames: Size) {
   @zero.count_frames(lost_frames)
   @sensor.restart()
   @window.restart()
+  @watch.note_gap()
   @status = :moving
 }
 
@@ -279,7 +298,24 @@ fn Weigher.settle(edit self) -> Weighing? {
   if is_empty { @zero.track(@window) }
   if not is_new_box { return none }
   net = mass - @zero.level
-  Weighing { grams: (net + 500) / 1000, uncertainty_grams: @uncertainty(net).ceil_div(1000) }
+  Weighing { grams: nearest_gram(net), uncertainty_grams: @uncertainty(net).ceil_div(1000) }
+}
+
+fn nearest_gram(milligrams: Int) -> Int { (milligrams + 500) / 1000 }
+
+fn Weigher.settled_box_grams(self) -> Size? {
+  if @status is not :occupied { return none }
+  mass = @window.mean()
+  if @zero.load_at(mass) is :box { nearest_gram(mass - @zero.level) } else { none }
+}
+
+// The margin between heavy and light keeps noise from taking a small box on and off.
+fn Weigher.heft_of(self, frame: Frame, sample: Sample) -> Heft {
+  if frame.fish >= @sensor.calibration.fish.high_rail { return :heavy }
+  :mass(mass) = sample else return :neither
+  short = @zero.limits.min_box_grams * 1000 - (mass - @zero.level)
+  if short <= 0 { return :heavy }
+  if short > @zero.limits.empty_grams * 1000 { :light } else { :neither }
 }
 
 // In milligrams.

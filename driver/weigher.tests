@@ -128,6 +128,7 @@ test "the default limits are the ones that README.md and NOTES.md give" {
     calibration_ppm: 500,
     easing_us: 2_000_000,
     frozen_frames: 40,
+    load_frames: 20,
   }
 }
 

@@ -1,27 +1,8 @@
 // Converters that stop following their cells, on the scale that README.md sets up.
 
 import math { tau }
-import seascale { Calibration, Channel, Frame, FrozenFrames, Limits, Status, Weigher, Weighing }
-
-const calibration = Calibration {
-  period_us: 10_000,
-  fish: Channel { offset: 41_300, delay_us: 12_500, low_rail: -8_388_608, high_rail: 8_388_607 },
-  reference: Channel {
-    offset: -18_250,
-    delay_us: 47_000,
-    low_rail: -8_388_608,
-    high_rail: 8_388_607,
-  },
-  reference_rise: 2_500_000,
-  test_grams: 20_000,
-  test_rise: 1_600_000,
-  platform_grams: 6000,
-}
-
-// What live converters read at the quay, at frame `at`.
-fn live(at: Int, grams: Int) -> Frame {
-  Frame { fish: 41_300 + 80 * (6000 + grams) + at % 2, reference: 2_481_750 + at % 2 }
-}
+import seascale { Frame, FrozenFrames, Limits, Status, Weigher, Weighing }
+import ./quay { calibration, live }
 
 // A weigher, with its status at each frame so far, and each box with the frame that recorded it.
 type Trial { weigher: Weigher, statuses: List<Status> = [], boxes: List<(Int, Weighing)> = [] }
