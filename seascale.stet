@@ -26,6 +26,8 @@ pub type Status = weigher.Status
 pub type ZeroError = zero.ZeroError
 pub type Logbook = logbook.Logbook
 pub type CatchBox = logbook.CatchBox
+pub type Miss = logbook.Miss
+pub type CorrectionError = logbook.CorrectionError
 
 // The ranges of the numbers that are passed in and out.
 pub type Counts = units.Counts
@@ -37,30 +39,39 @@ pub type Period = hardware.Period
 pub type Rise = hardware.Rise
 pub type WindowSize = window.WindowSize
 
-// A weigher that writes each box in a logbook. It's unique, as a copy would record boxes twice.
+// A weigher that writes each box and miss in a logbook. It's unique, as a copy would record boxes
+// twice.
 pub unique type Scale {
-  // What the next box to settle is recorded as.
+  // What the next box to settle is recorded as, and the next miss is noted as.
   pub species: Text,
   pub readonly weigher: Weigher,
   pub readonly logbook: Logbook,
 }
 
-// `saved` is the boxes from before a restart, if there are any.
+// `saved` and `saved_misses` are the logbook's boxes and misses from before a restart, if any.
 pub fn Scale.new(
   calibration: Calibration,
   take species: Text,
   limits: Limits = Limits {},
   saved: [CatchBox] = [],
+  saved_misses: [Miss] = [],
 ) -> Scale fails SetupError {
   claim succeeds == weigher.is_usable(calibration, limits)
   claim if succeeds {
     result.logbook.boxes == saved and result.species == old species and not result.weigher.is_ready
   }
 
-  Scale { species, weigher: Weigher.new(calibration, limits), logbook: Logbook.new(saved) }
+  claim if succeeds { result.logbook.misses == saved_misses }
+
+  Scale {
+    species,
+    weigher: Weigher.new(calibration, limits),
+    logbook: Logbook.new(saved, saved_misses),
+  }
 }
 
-// Takes the next frame. If a box has just settled, records it and returns it.
+// Takes the next frame. If a box has just settled, records it and returns it. If a load has just
+// gone off unrecorded, notes a miss, and `weigher.missed` says so until the next frame.
 pub fn Scale.push(edit self, frame: Frame) -> CatchBox? {
   claim @logbook.boxes
     == if result is some(box) { old @logbook.boxes + [box] } else { old @logbook.boxes }
@@ -72,7 +83,12 @@ pub fn Scale.push(edit self, frame: Frame) -> CatchBox? {
       and @weigher.is_uncertainty(box.uncertainty_grams)
   }
 
-  Weighing { grams, uncertainty_grams } = try @weigher.push(frame)
+  weighing = @weigher.push(frame)
+  if @weigher.missed is some(missed) {
+    @logbook.note(Miss { species: @species, reason: missed.reason, grams: missed.grams })
+  }
+
+  Weighing { grams, uncertainty_grams } = try weighing
   box = CatchBox { species: @species, grams, uncertainty_grams }
   @logbook.add(box)
   box
@@ -84,3 +100,8 @@ pub fn Scale.note_gap(edit self, lost_frames: Size) { @weigher.note_gap(lost_fra
 
 // The zero button, for water that came too suddenly to be tracked. It can't zero a box away.
 pub fn Scale.zero_by_hand(edit self) fails ZeroError { @weigher.zero_by_hand() }
+
+// Marks a miss as dealt with. It stays listed.
+pub fn Scale.close_miss(edit self, number: Int) fails CorrectionError {
+  @logbook.close_miss(number)
+}

@@ -1,0 +1,83 @@
+// What the logbook shows of misses and corrections, on the scale that README.md sets up.
+
+import seascale { CatchBox, Limits, Miss, Scale }
+import ./quay { Stay, calibration, frame_of, stay }
+
+// A scale, with the frames that recorded its boxes and noted its misses.
+type Trial {
+  scale: Scale,
+  stays: List<Stay>,
+  next_frame: Int = 0,
+  box_frames: List<Int> = [],
+  miss_frames: List<Int> = [],
+}
+
+fn Trial.new(stays: [Stay]) -> Trial { Trial { scale: Scale.new(calibration, "COD"), stays } }
+
+fn Trial.run_to(edit self, last: Int) {
+  for at in @next_frame..=last {
+    if @scale.push(frame_of(@stays, at)) is not none { @box_frames.push(at) }
+    if @scale.weigher.missed is not none { @miss_frames.push(at) }
+    expect @scale.logbook.misses.size == @miss_frames.size
+  }
+
+  @next_frame = last + 1
+}
+
+// Gives the logbook to a new scale, whose frames start again from 0.
+fn Trial.restart(self, stays: [Stay]) -> Trial {
+  book = @scale.logbook
+  scale = Scale.new(calibration, "COD", Limits {}, book.boxes, book.misses)
+  expect scale.logbook == book and scale.logbook.totals.keys() == book.totals.keys()
+  Trial { scale, stays, miss_frames: @miss_frames }
+}
+
+test "a miss is listed with its species and reason, and isn't a box" {
+  var trial = Trial.new([stay(25_000, 200, 249)])
+  trial.run_to(1399)
+  expect trial.miss_frames == [274] and trial.scale.logbook.boxes == []
+  expect trial.scale.logbook.misses == [Miss { species: "COD", reason: :unsettled }]
+}
+
+// The second box comes too soon, and HAD is selected as it's lifted.
+fn hurried_trial() -> Trial {
+  var trial = Trial.new([stay(25_000, 200, 399), stay(18_000, 450, 649)])
+  trial.run_to(660)
+  trial.scale.species = "HAD"
+  trial.run_to(1399)
+  trial
+}
+
+const hurried_miss = Miss { species: "HAD", reason: :not_ready, grams: 18_000 }
+
+test "a miss has the species that's selected when it goes off, and is in no total" {
+  trial = hurried_trial()
+  book = trial.scale.logbook
+  expect trial.box_frames == [285] and trial.miss_frames == [674]
+  expect book.boxes == [CatchBox { species: "COD", grams: 25_000, uncertainty_grams: 15 }]
+  expect book.misses == [hurried_miss] and book.open_misses() == 1
+  expect book.total("HAD") == 0 and book.totals.keys() == ["COD"]
+}
+
+test "a miss is closed once, by its number, and stays listed" {
+  var trial = hurried_trial()
+  unknown = each(2, 0, -1, Int.min_value(), Int.max_value())
+  expect trial.scale.close_miss(unknown) fails :unknown_number
+  expect trial.scale.logbook.open_misses() == 1
+  trial.scale.close_miss(1)
+  expect trial.scale.close_miss(1) fails :closed_miss
+  expect trial.scale.close_miss(unknown) fails :unknown_number
+  expect trial.scale.logbook.open_misses() == 0
+  expect trial.scale.logbook.misses == [Miss { ..hurried_miss, is_closed: true }]
+}
+
+test "a restart keeps the misses, and numbers on from them" {
+  var before = hurried_trial()
+  before.scale.close_miss(1)
+  var after = before.restart([stay(25_000, 200, 249)])
+  after.run_to(1399)
+  expect after.scale.logbook.misses.size == 2 and after.scale.logbook.open_misses() == 1
+  expect after.scale.close_miss(1) fails :closed_miss
+  after.scale.close_miss(2)
+  expect after.scale.logbook.open_misses() == 0
+}
