@@ -3,27 +3,39 @@
 import ./driver/watch { MissReason }
 
 // A species is whatever text the caller uses for it, such as "COD", and is compared exactly.
-pub data CatchBox { species: Text, grams: Size, uncertainty_grams: Size }
+// The fields for corrections have defaults, so that a box which was saved without them still loads.
+pub data CatchBox {
+  species: Text,
+  grams: Size,
+  uncertainty_grams: Size,
+  is_void: Bool = false,
+  // What it was first recorded as, if its species has ever been changed.
+  changed_from: Text? = none,
+}
+
+// What it was first recorded as, whether or not that has been changed.
+pub fn CatchBox.first_species(self) -> Text { @changed_from else @species }
 
 // A load that went off unrecorded. `species` is what was selected then, and `grams` is its weight
 // when it first settled as heavy as a box, if it did. That goes into no total.
 pub data Miss { species: Text, reason: MissReason, grams: Size? = none, is_closed: Bool = false }
 
-pub type CorrectionError = unknown_number | closed_miss
+pub type CorrectionError = unknown_number | void_box | closed_miss
 
 pub CorrectionError is Shown {
   fn text(self) -> Text {
     match self {
       :unknown_number => "the logbook has no such number"
+      :void_box => "that box is void"
       :closed_miss => "that miss is already closed"
     }
   }
 }
 
 pub type Logbook {
-  // In the order that they were recorded.
+  // In the order that they were recorded, with the void ones. Box 1 is `boxes[0]`.
   pub readonly boxes: List<CatchBox> = [],
-  // In grams, in the order that the species were first recorded.
+  // In grams, for each species that has a box which isn't void, in the order of the first such box.
   pub readonly totals: Map<Text, Int> = Map(),
   // In the order that they were noted. Miss 1 is `misses[0]`.
   pub readonly misses: List<Miss> = [],
@@ -31,19 +43,17 @@ pub type Logbook {
   claim every species: Text { (@totals.get(species) else 0) == grams_of(@boxes, species) }
 
 pub spec fn grams_of(boxes: [CatchBox], species: Str) -> Int {
-  boxes.sum(box => if box.species == species { box.grams } else { 0 })
+  boxes.sum(box => if box.species == species and not box.is_void { box.grams } else { 0 })
 }
 
 // To carry on after a restart, pass the boxes and misses that you saved.
 pub fn Logbook.new(boxes: [CatchBox] = [], misses: [Miss] = []) -> Logbook {
   claim result.boxes == boxes and result.misses == misses
 
-  var logbook = Logbook { misses }
-  for box in boxes { logbook.add(box) }
-  logbook
+  Logbook { boxes, totals: totals_of(boxes), misses }
 }
 
-// A species' total in grams, which is 0 if it has no boxes.
+// A species' total in grams, which is 0 if it has no boxes but void ones.
 pub fn Logbook.total(self, species: Str) -> Int {
   claim result == grams_of(@boxes, species)
 
@@ -56,9 +66,29 @@ pub fn Logbook.open_misses(self) -> Int { @misses.count(miss => not miss.is_clos
 internal fn Logbook.add(edit self, take box: CatchBox) {
   claim @boxes == old @boxes + [box]
 
-  total = @total(box.species).checked_add(box.grams) else panic("a total is under 2^63 grams")
-  @totals[box.species] = total
+  add_to(edit @totals, box)
   @boxes.push(box)
+}
+
+internal fn Logbook.void_box(edit self, number: Int) fails CorrectionError {
+  at = @position_to_correct(number)
+  @boxes[at].is_void = true
+  @totals = totals_of(@boxes)
+}
+
+internal fn Logbook.change_species(edit self, number: Int, species: Str) fails CorrectionError {
+  at = @position_to_correct(number)
+  edit box = @boxes[at]
+  if box.species == species { return }
+  box.changed_from = box.first_species()
+  box.species = species
+  @totals = totals_of(@boxes)
+}
+
+fn Logbook.position_to_correct(self, number: Int) -> Size fails CorrectionError {
+  if not (1 <= number <= @boxes.size) { fail :unknown_number }
+  if @boxes[number - 1].is_void { fail :void_box }
+  number - 1
 }
 
 internal fn Logbook.note(edit self, take miss: Miss) { @misses.push(miss) }
@@ -68,4 +98,17 @@ internal fn Logbook.close_miss(edit self, number: Int) fails CorrectionError {
   edit miss = @misses[number - 1]
   if miss.is_closed { fail :closed_miss }
   miss.is_closed = true
+}
+
+// A correction can change which species are listed and in what order, so it adds them up afresh.
+fn totals_of(boxes: [CatchBox]) -> Map<Text, Int> {
+  var totals = Map<Text, Int>()
+  for box in boxes { add_to(edit totals, box) }
+  totals
+}
+
+fn add_to(edit totals: Map<Text, Int>, box: CatchBox) {
+  if box.is_void { return }
+  total = totals.get(box.species) else 0
+  totals[box.species] = total.checked_add(box.grams) else panic("a total is under 2^63 grams")
 }

@@ -101,6 +101,14 @@ pub fn Scale.note_gap(edit self, lost_frames: Size) { @weigher.note_gap(lost_fra
 // The zero button, for water that came too suddenly to be tracked. It can't zero a box away.
 pub fn Scale.zero_by_hand(edit self) fails ZeroError { @weigher.zero_by_hand() }
 
+// Takes a box out of its total for good. It stays listed.
+pub fn Scale.void_box(edit self, number: Int) fails CorrectionError { @logbook.void_box(number) }
+
+// Moves a box to another species' total.
+pub fn Scale.change_species(edit self, number: Int, species: Str) fails CorrectionError {
+  @logbook.change_species(number, species)
+}
+
 // Marks a miss as dealt with. It stays listed.
 pub fn Scale.close_miss(edit self, number: Int) fails CorrectionError {
   @logbook.close_miss(number)

@@ -81,3 +81,70 @@ test "a restart keeps the misses, and numbers on from them" {
   after.scale.close_miss(2)
   expect after.scale.logbook.open_misses() == 0
 }
+
+test "voiding a box that's still on doesn't make the scale ready, or the box a miss" {
+  var trial = Trial.new([stay(25_000, 200, 499), stay(25_000, 700, 899)])
+  trial.run_to(300)
+  trial.scale.void_box(1)
+  expect not trial.scale.weigher.is_ready
+  expect trial.scale.logbook.totals.is_empty() and trial.scale.logbook.total("COD") == 0
+  trial.run_to(1399)
+  expect trial.box_frames == [285, 785] and trial.miss_frames == []
+  expect trial.scale.logbook.boxes.map(box => box.is_void) == [true, false]
+  expect trial.scale.logbook.total("COD") == 25_000
+}
+
+fn three_cod() -> Trial {
+  var trial = Trial.new([stay(25_000, 200, 399), stay(18_000, 600, 799), stay(30_000, 1000, 1199)])
+  trial.run_to(1399)
+  expect trial.scale.logbook.boxes.size == 3 and trial.scale.logbook.total("COD") == 73_000
+  trial
+}
+
+fn Trial.totals(self) -> List<(Text, Int)> {
+  @scale.logbook.totals.map((species, grams) => (species, grams))
+}
+
+test "corrections move a box between totals or out of them, and outlast a restart" {
+  var trial = three_cod()
+  trial.scale.change_species(1, "HAD")
+  expect trial.totals() == [("HAD", 25_000), ("COD", 48_000)]
+  trial.scale.void_box(3)
+  expect trial.scale.logbook.total("COD") == 18_000
+
+  corrected = copy trial.scale.logbook
+  expect trial.scale.void_box(3) fails :void_box
+  expect trial.scale.change_species(3, each("HAD", "COD")) fails :void_box
+  unknown = each(0, 4, Int.min_value(), Int.max_value())
+  expect trial.scale.void_box(unknown) fails :unknown_number
+  expect trial.scale.change_species(unknown, "HAD") fails :unknown_number
+  expect trial.scale.logbook == corrected
+
+  var after = trial.restart([stay(20_000, 200, 399)])
+  expect after.totals() == [("HAD", 25_000), ("COD", 18_000)]
+  expect after.scale.logbook.boxes[0].first_species() == "COD"
+  expect after.scale.logbook.boxes[2].is_void
+  after.run_to(1399)
+  after.scale.change_species(4, "POK")
+  expect after.totals() == [("HAD", 25_000), ("COD", 18_000), ("POK", 20_000)]
+}
+
+test "a box keeps its weight and its first species, however often it's changed" {
+  var trial = three_cod()
+  recorded = copy trial.scale.logbook.boxes[1]
+  trial.scale.change_species(2, "COD")
+  expect trial.scale.logbook.boxes[1] == recorded and recorded.first_species() == "COD"
+  for species in ["HAD", "POK", "POK", "COD"] {
+    trial.scale.change_species(2, species)
+    expect trial.scale.logbook.boxes[1] == CatchBox { ..recorded, species, changed_from: "COD" }
+  }
+
+  expect trial.totals() == [("COD", 73_000)]
+}
+
+test "a species moves down the totals when its first box is voided" {
+  var trial = three_cod()
+  trial.scale.change_species(2, "HAD")
+  trial.scale.void_box(1)
+  expect trial.totals() == [("HAD", 18_000), ("COD", 30_000)]
+}
