@@ -37,7 +37,7 @@ test "in any sea, with spray, each box is recorded once and to within 10 g" {
     expect is_right(scale.weigh(edit boat, grams), grams)
   }
 
-  expect scale.logbook.boxes.size == 25
+  expect scale.logbook.boxes.size == 25 and scale.logbook.misses == []
   expect boat.water_grams > 120.0
   expect (F64(scale.weigher.water_milligrams()) / 1000.0 - boat.water_grams).abs() < 5.0
 }
@@ -183,4 +183,29 @@ test "the uncertainty covers a delay that's half a millisecond out" {
   var boat = Simulator.new(:moderate), scale = Scale.new(told, "COD")
   expect scale.run(edit boat, 2) == []
   for _ in 0..25 { expect is_right(scale.weigh(edit boat, 25_000), 25_000) }
+}
+
+// A second isn't long enough for the platform to settle, and drip comes too suddenly to be zeroed.
+test "when the crew hurries or the boxes drip, each one is recorded or missed" {
+  (seconds_between, most_drip) = each((1, 0), (3, 30))
+  var boat = Simulator.new(each(Sea.all)), rng = random.new(1)
+  var scale = ready_scale(edit boat)
+  for count in 1..=100 {
+    grams = rng.between(2100, 60_000)
+    boat.set_load(grams)
+    recorded = scale.run(edit boat, 3)
+    boat.water_grams += F64(rng.between(0, most_drip))
+    boat.set_load(0)
+    expect scale.run(edit boat, seconds_between) == []
+    expect scale.logbook.boxes.size + scale.logbook.misses.size == count
+    if recorded.is_empty() {
+      miss = scale.logbook.misses.last() else panic("there should be a miss")
+      water = boat.water_grams.to_int_clamped(0, 3000)
+      expect miss.reason == :not_ready
+        and miss.grams is some(noted)
+        and grams - 10 <= noted <= grams + water + 10
+    }
+  }
+
+  expect scale.logbook.misses.size > 50
 }

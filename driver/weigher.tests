@@ -308,3 +308,17 @@ test "and one that's just over the limit, but dips under it too often to stop bo
   expect weigher.is_ready and weigher.water_milligrams() == 0
   expect weigher.uncertainty_of(20_055) == least_uncertainty + 55 + 2
 }
+
+test "a load comes on at exactly the lightest box's weight" {
+  (grams, reason) = each((2000, some(watch.MissReason.unsettled)), (1999, none))
+  var weigher = ready_weigher()
+  expect weigher.hold(grams, 40) == [] and weigher.hold(0, 23) == []
+  expect weigher.missed?.reason == reason
+}
+
+test "and goes off when it's short of that by more than the empty margin" {
+  (grams, reason) = each((1949, some(watch.MissReason.unsettled)), (1950, none))
+  var weigher = ready_weigher()
+  expect weigher.hold(2000, 40) == [] and weigher.hold(grams, 23) == []
+  expect weigher.missed?.reason == reason
+}

@@ -2,9 +2,16 @@
 // works each answer out afresh. It calls none of the driver's code.
 
 import random
-import seascale { Calibration, CatchBox, Channel, Frame, Limits, Scale, Status }
+import seascale {
+  Calibration, CatchBox, Channel, Frame, Limits, Logbook, Miss, MissReason, Scale, Status,
+}
 
 data Setup { calibration: Calibration, limits: Limits }
+
+type Heft = heavy | light | neither
+
+// Something that happened while a load was on.
+type Event = recorded | not_ready | interrupted | settled(Int)
 
 // Masses are in milligrams.
 type Model {
@@ -20,6 +27,11 @@ type Model {
   empties_since_zero: List<Int> = [],
   was_empty: Bool = false,
   boxes: List<CatchBox> = [],
+  // One for each frame, and one for each gap.
+  hefts: List<Heft> = [],
+  // This is none while no load is on.
+  events: List<Event>? = some([:recorded]),
+  misses: List<Miss> = [],
 }
 
 fn Model.new(setup: Setup) -> Model {
@@ -131,6 +143,60 @@ fn Model.is_frozen(self) -> Bool {
 }
 
 fn Model.push(edit self, frame: Frame) -> Status {
+  boxes_before = @boxes.size
+  status = @weigh(frame)
+  @hefts.push(@heft_of(frame))
+  if @boxes.size > boxes_before {
+    @events = some((@events else []) + [Event.recorded])
+  } else if status is :empty or @has_run(:light) {
+    if @events.take() is some(events) and not events.has(:recorded) {
+      @misses.push(miss_of(events))
+    }
+  } else if @events is none and @has_run(:heavy) {
+    @events = some([])
+  }
+
+  if not @was_empty { @happen(:not_ready) }
+  if status is :saturated | :frozen | :unreadable { @happen(:interrupted) }
+  if @settled_mass() is some(mass) and mass - @zero >= @limits.min_box_grams * 1000 {
+    @happen(:settled(mass - @zero))
+  }
+
+  status
+}
+
+fn Model.heft_of(self, frame: Frame) -> Heft {
+  lightest_box = @zero + @limits.min_box_grams * 1000
+  if frame.fish >= @calibration.fish.high_rail { return :heavy }
+  mass = @masses.last() else return :neither
+  if mass >= lightest_box { return :heavy }
+  if mass < lightest_box - @limits.empty_grams * 1000 { :light } else { :neither }
+}
+
+fn Model.has_run(self, heft: Heft) -> Bool {
+  @hefts.last_items(@limits.load_frames).count(each => each == heft) == @limits.load_frames
+}
+
+fn Model.happen(edit self, event: Event) {
+  if edit @events is some(events) { events.push(event) }
+}
+
+fn miss_of(events: [Event]) -> Miss {
+  var reason = MissReason.unsettled
+  if events.has(:interrupted) { reason = :interrupted }
+  if events.has(:not_ready) { reason = :not_ready }
+  nets = events.filter_map(event => if event is :settled(net) { some(net) } else { none })
+  Miss { species: "COD", reason, grams: nets.first().map(net => Size((net + 500) / 1000)) }
+}
+
+fn Model.note_gap(edit self, lost: Int) {
+  @frames_since_zero += lost
+  @forget()
+  @hefts.push(:neither)
+  @happen(:interrupted)
+}
+
+fn Model.weigh(edit self, frame: Frame) -> Status {
   Calibration { fish, reference, reference_rise, test_grams, test_rise, .. } = @calibration
   @frames_since_zero += 1
   @pushed.push(frame)
@@ -255,16 +321,14 @@ fn Setup.frames_of(self, step: Step) -> List<Frame> {
   }
 }
 
-// Returns how many boxes were recorded.
-fn compare(setup: Setup, steps: [Step]) -> Int {
+fn compare(setup: Setup, steps: [Step]) -> Logbook {
   var scale = Scale.new(setup.calibration, "COD", setup.limits), model = Model.new(setup)
   var flicker = Flicker {}
   for step in steps {
     if step is :flicker(next) { flicker = next }
     if step is :gap(lost) {
       scale.note_gap(lost)
-      model.frames_since_zero += lost
-      model.forget()
+      model.note_gap(lost)
     }
 
     if step is :zero {
@@ -273,16 +337,19 @@ fn compare(setup: Setup, steps: [Step]) -> Int {
 
     for exact in setup.frames_of(step) {
       frame = flicker.add_to(exact, model.pushed.size)
+      misses_before = model.misses.size
       _ = scale.push(frame)
       expect model.push(frame) == scale.weigher.status
       expect scale.weigher.is_ready == model.was_empty
       expect scale.weigher.water_milligrams() == model.zero - model.dry()
       expect scale.logbook.boxes == model.boxes
+      expect scale.logbook.misses == model.misses
+      expect (scale.weigher.missed is not none) == (model.misses.size > misses_before)
     }
   }
 
   expect scale.logbook.total("COD") == model.boxes.sum(box => box.grams)
-  model.boxes.size
+  scale.logbook
 }
 
 const round_setup = Setup {
@@ -297,7 +364,7 @@ const round_setup = Setup {
     platform_grams: 5000,
   },
   // With a short window, slow frames and little room for water, a few steps reach every limit.
-  limits: Limits { window_size: 4, max_water_grams: 60, frozen_frames: 0 },
+  limits: Limits { window_size: 4, max_water_grams: 60, frozen_frames: 0, load_frames: 3 },
 }
 
 test "the driver agrees with the plain version after every frame" (steps: List<Step>) {
@@ -332,6 +399,7 @@ fn random_setup(edit rng: random.Rng) -> Setup {
     calibration_ppm: u16(one_of(edit rng, [0, 77, 500, 65_535])),
     easing_us: one_of(edit rng, [0, 7000, 2_000_000, 10_000_000]),
     frozen_frames: 0,
+    load_frames: one_of(edit rng, [1, 2, 5, 20]),
   }
 
   Setup { calibration, limits }
@@ -360,7 +428,7 @@ fn random_step(edit rng: random.Rng) -> Step {
   }
 }
 
-fn compare_at_random(seed: Int) -> Int {
+fn compare_at_random(seed: Int) -> Logbook {
   var rng = random.new(seed)
   setup = random_setup(edit rng)
   compare(setup, List.filled_by(40, _ => random_step(edit rng)))
@@ -371,7 +439,7 @@ test "so it does with any delays, calibration and limits" (seed: Int) {
 }
 
 // The readings have no other noise, so a converter sticks for as long as it doesn't flicker.
-fn compare_with_freezes(seed: Int) -> Int {
+fn compare_with_freezes(seed: Int) -> Logbook {
   var rng = random.new(seed), steps = List<Step>()
   var setup = random_setup(edit rng)
   setup.limits.frozen_frames = one_of(edit rng, [2, 3, 5, 12, 40])
@@ -385,7 +453,49 @@ fn compare_with_freezes(seed: Int) -> Int {
 
 test "and with converters that freeze" (seed: Int) { _ = compare_with_freezes(seed) }
 
+// Each round readies the scale, and then gives it loads that are often too brief to settle.
+fn compare_with_brief_loads(seed: Int) -> Logbook {
+  var rng = random.new(seed), steps = List<Step>()
+  var setup = random_setup(edit rng)
+  setup.limits.frozen_frames = one_of(edit rng, [0, 5])
+
+  // With such limits, the platform can settle empty at a heavy frame, or record at a light one.
+  if rng.below(3) == 0 {
+    setup.limits.steady_grams = 30_000
+    setup.limits.empty_grams = 400
+  }
+
+  for _ in 0..12 {
+    steps.extend([
+      Step.flicker(Flicker { fish: true, reference: true }),
+      :hold(:nothing, :usual, 20),
+    ])
+    for _ in 0..3 {
+      steps.push(
+        :shake(one_of(edit rng, [Load.fish, :small, :large]), rng.below(16), rng.between(1, 8))
+      )
+      steps.push(match rng.below(8) {
+        0 => :gap(1)
+        1 => :saturate_fish
+        2 => :hold(:large, :falling, 2)
+        3 => :flicker(Flicker { fish: true })
+        else => :hold(one_of(edit rng, Load.all), :usual, rng.between(1, 3))
+      })
+    }
+  }
+
+  compare(setup, steps)
+}
+
+test "and with loads that come and go quickly" (seed: Int) { _ = compare_with_brief_loads(seed) }
+
 test "those runs record plenty of boxes" {
-  expect List.filled_by(60, seed => compare_at_random(seed)).sum() >= 150
-  expect List.filled_by(60, seed => compare_with_freezes(seed)).sum() >= 100
+  expect List.filled_by(60, seed => compare_at_random(seed).boxes.size).sum() >= 150
+  expect List.filled_by(60, seed => compare_with_freezes(seed).boxes.size).sum() >= 100
+}
+
+test "and note plenty of misses of each kind" {
+  misses = List.filled_by(60, seed => compare_with_brief_loads(seed).misses).flat_map(each => each)
+  for reason in MissReason.all { expect misses.count(miss => miss.reason == reason) >= 30 }
+  expect misses.count(miss => miss.grams is not none) >= 30
 }
