@@ -79,9 +79,19 @@ pub fn Scale.push(edit self, frame: Frame) -> CatchBox? {
   claim @species == old @species
   claim if result is some(box) {
     box.species == old @species
+      and not box.is_void
+      and box.changed_from is none
       and @weigher.is_nearest_gram(box.grams)
       and @weigher.is_uncertainty(box.uncertainty_grams)
   }
+
+  // A miss is listed as the weigher reports it, and is open.
+  claim @logbook.misses
+    == if @weigher.missed is some(MissedLoad { reason, grams }) {
+      old @logbook.misses + [Miss { species: old @species, reason, grams, is_closed: false }]
+    } else {
+      old @logbook.misses
+    }
 
   weighing = @weigher.push(frame)
   if @weigher.missed is some(missed) {

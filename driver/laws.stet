@@ -1,6 +1,6 @@
 // Rules about whole runs of calls. This file is only here for its proofs.
 
-import ../seascale { Calibration, CatchBox, Frame, Limits, Scale }
+import ../seascale { Calibration, CatchBox, Frame, Limits, Logbook, MissReason, Scale }
 import ./ideal
 
 // A new scale goes by the setup that it's given, and starts from the dry platform.
@@ -26,6 +26,16 @@ pub spec fn Step.periods(self) -> Int {
     :gap(lost_frames) => lost_frames
     :zero_by_hand | :select(_) => 0
   }
+}
+
+// These two take the scale as it is after the step.
+pub fn Step.leaves_not_ready(self, scale: Scale) -> Bool {
+  self is :push(_) and not scale.weigher.is_ready
+}
+
+pub fn Step.interrupts(self, scale: Scale) -> Bool {
+  self is :gap(_)
+    or (self is :push(_) and scale.weigher.status is :saturated | :frozen | :unreadable)
 }
 
 pub fn take_step(edit scale: Scale, step: Step) {
@@ -67,6 +77,45 @@ pub fn take_step(edit scale: Scale, step: Step) {
   claim if step is not :push(_) {
     scale.logbook.boxes == old scale.logbook.boxes
       and scale.weigher.is_ready == old scale.weigher.is_ready
+  }
+
+  // A recorded load stays so until it goes off. Any other becomes a box, or goes off as a miss.
+  spec was = old scale.weigher.watch
+  spec boxes = old scale.logbook.boxes.size
+  spec misses = old scale.logbook.misses
+
+  claim if was.load is :recorded and not old scale.weigher.is_ready {
+    scale.logbook.boxes.size == boxes
+      and (scale.weigher.watch.load is :off
+        or (scale.weigher.watch.load is :recorded and not scale.weigher.is_ready))
+  }
+
+  claim if was.load is not :recorded {
+    if scale.weigher.watch.load is :recorded {
+      scale.logbook.boxes.size == boxes + 1 and not scale.weigher.is_ready
+    } else {
+      scale.logbook.boxes.size == boxes
+    }
+  }
+
+  claim if was.pending() is some(load) and not scale.weigher.has_load() {
+    scale.logbook.misses.size == misses.size + 1
+      and scale.logbook.misses[misses.size].reason == load.reason
+  } else {
+    scale.logbook.misses.size == misses.size
+  }
+
+  // A reason only gives way to one that comes before it.
+  claim if scale.weigher.watch.pending() is some(load) {
+    reason = was.pending()?.reason
+    load.reason
+      == if reason == :not_ready or step.leaves_not_ready(scale) {
+        :not_ready
+      } else if reason == :interrupted or step.interrupts(scale) {
+        :interrupted
+      } else {
+        :unsettled
+      }
   }
 
   match step {
@@ -184,4 +233,94 @@ pub fn weigh_with_water(edit scale: Scale, frame: Frame, lag: Int, water: Size) 
   }
 
   scale.push(frame)
+}
+
+// What a caller could have seen at any time while a load was on.
+pub data Seen { was_not_ready: Bool = false, was_interrupted: Bool = false }
+
+// Takes steps until a load has come on and gone off, and returns none if they run out first.
+pub fn run_one_load(edit scale: Scale, steps: [Step]) -> Seen? {
+  proved require not scale.weigher.has_load()
+
+  spec boxes = old scale.logbook.boxes.size
+  spec misses = old scale.logbook.misses.size
+
+  // It's one box or one miss, and never both. Nothing is written down while no load has come on.
+  claim scale.logbook.boxes.size >= boxes and scale.logbook.misses.size >= misses
+  claim scale.logbook.boxes.size + scale.logbook.misses.size
+    == boxes + misses + Int(result is not none or scale.weigher.watch.load is :recorded)
+
+  // A miss has the first reason that held.
+  claim if result is some(seen) and scale.logbook.misses.size > misses {
+    scale.logbook.misses[misses].reason == seen.reason()
+  }
+
+  var seen = Seen {}
+  for step in steps {
+    invariant scale.logbook.misses.size == misses
+    invariant match scale.weigher.watch.load {
+      :off => scale.logbook.boxes.size == boxes and seen == Seen {}
+      :recorded => scale.logbook.boxes.size == boxes + 1 and not scale.weigher.is_ready
+      :unrecorded(load) => scale.logbook.boxes.size == boxes and load.reason == seen.reason()
+    }
+
+    was_on = scale.weigher.watch.load is not :off
+    take_step(edit scale, step)
+    if scale.weigher.watch.load is :off {
+      if was_on { return seen }
+    } else {
+      if step.leaves_not_ready(scale) { seen.was_not_ready = true }
+      if step.interrupts(scale) { seen.was_interrupted = true }
+    }
+  }
+
+  none
+}
+
+pub spec fn Seen.reason(self) -> MissReason {
+  if @was_not_ready { :not_ready } else if @was_interrupted { :interrupted } else { :unsettled }
+}
+
+// A box that's on the platform across a restart isn't written down again, as a box or as a miss.
+pub fn run_after_restart(
+  calibration: Calibration,
+  limits: Limits,
+  book: Logbook,
+  steps: [Step],
+) -> Scale {
+  claim if succeeds {
+    result.logbook.boxes.size == book.boxes.size and result.logbook.misses.size == book.misses.size
+  }
+
+  var scale = Scale.new(calibration, "COD", limits, book.boxes, book.misses)
+  for step in steps {
+    invariant scale.weigher.watch.load is :recorded and not scale.weigher.is_ready
+    invariant scale.logbook.boxes.size == book.boxes.size
+    invariant scale.logbook.misses.size == book.misses.size
+
+    take_step(edit scale, step)
+    if scale.weigher.watch.load is :off { return scale }
+  }
+
+  scale
+}
+
+// Whether two scales are the same but for their loads, their logbooks and their species.
+pub spec fn weigh_alike(a: Scale, b: Scale) -> Bool {
+  identical(a.weigher.sensor, b.weigher.sensor)
+    and identical(a.weigher.window, b.weigher.window)
+    and identical(a.weigher.zero, b.weigher.zero)
+    and a.weigher.is_ready == b.weigher.is_ready
+    and a.weigher.status == b.weigher.status
+}
+
+// Whatever either has missed or had corrected, they go on weighing alike.
+pub fn push_to_both(edit a: Scale, edit b: Scale, frame: Frame) -> Bool {
+  proved require weigh_alike(a, b)
+
+  claim result and weigh_alike(a, b)
+
+  first = a.push(frame)
+  second = b.push(frame)
+  first?.grams == second?.grams and first?.uncertainty_grams == second?.uncertainty_grams
 }

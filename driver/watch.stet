@@ -39,6 +39,11 @@ pub type Watch {
   pub readonly light_run: Int = 0,
 }
 
+// The load that's on, unless it has been recorded.
+pub spec fn Watch.pending(self) -> MissedLoad? {
+  if @load is :unrecorded(missed) { missed } else { none }
+}
+
 pub fn Watch.new() -> Watch { Watch {} }
 
 // Takes the next frame. Returns the load that went off at it, if that wasn't recorded.

@@ -98,6 +98,25 @@ pub spec fn Weigher.is_uncertainty(self, grams: Int) -> Bool {
   total <= grams * 1000 < total + 1000
 }
 
+// How far the latest frame's own mass is above the zero, if it has one.
+pub spec fn Weigher.latest_load(self) -> Int {
+  frames = @sensor.frames()
+  ideal.mass_at(@sensor.calibration, frames, frames.size - 1) - @zero.level
+}
+
+// Whether the latest frame, which was `frame`, is heavy.
+pub spec fn Weigher.is_heavy(self, frame: Frame) -> Bool {
+  frame.fish >= @sensor.calibration.fish.high_rail
+    or (@sensor.has_mass() and @latest_load() >= @zero.limits.min_box_grams * 1000)
+}
+
+pub spec fn Weigher.is_light(self) -> Bool {
+  @sensor.has_mass()
+    and @latest_load() < (@zero.limits.min_box_grams - @zero.limits.empty_grams) * 1000
+}
+
+pub spec fn Weigher.has_load(self) -> Bool { @watch.load is not :off }
+
 // Whether a setup is accepted.
 pub spec fn is_usable(calibration: Calibration, limits: Limits) -> Bool {
   (calibration.fish.delay_us - calibration.reference.delay_us).abs() < 253 * calibration.period_us
@@ -117,6 +136,10 @@ pub fn Weigher.new(calibration: Calibration, limits: Limits = Limits {}) -> Weig
       and result.zero.age == 0
       and result.sensor.frames() == []
       and result.sensor.pushed == []
+      and result.watch.load is :recorded
+      and result.watch.heavy_run == 0
+      and result.watch.light_run == 0
+      and result.missed is none
   }
 
   Weigher {
@@ -208,6 +231,32 @@ pub fn Weigher.push(edit self, frame: Frame) -> Weighing? {
   // Nothing that's seen makes the zero more certain, until it's set again.
   claim if @zero.age > 0 { @zero.uncertainty() >= (old @zero).uncertainty() }
 
+  // A load comes on with a run of heavy frames or a box, and goes off with a run of light ones or
+  // an empty platform.
+  spec run = limits.load_frames
+  spec was = old @watch
+
+  claim @watch.heavy_run == if @is_heavy(frame) { min(was.heavy_run + 1, run) } else { 0 }
+  claim @watch.light_run == if @is_light() { min(was.light_run + 1, run) } else { 0 }
+  claim @has_load()
+    == (result is not none
+      or (@status is not :empty
+        and if (old self).has_load() { @watch.light_run < run } else { @watch.heavy_run == run }))
+
+  // It's a miss exactly when it goes off with no box recorded.
+  claim (@watch.load is :recorded)
+    == (result is not none or (@has_load() and was.load is :recorded))
+  claim @missed == if @has_load() { none } else { was.pending() }
+
+  // It keeps the weight that it first settled at as a box.
+  claim if @watch.pending() is some(load) {
+    if was.pending()?.grams is none and @has_settled_box() {
+      load.grams is some(grams) and @is_nearest_gram(grams)
+    } else {
+      load.grams == was.pending()?.grams
+    }
+  }
+
   claim never panics
   claim never allocates
   claim terminates
@@ -255,7 +304,7 @@ pub fn Weigher.zero_by_hand(edit self) fails ZeroError {
     == ((old self).has_settled()
       and -limits.empty_grams * 1000 <= extra <= limits.max_water_grams * 1000)
   claim @water_milligrams() == if succeeds { extra } else { (old self).water_milligrams() }
-  claim @is_ready == old @is_ready
+  claim @is_ready == old @is_ready and @watch == old @watch and @missed == old @missed
   claim if succeeds {
     @zero.age == 0 and @zero.unrest == @unrest() and @zero.unfollowed == 0
   } else {
@@ -271,6 +320,11 @@ pub fn Weigher.zero_by_hand(edit self) fails ZeroError {
 pub fn Weigher.note_gap(edit self, lost_frames: Size) {
   claim @is_ready == old @is_ready and @zero.is_older_by(old @zero, lost_frames)
   claim @sensor.frames() == [] and @window.fresh == 0 and @status is :moving
+
+  // A gap breaks a run, but neither puts a load on nor takes one off.
+  claim @watch.heavy_run == 0 and @watch.light_run == 0 and @missed == old @missed
+  claim @has_load() == (old self).has_load()
+  claim @watch.pending()?.grams == (old @watch).pending()?.grams
 
   @zero.count_frames(lost_frames)
   @sensor.restart()
