@@ -41,9 +41,34 @@ pub type Logbook {
   pub readonly misses: List<Miss> = [],
 }
   claim every species: Text { (@totals.get(species) else 0) == grams_of(@boxes, species) }
+  claim @totals.keys() == species_of(@boxes)
 
 pub spec fn grams_of(boxes: [CatchBox], species: Str) -> Int {
   boxes.sum(box => if box.species == species and not box.is_void { box.grams } else { 0 })
+}
+
+// The species that have a box which isn't void, in the order of each one's first such box.
+pub spec fn species_of(boxes: [CatchBox]) -> [Text] {
+  claim every species: Text {
+    result.has(species) == boxes.any(box => box.species == species and not box.is_void)
+  }
+
+  last = boxes.last() else return []
+  earlier = species_of(boxes[..boxes.size - 1])
+  if last.is_void or earlier.has(last.species) { earlier } else { earlier + [last.species] }
+}
+
+// Why box `number` can't be corrected, if it can't.
+pub spec fn Logbook.box_refusal(self, number: Int) -> CorrectionError? {
+  if number < 1 or number > @boxes.size { return :unknown_number }
+  if @boxes[number - 1].is_void { :void_box } else { none }
+}
+
+// Whether this is `before`, with no change but that box `number` is now `box`.
+pub spec fn Logbook.has_replaced(self, before: Logbook, number: Int, box: CatchBox) -> Bool {
+  @misses == before.misses and @boxes.size == before.boxes.size and every at in 0..@boxes.size {
+    @boxes[at] == if at + 1 == number { box } else { before.boxes[at] }
+  }
 }
 
 // To carry on after a restart, pass the boxes and misses that you saved.
@@ -102,8 +127,20 @@ internal fn Logbook.close_miss(edit self, number: Int) fails CorrectionError {
 
 // A correction can change which species are listed and in what order, so it adds them up afresh.
 fn totals_of(boxes: [CatchBox]) -> Map<Text, Int> {
+  claim every species: Text { (result.get(species) else 0) == grams_of(boxes, species) }
+  claim result.keys() == species_of(boxes)
+
   var totals = Map<Text, Int>()
-  for box in boxes { add_to(edit totals, box) }
+  for at, box in boxes {
+    invariant every species: Text {
+      (totals.get(species) else 0) == grams_of(boxes[..at], species)
+    }
+
+    invariant totals.keys() == species_of(boxes[..at])
+
+    add_to(edit totals, box)
+  }
+
   totals
 }
 

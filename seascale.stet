@@ -112,14 +112,55 @@ pub fn Scale.note_gap(edit self, lost_frames: Size) { @weigher.note_gap(lost_fra
 pub fn Scale.zero_by_hand(edit self) fails ZeroError { @weigher.zero_by_hand() }
 
 // Takes a box out of its total for good. It stays listed.
-pub fn Scale.void_box(edit self, number: Int) fails CorrectionError { @logbook.void_box(number) }
+pub fn Scale.void_box(edit self, number: Int) fails CorrectionError {
+  spec before = old @logbook
+
+  claim identical(@weigher, old @weigher) and @species == old @species
+  claim if before.box_refusal(number) is some(error) {
+    fails error and identical(@logbook, before)
+  } else {
+    succeeds and @logbook.has_replaced(before, number, CatchBox {
+      ..before.boxes[number - 1],
+      is_void: true,
+    })
+  }
+
+  @logbook.void_box(number)
+}
 
 // Moves a box to another species' total.
 pub fn Scale.change_species(edit self, number: Int, species: Str) fails CorrectionError {
+  spec before = old @logbook
+
+  claim identical(@weigher, old @weigher) and @species == old @species
+  claim if before.box_refusal(number) is some(error) {
+    fails error and identical(@logbook, before)
+  } else if before.boxes[number - 1].species == species {
+    succeeds and identical(@logbook, before)
+  } else {
+    box = before.boxes[number - 1]
+    changed = CatchBox { ..box, species, changed_from: box.changed_from else box.species }
+    succeeds and @logbook.has_replaced(before, number, changed)
+  }
+
   @logbook.change_species(number, species)
 }
 
 // Marks a miss as dealt with. It stays listed.
 pub fn Scale.close_miss(edit self, number: Int) fails CorrectionError {
+  spec misses = old @logbook.misses
+
+  claim identical(@weigher, old @weigher) and @species == old @species
+  claim @logbook.boxes == old @logbook.boxes and @logbook.misses.size == misses.size
+  claim if number < 1 or number > misses.size {
+    fails :unknown_number and identical(@logbook, old @logbook)
+  } else if misses[number - 1].is_closed {
+    fails :closed_miss and identical(@logbook, old @logbook)
+  } else {
+    succeeds and every at, miss in misses {
+      @logbook.misses[at] == Miss { ..miss, is_closed: miss.is_closed or at + 1 == number }
+    }
+  }
+
   @logbook.close_miss(number)
 }

@@ -17,14 +17,15 @@ pub fn start(calibration: Calibration, limits: Limits) -> Scale {
 }
 
 // All that a caller can do to a scale.
-pub type Step = push(Frame) | gap(Size) | zero_by_hand | select(Text)
+pub type Step = push(Frame) | gap(Size) | zero_by_hand | select(Text) | correct(Correction)
+pub type Correction = void(Int) | change_species(Int, Text) | close(Int)
 
 // How long a step takes on deck, whether or not the driver sees the frames.
 pub spec fn Step.periods(self) -> Int {
   match self {
     :push(_) => 1
     :gap(lost_frames) => lost_frames
-    :zero_by_hand | :select(_) => 0
+    :zero_by_hand | :select(_) | :correct(_) => 0
   }
 }
 
@@ -36,6 +37,12 @@ pub fn Step.leaves_not_ready(self, scale: Scale) -> Bool {
 pub fn Step.interrupts(self, scale: Scale) -> Bool {
   self is :gap(_)
     or (self is :push(_) and scale.weigher.status is :saturated | :frozen | :unreadable)
+}
+
+// Whether no box has been added, and none has changed unless one of the steps was a correction.
+pub spec fn keeps_boxes(after: Logbook, before: Logbook, steps: [Step]) -> Bool {
+  after.boxes.size == before.boxes.size
+    and (after.boxes == before.boxes or steps.any(step => step is :correct(_)))
 }
 
 pub fn take_step(edit scale: Scale, step: Step) {
@@ -50,7 +57,7 @@ pub fn take_step(edit scale: Scale, step: Step) {
       frames + [frame]
     }
     :gap(_) => []
-    :zero_by_hand | :select(_) => frames
+    :zero_by_hand | :select(_) | :correct(_) => frames
   }
 
   // A freeze is judged from every frame that's pushed. No other step adds to those or forgets any.
@@ -75,9 +82,11 @@ pub fn take_step(edit scale: Scale, step: Step) {
 
   // Only a frame can add a box, or change whether one would count.
   claim if step is not :push(_) {
-    scale.logbook.boxes == old scale.logbook.boxes
+    keeps_boxes(scale.logbook, old scale.logbook, [step])
       and scale.weigher.is_ready == old scale.weigher.is_ready
   }
+
+  claim if step is :correct(_) { identical(scale.weigher, old scale.weigher) }
 
   // A recorded load stays so until it goes off. Any other becomes a box, or goes off as a miss.
   spec was = old scale.weigher.watch
@@ -123,6 +132,9 @@ pub fn take_step(edit scale: Scale, step: Step) {
     :gap(lost_frames) => scale.note_gap(lost_frames)
     :zero_by_hand => scale.zero_by_hand() catch _ {}
     :select(species) => scale.species = species
+    :correct(:void(number)) => scale.void_box(number) catch _ {}
+    :correct(:change_species(number, species)) => scale.change_species(number, species) catch _ {}
+    :correct(:close(number)) => scale.close_miss(number) catch _ {}
   }
 }
 
@@ -145,11 +157,12 @@ pub fn run_after_saturation(edit scale: Scale, frame: Frame, steps: [Step]) {
   require scale.weigher.sensor.calibration.is_saturated(frame)
   require steps.size < scale.weigher.zero.limits.window_size
 
-  claim scale.logbook.boxes == old scale.logbook.boxes
+  claim keeps_boxes(scale.logbook, old scale.logbook, steps)
 
   _ = scale.push(frame)
   for at, step in steps {
     invariant scale.weigher.window.fresh <= at
+    invariant keeps_boxes(scale.logbook, old scale.logbook, steps)
 
     take_step(edit scale, step)
   }
@@ -164,11 +177,12 @@ pub fn run_after_freeze(edit scale: Scale, frame: Frame, steps: [Step]) {
   proved require ideal.is_frozen_at(pushed + [frame], pushed.size, limits.frozen_frames)
   require steps.size < scale.weigher.zero.limits.window_size
 
-  claim scale.logbook.boxes == old scale.logbook.boxes and scale.weigher.is_ready == was_ready
+  claim keeps_boxes(scale.logbook, old scale.logbook, steps) and scale.weigher.is_ready == was_ready
 
   _ = scale.push(frame)
   for at, step in steps {
     invariant scale.weigher.window.fresh <= at and scale.weigher.is_ready == was_ready
+    invariant keeps_boxes(scale.logbook, old scale.logbook, steps)
 
     take_step(edit scale, step)
   }
@@ -279,6 +293,18 @@ pub fn run_one_load(edit scale: Scale, steps: [Step]) -> Seen? {
 
 pub spec fn Seen.reason(self) -> MissReason {
   if @was_not_ready { :not_ready } else if @was_interrupted { :interrupted } else { :unsettled }
+}
+
+// A new scale that's given a logbook's boxes and misses has that logbook, with its totals in order.
+pub fn restart(calibration: Calibration, limits: Limits, book: Logbook) -> Scale {
+  claim if succeeds {
+    result.logbook.boxes == book.boxes
+      and result.logbook.misses == book.misses
+      and result.logbook.totals.keys() == book.totals.keys()
+      and every species: Text { result.logbook.total(species) == book.total(species) }
+  }
+
+  Scale.new(calibration, "COD", limits, book.boxes, book.misses)
 }
 
 // A box that's on the platform across a restart isn't written down again, as a box or as a miss.
