@@ -1,5 +1,5 @@
 // Weighs a short haul on the simulated boat, in a gale with spray, and prints the logbook beside
-// what each box really weighed.
+// what each box really weighed. Then the crew makes two mistakes, and puts them right.
 
 import seascale { Scale }
 import seascale/simulator { Simulator, calibration, frame_rate }
@@ -26,10 +26,31 @@ fn run(edit scale: Scale, edit boat: Simulator, seconds: Int, true_grams: Int = 
       Console.print("{box.species}  {weight}   (really {kilograms(true_grams)})")
     }
 
+    if scale.weigher.missed is some(missed) {
+      Console.print("     miss {scale.logbook.misses.size} ({missed.reason}): weigh that box again")
+    }
+
     if scale.weigher.status is :saturated and not was_saturated {
       Console.print("     a cell is saturated, so the scale waits")
     }
   }
+}
+
+// A box of haddock is snatched off before it settles, and then weighed with cod still selected.
+fn fumble(edit scale: Scale, edit boat: Simulator, grams: Int) {
+  scale.species = "COD"
+  for seconds in [1, 5] {
+    boat.set_load(grams)
+    run(edit scale, edit boat, seconds, grams)
+    boat.set_load(0)
+    run(edit scale, edit boat, 5)
+  }
+
+  scale.close_miss(scale.logbook.misses.size)
+  number = scale.logbook.boxes.size
+  scale.change_species(number, "HAD")
+  box = scale.logbook.boxes[number - 1]
+  Console.print("     box {number} is changed from {box.first_species()} to {box.species}")
 }
 
 fn main() {
@@ -48,11 +69,14 @@ fn main() {
     run(edit scale, edit boat, 5)
   }
 
+  fumble(edit scale, edit boat, 19_650)
+
   Console.print("")
   for species, grams in scale.logbook.totals {
     Console.print("{species}  {kilograms(grams).pad_start(9)} in all")
   }
 
+  Console.print("misses: {scale.logbook.misses.size} noted, {scale.logbook.open_misses()} open")
   water = scale.weigher.water_milligrams() / 1000
   Console.print("{water} g of water was zeroed away (really {boat.water_grams.to_fixed(0)} g)")
 }
