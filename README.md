@@ -1,5 +1,5 @@
 # seascale
-A driver for a scale that weighs boxes of fish on a moving boat. One load cell is under the fish, and another is under a known mass. You pass it their readings, and it tells you when a box has settled, what it weighs, how sure that is, and each species' total. It does no input or output of its own.
+A driver for a scale that weighs boxes of fish on a moving boat. One load cell is under the fish, and another is under a known mass. You pass it their readings, and it tells you when a box has settled, what it weighs, how sure that is, and each species' total. It also notes the boxes that it missed, and lets the crew correct the logbook. It does no input or output of its own.
 
 Add it to your project with `stet add PATH/TO/seascale boat/seascale`. This program weighs a box on the simulated scale that comes with it:
 
@@ -20,15 +20,19 @@ fn main() {
 }
 ```
 
-demo/main.stet weighs a whole haul, with spray and a slam. Build it with `stet build demo/main.stet -o tmp/demo`, and run `tmp/demo`.
+demo/main.stet weighs a whole haul, with spray, a slam, a miss and a correction. Build it with `stet build demo/main.stet -o tmp/demo`, and run `tmp/demo`.
 
 ## Using it
 | Call | What it does |
 |-|-|
-| `Scale.new(calibration, species, limits, saved)` | Makes a scale. The last two are optional. |
+| `Scale.new(calibration, species, limits, saved, saved_misses)` | Makes a scale. The last three are optional. |
 | `scale.push(frame)` | Takes one reading from each converter. If a box has just settled, records it and returns it. |
 | `scale.species = "HAD"` | Sets what the next box is recorded as. The caller chooses, and a box goes under the species that's selected when it settles. |
-| `scale.logbook` | Has the `boxes`, the `totals` and `total(species)`. |
+| `scale.logbook` | Has the `boxes`, the `totals`, `total(species)`, the `misses` and `open_misses()`. |
+| `scale.weigher.missed` | Holds a miss's `reason` and `grams`, from the frame where it's noted until the next `push`. |
+| `scale.close_miss(number)` | Marks a miss as dealt with. It stays listed, with `is_closed` set. |
+| `scale.void_box(number)` | Takes a box out of its total for good. It stays listed, with `is_void` set. |
+| `scale.change_species(number, "HAD")` | Moves a box to that total. Its `first_species()` is still what it was first recorded as. |
 | `scale.weigher.is_ready` | Says whether a box would count. **Show this to the crew,** since a box that's put on too soon isn't recorded. |
 | `scale.weigher.status` | Is `:moving`, `:empty`, `:occupied`, `:underweight`, `:saturated`, `:frozen` or `:unreadable`. |
 | `scale.weigher.water_milligrams()` | Says how much water has been zeroed away. |
@@ -39,7 +43,7 @@ demo/main.stet weighs a whole haul, with spray and a slam. Build it with `stet b
 
 There's no tare, so a box's weight is all that was put on the platform, and an empty tub of 2 kg is a box too. A box that's put back on an emptied platform is a new box.
 
-The logbook is in memory. Save each box that `push` returns, and pass them as `saved` after a restart. If you keep your own records, or have no heap, use a `Weigher`, which is a Scale without the species or the logbook.
+If you keep your own records, or have no heap, use a `Weigher`, which is a Scale without the species or the logbook. It has `missed` too.
 
 For a real scale, fill in a `Calibration` at the quay. Both converters have to be read at the same steady rate, and to have at most 24 bits.
 
@@ -67,6 +71,62 @@ calibration = Calibration {
 **A converter is frozen** when its last 40 readings are all exactly equal. The scale then shows `:frozen`, and waits as it does while a cell is saturated. `frozen_frames` sets that number, which can't be 1, and 0 turns the check off for a very quiet converter. A shorter freeze isn't noticed, and nor is the start of a longer one, so `frozen_frames` should be at most half the window. If you shorten the window, lower it too. A converter that fails but still flickers isn't noticed either.
 
 That 40 and the thresholds below are the defaults of `Limits` (driver/limits.stet).
+
+## Misses, corrections and restarts
+Boxes and misses are each numbered from 1, in order, so box 3 is `scale.logbook.boxes[2]`. This program warns of a miss, corrects a box and saves the logbook, which it carries on from the next time that it's run:
+
+```stet
+import boat/seascale { CatchBox, Miss, Scale }
+import boat/seascale/simulator { Simulator, calibration }
+import io
+import json { Json }
+
+data Saved is Json { boxes: List<CatchBox> = [], misses: List<Miss> = [] }
+
+fn save(scale: Scale) {
+  saved = Saved { boxes: scale.logbook.boxes, misses: scale.logbook.misses }
+  io.save("logbook.json", json.encode(saved))
+}
+
+fn load() -> Saved {
+  contents = io.read("logbook.json") catch io.Error { reason: :missing, .. } { return Saved {} }
+  json.decode<Saved>(contents)
+}
+
+fn main() {
+  saved = load()
+  var deck = Simulator.new(:gale)
+  var scale = Scale.new(calibration(), "COD", saved: saved.boxes, saved_misses: saved.misses)
+  for tick in 0..1000 {
+    if tick == 200 or tick == 600 { deck.set_load(25_340) }
+    if tick == 250 { deck.set_load(0) }  // The first time, it's lifted too soon.
+    if scale.push(deck.next_frame()) is not none { save(scale) }
+    if scale.weigher.missed is some(miss) {
+      Console.print("Miss {scale.logbook.misses.size} ({miss.reason}): weigh that box again")
+      save(scale)
+    }
+  }
+
+  scale.close_miss(scale.logbook.misses.size)
+  scale.change_species(scale.logbook.boxes.size, "HAD")  // It wasn't cod after all.
+  save(scale)
+  Console.print("{scale.logbook.total("HAD")} g of haddock so far")
+}
+```
+
+**The logbook is in memory, so save it after each box, miss and correction.** A correction changes the box in `logbook.boxes`, and not the copy that `push` returned. Boxes that were saved before there were corrections load as they did. `CatchBox` and `Limits` have gained fields with defaults since then, so a pattern that named all of their fields now has to end in `..`.
+
+**A miss is a load that goes off with no box recorded.**
+- A frame is heavy if its mass is at least 2 kg above the zero, or the fish cell is at or past its high rail. It's light if its mass is short of that by more than 50 g. Any other frame, or a gap, breaks a run of either.
+- A load comes on at the 20th heavy frame in a row, or when a box is recorded. It goes off at the 20th light frame in a row, or when the platform settles empty. `load_frames` sets that number, which is 1 or more. A new scale starts as if a recorded load were on.
+- A miss has the species that's selected when it goes off. Its reason is the first of these that held at any time while it was on: `:not_ready`; `:interrupted`, by a gap or a saturated, frozen or unreadable frame; or else `:unsettled`.
+- Its `grams` is its weight when it first settled as heavy as a box, if it did. That goes into no total, and includes any fish or water that wasn't zeroed.
+
+**A miss isn't always a lost box.** A hand on the platform can show as one, and so can a recorded box that's briefly lifted and put back, or a box that's put down and taken up again before it's recorded.
+
+**Nor is every lost box a miss.** A box isn't noticed if it's stacked on another, swapped for one with no light run between, or hidden by a gap or a freeze. Nor is one that's so close to 2 kg that noise breaks every heavy run.
+
+**Corrections** work in any status. They fail with `:unknown_number`, `:void_box` or `:closed_miss`, and then change nothing. Choosing a box's present species changes nothing either. The `totals` list just the species that have a box which isn't void, in the order of each one's first such box. Voiding or changing a box adds them up afresh, which took 0.3 ms with 10,800 boxes.
 
 ## How it works
 1. **Align.** The quicker converter's stream is held back by the difference in the delays, with a cubic for the fraction of a frame.
@@ -102,7 +162,11 @@ These hold for any readings, and any setup that the scale accepts. The rules abo
 - **The weight** is the mean of the latest frames' masses less the zero, to the nearest gram. Each mass is the one that driver/ideal.stet defines. That definition's interpolation follows any cubic, to within its rounding, and an acceleration that's the same in both aligned readings divides out exactly.
 - **The zero** moves by itself only when the platform has settled and no mass in the window is more than `empty_grams` above the zero. It then follows the platform, but rises by no more than the water that could have come since it was last set, so from any one setting to any later one it rises no faster than `water_milligrams_per_second`. By itself or by hand, it never rises more than `max_water_grams` above the dry platform.
 - **The uncertainty** is the sum of the terms above, rounded up. It covers any water that the zero was seen to lag by, and any more that has come within the limits, even during a gap. The size of the drift is only tested.
-- **Totals.** Each species' total is exactly the sum of its boxes.
+- **Every load is one box or one miss,** and never both. Loads come on and go off by the rules above, and a miss is listed, open, with the species, reason and weight that they give. The load that a new scale starts with is neither.
+- **Totals.** Each species' total is exactly the sum of its boxes that aren't void, after any corrections. The totals list just the species that have such a box, in order.
+- **A correction** is refused exactly when its number is unknown, its box is void or its miss is closed, with that error and no change. Otherwise it changes just that box or miss, and the totals. A box keeps its number, weight and uncertainty, and `changed_from` keeps its first species.
+- **Misses and corrections don't affect weighing.** A correction leaves the weigher exactly as it was. Two scales that differ only in their loads, logbooks and species get the same weight, status, readiness and zero from any frame.
+- **A restart** from a logbook's boxes and misses gives the same boxes, misses and totals, in the same order.
 - **A setup** is refused exactly when its delays, its span or its lightest box are outside the bounds that a `SetupError` states.
 - `Weigher.push` always ends, and never panics. The compiler checks that it doesn't allocate. A logbook panics only if a total reaches 2^63 grams.
 
@@ -113,10 +177,12 @@ The proofs stop at the readings. They take the calibration and your calls of `no
 - That the uncertainty covers the whole error. This is tried on the simulated boat, and on boxes that creep or swing to rest (tests/handling.tests).
 - That a box is never taken for a stray load as it lands. This is tried on boxes that are lowered smoothly in up to 2 s, or that creep or swing to rest.
 - That a converter which sticks does no harm before it counts as frozen. This is tried on the simulated boat with the default limits, where the box has to be recorded once and within its uncertainty.
+- That a real box is one load. On the simulated boat, each of 100 hurried or dripping boxes is recorded or missed, and boxes that are given time leave no miss.
+- `open_misses()` and `first_species()`, and that a logbook reads back from JSON, or from what was saved before there were corrections.
 - That a setup which leaves out a rail doesn't compile (test/setup.sh).
 - The drift, the default limits, and when a frame is `:unreadable` and not `:moving`.
 
-The whole driver is also compared, after every frame, with a plain version that works out its own uncertainties (tests/model.tests). That uses random calibrations and limits, with either cell the quicker. The simulator is the only sea that it has been to.
+The whole driver is also compared, after every frame, with a plain version that works out its own uncertainties and misses (tests/model.tests). That uses random calibrations and limits, with either cell the quicker. The simulator is the only sea that it has been to.
 
 ## What's checked at run time
-A number outside its type's range, such as a reading of more than 24 bits or a `frozen_frames` of 1, panics where your code passes it, so use `Counts.of` for one that you don't trust.
+A number outside its type's range, such as a reading of more than 24 bits, a `frozen_frames` of 1 or a `load_frames` of 0, panics where your code passes it, so use `Counts.of` for one that you don't trust.

@@ -125,3 +125,13 @@ test "however short a run is, a box's first heavy frame isn't a miss while the p
   outcome = weigh([stay(2500, 200, 399)], Limits { load_frames: 1, steady_grams: 400 })
   expect outcome.boxes.size == 1 and outcome.misses == []
 }
+
+test "as README.md warns, a recorded box that's briefly lifted shows as a miss" {
+  expect weigh([stay(25_000, 200, 399), stay(25_000, 440, 599)])
+    == miss_at(624, :not_ready, 25_000, [285])
+}
+
+test "and a box that's stacked, or swapped with no light run between, isn't noticed" {
+  second = each(stay(43_000, 400, 599), stay(18_000, 410, 599))
+  expect weigh([stay(25_000, 200, 399), second]) == Outcome { boxes: [285] }
+}
