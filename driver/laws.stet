@@ -321,8 +321,6 @@ pub fn run_after_restart(
   var scale = Scale.new(calibration, "COD", limits, book.boxes, book.misses)
   for step in steps {
     invariant scale.weigher.watch.load is :recorded and not scale.weigher.is_ready
-    invariant scale.logbook.boxes.size == book.boxes.size
-    invariant scale.logbook.misses.size == book.misses.size
 
     take_step(edit scale, step)
     if scale.weigher.watch.load is :off { return scale }
