@@ -162,7 +162,7 @@ These hold for any readings, and any setup that the scale accepts. The rules abo
 - **The weight** is the mean of the latest frames' masses less the zero, to the nearest gram. Each mass is the one that driver/ideal.stet defines. That definition's interpolation follows any cubic, to within its rounding, and an acceleration that's the same in both aligned readings divides out exactly.
 - **The zero** moves by itself only when the platform has settled and no mass in the window is more than `empty_grams` above the zero. It then follows the platform, but rises by no more than the water that could have come since it was last set, so from any one setting to any later one it rises no faster than `water_milligrams_per_second`. By itself or by hand, it never rises more than `max_water_grams` above the dry platform.
 - **The uncertainty** is the sum of the terms above, rounded up. It covers any water that the zero was seen to lag by, and any more that has come within the limits, even during a gap. The size of the drift is only tested.
-- **Every load is one box or one miss,** and never both. Loads come on and go off by the rules above, and a miss is listed, open, with the species, reason and weight that they give. The load that a new scale starts with is neither.
+- **Every load is one box or one miss,** and never both. Loads come on and go off by the rules above, and NOTES.md says which wins if two apply at one frame. A miss is listed, open, with the species, reason and weight that they give. The load that a new scale starts with is neither.
 - **Totals.** Each species' total is exactly the sum of its boxes that aren't void, after any corrections. The totals list just the species that have such a box, in order.
 - **A correction** is refused exactly when its number is unknown, its box is void or its miss is closed, with that error and no change. Otherwise it changes just that box or miss, and the totals. A box keeps its number, weight and uncertainty, and `changed_from` keeps its first species.
 - **Misses and corrections don't affect weighing.** A correction leaves the weigher exactly as it was. Two scales that differ only in their loads, logbooks and species get the same weight, status, readiness and zero from any frame.
