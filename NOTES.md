@@ -1,12 +1,13 @@
 # Notes
 
 ## Open questions about the spec
-- **Does a pattern that names every field have to keep compiling?** A box has to carry its corrections through a restart, and `Limits` has to hold the new limit, so each gains fields with defaults. Old code builds, reads, compares and loads them as before. But Stet refuses a pattern such as `CatchBox { species, grams, uncertainty_grams }` until it ends in `..`. Keeping corrections apart from the boxes would avoid that, but then a restart from `logbook.boxes` would put void boxes back in the quota.
+- **May lowering the tare count a box again?** By the ticket, a recorded box that's still on passes for an empty tub if the tare is raised to its whole weight, and is recorded again when the tare is put back. Rule 1 forbids that, so the second change stops the scale being ready (see below). The cost is that a real tub is treated so too if the scale can't tell it from the last box, as when it has been on since a restart.
+- **Should lowering the tare under any other empty tub record it?** Here it does, as the ticket's rules give, if the tub is then as heavy as a box. That also lets a box which passed for a tub be recorded once the tare is put right.
 
 ## Rules that must always hold
-1. A box is recorded once. No other counts until the platform has been seen empty.
+1. A box is recorded once. No other counts until the platform has been seen empty, or with just an empty tub.
 2. Nothing is recorded while either cell is saturated, and no saturated reading goes into a weight.
-3. The scale never zeroes itself under a load.
+3. The scale never zeroes itself under a load, and a tub is one.
 4. Each species' total is exactly the sum of its boxes that aren't void, in grams, after any corrections and restarts.
 5. A box that settles on a platform that was empty is recorded, even if it's lowered smoothly or creeps to rest within `easing_us`.
 6. The boat's motion doesn't change a box's weight by more than the uncertainty that comes with it. Nor does letting it down gently, or lifting the last one gently, within `easing_us`.
@@ -14,10 +15,13 @@
 8. A freeze never makes a recorded box count again, and never stops a ready scale from being ready.
 9. Every load that comes on and goes off is recorded as one box or noted as one miss, never both.
 10. Misses and corrections never change what the scale weighs, when it's ready, or its zero.
+11. A box's weight plus its tare is what was on the platform above the zero, to the nearest gram.
+12. Setting the tare changes nothing that's already in the logbook.
+13. A scale whose tare is never set answers as it did before there was a tare.
 
 ## Other rules
 - A load that settles but is too light for a box, such as a stray fish or a splash, stops boxes from counting until it's cleared or zeroed by hand. Otherwise it would be weighed as part of the next box. It has to show in every mass of a window, since until then it could be a box's first touch. One that's drifting fast enough to reach a box's weight within `easing_us` is waited for.
-- Boxes go on full. One that's filled on the platform counts only if it's heavy enough the first time that it comes to rest, and at that weight.
+- Boxes go on full, or are tipped into a tub in one go. One that's filled on the platform counts only if it's heavy enough the first time that it comes to rest, and at that weight.
 - A load that's within its uncertainty of `min_box_grams` may or may not count as a box.
 - Lifting a box only empties the platform if it stays off long enough to settle.
 - A new scale counts nothing until it has seen its platform empty, so a restart doesn't repeat a box. It starts from the dry weight, so a wet platform may need wiping or zeroing by hand.
@@ -36,3 +40,7 @@
 - The frames that the driver needs to align after an interruption have no mass, so they're neither heavy nor light.
 - A load that hasn't been recorded when the scale restarts is forgotten, and isn't a miss.
 - A void box is refused even its present species. A box that's changed back to its first species still shows that it was changed.
+- An empty tub is like a bare platform for the status, for readiness and for a box's first touch. But the zero isn't followed under it, and how far it is from the tare isn't in the uncertainty.
+- A load that's lighter than the tare by more than 50 g is a stray load, and `:occupied`. `:underweight` and zeroing by hand take no account of the tare.
+- The last box may still be on until the platform settles empty at no more than 50 g over that box's tare, which a new scale takes as 0. Until then, setting a tare under which the empty tub wouldn't be light stops the scale being ready at once. No other change of tare does anything before the next frame.
+- A change of tare can make frames heavy or light, so a load that hasn't moved can come on or go off, and be a miss. A miss's weight is net of the tare at the frame where it settled.
