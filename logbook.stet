@@ -1,9 +1,10 @@
 // The boxes that have been recorded, a total for each species, and the loads that were missed.
 
+import ./driver/units { Grams }
 import ./driver/watch { MissReason }
 
 // A species is whatever text the caller uses for it, such as "COD", and is compared exactly.
-// The fields for corrections have defaults, so that a box which was saved without them still loads.
+// The later fields have defaults, so that a box which was saved without them still loads.
 pub data CatchBox {
   species: Text,
   grams: Size,
@@ -11,6 +12,8 @@ pub data CatchBox {
   is_void: Bool = false,
   // What it was first recorded as, if its species has ever been changed.
   changed_from: Text? = none,
+  // What was taken off for its tub, and so isn't in `grams`.
+  tare_grams: Grams = 0,
 }
 
 // What it was first recorded as, whether or not that has been changed.

@@ -61,7 +61,9 @@ pub fn Scale.new(
     result.logbook.boxes == saved and result.species == old species and not result.weigher.is_ready
   }
 
-  claim if succeeds { result.logbook.misses == saved_misses }
+  claim if succeeds {
+    result.logbook.misses == saved_misses and result.weigher.tare_grams == 0
+  }
 
   Scale {
     species,
@@ -81,6 +83,7 @@ pub fn Scale.push(edit self, frame: Frame) -> CatchBox? {
     box.species == old @species
       and not box.is_void
       and box.changed_from is none
+      and box.tare_grams == old @weigher.tare_grams
       and @weigher.is_nearest_gram(box.grams)
       and @weigher.is_uncertainty(box.uncertainty_grams)
   }
@@ -98,8 +101,8 @@ pub fn Scale.push(edit self, frame: Frame) -> CatchBox? {
     @logbook.note(Miss { species: @species, reason: missed.reason, grams: missed.grams })
   }
 
-  Weighing { grams, uncertainty_grams } = try weighing
-  box = CatchBox { species: @species, grams, uncertainty_grams }
+  Weighing { grams, uncertainty_grams, tare_grams } = try weighing
+  box = CatchBox { species: @species, grams, uncertainty_grams, tare_grams }
   @logbook.add(box)
   box
 }
@@ -107,6 +110,14 @@ pub fn Scale.push(edit self, frame: Frame) -> CatchBox? {
 // Call this when frames were lost, since the streams can't be aligned across a gap, and water may
 // have come during it. If you don't know how many, give the most that it could have been.
 pub fn Scale.note_gap(edit self, lost_frames: Size) { @weigher.note_gap(lost_frames) }
+
+// Sets the weight that's taken off each box, from the next frame. `weigher.tare_grams` holds it.
+pub fn Scale.set_tare(edit self, grams: Grams) {
+  claim @weigher.tare_grams == grams
+  claim identical(@logbook, old @logbook) and @species == old @species
+
+  @weigher.set_tare(grams)
+}
 
 // The zero button, for water that came too suddenly to be tracked. It can't zero a box away.
 pub fn Scale.zero_by_hand(edit self) fails ZeroError { @weigher.zero_by_hand() }

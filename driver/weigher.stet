@@ -4,13 +4,13 @@ import ./hardware { Calibration, Frame, SetupError }
 import ./ideal
 import ./limits { Limits }
 import ./sensor { Sample, Sensor }
-import ./units { max_milligrams }
+import ./units { Grams, max_milligrams }
 import ./watch { Heft, MissedLoad, Sight, Watch }
 import ./window { Window }
 import ./zero { Zero, ZeroError }
 
-// A box weighs `grams`, give or take `uncertainty_grams`.
-pub data Weighing { grams: Size, uncertainty_grams: Size }
+// A box weighs `grams`, give or take `uncertainty_grams`, once `tare_grams` has been taken off.
+pub data Weighing { grams: Size, uncertainty_grams: Size, tare_grams: Grams = 0 }
 
 // What the latest frame showed.
 pub type Status =
@@ -29,6 +29,8 @@ pub type Weigher {
   pub readonly is_ready: Bool = false,
   // The load that went off at the latest frame, if it wasn't recorded. The next `push` clears it.
   pub readonly missed: MissedLoad? = none,
+  // The weight of a tub, which is taken off each box.
+  pub readonly tare_grams: Grams = 0,
   internal readonly sensor: Sensor,
   internal readonly window: Window,
   internal readonly zero: Zero,
@@ -54,18 +56,21 @@ pub type Weigher {
 
 pub spec fn Weigher.has_settled(self) -> Bool { @window.is_steady(@zero.limits.steady_grams) }
 
+// The window's net weight, in milligrams.
+pub spec fn Weigher.net(self) -> Int { @window.mean() - @zero.level - @tare_grams * 1000 }
+
 pub spec fn Weigher.has_settled_box(self) -> Bool {
-  @has_settled() and @window.mean() - @zero.level >= @zero.limits.min_box_grams * 1000
+  @has_settled() and @net() >= @zero.limits.min_box_grams * 1000
 }
 
 // Whether the load would weigh as much as a box after drifting for `easing_us` more.
 pub spec fn Weigher.may_reach_box(self) -> Bool {
   drift = @window.drift(@zero.limits.easing_us, @sensor.calibration.period_us)
-  @window.mean() + drift - @zero.level >= @zero.limits.min_box_grams * 1000
+  @net() + drift >= @zero.limits.min_box_grams * 1000
 }
 
 pub spec fn Weigher.is_nearest_gram(self, grams: Int) -> Bool {
-  (grams * 1000 - (@window.mean() - @zero.level)).abs() <= 500
+  (grams * 1000 - @net()).abs() <= 500
 }
 
 // Whether the platform is empty, and no one mass in the window is a load on `zero`, or a lift.
@@ -98,10 +103,10 @@ pub spec fn Weigher.is_uncertainty(self, grams: Int) -> Bool {
   total <= grams * 1000 < total + 1000
 }
 
-// How far the latest frame's own mass is above the zero, if it has one.
+// The net weight of the latest frame's own mass, if it has one.
 pub spec fn Weigher.latest_load(self) -> Int {
   frames = @sensor.frames()
-  ideal.mass_at(@sensor.calibration, frames, frames.size - 1) - @zero.level
+  ideal.mass_at(@sensor.calibration, frames, frames.size - 1) - @zero.level - @tare_grams * 1000
 }
 
 // Whether the latest frame, which was `frame`, is heavy.
@@ -140,6 +145,7 @@ pub fn Weigher.new(calibration: Calibration, limits: Limits = Limits {}) -> Weig
       and result.watch.heavy_run == 0
       and result.watch.light_run == 0
       and result.missed is none
+      and result.tare_grams == 0
   }
 
   Weigher {
@@ -155,12 +161,15 @@ pub fn Weigher.push(edit self, frame: Frame) -> Weighing? {
   spec dry = old @zero.dry_grams * 1000
   spec old_zero = old @zero.level
   spec margin = limits.empty_grams * 1000
-  spec lightest_box = dry - margin + limits.min_box_grams * 1000
+  spec tare = old @tare_grams * 1000
+  spec lightest_box = dry - margin + tare + limits.min_box_grams * 1000
 
   // A box counts exactly when it settles on a platform that was empty, and then no other can.
   claim (result is not none) == (old @is_ready and @has_settled_box())
   claim if result is some(box) { @is_nearest_gram(box.grams) and not @is_ready }
   claim if result is some(box) { @is_uncertainty(box.uncertainty_grams) }
+  claim if result is some(box) { box.tare_grams == @tare_grams }
+  claim @tare_grams == old @tare_grams
   claim if not @has_settled() { @is_ready == old @is_ready }
   claim if @has_settled() {
     may_be_landing = @is_partly_empty(old_zero) or @may_reach_box()
@@ -295,6 +304,13 @@ pub fn Weigher.push(edit self, frame: Frame) -> Weighing? {
 // How much the zero has moved from the dry platform's weight. It's mostly water.
 pub fn Weigher.water_milligrams(self) -> Int { @zero.level - @zero.dry_grams * 1000 }
 
+// Sets the weight that's taken off each box, from the next frame.
+pub fn Weigher.set_tare(edit self, grams: Grams) {
+  claim identical(self, Weigher { ..old self, tare_grams: grams })
+
+  @tare_grams = grams
+}
+
 // The zero button, for water that came too suddenly to be tracked. It can't zero a box away.
 pub fn Weigher.zero_by_hand(edit self) fails ZeroError {
   spec extra = old @window.mean() - old @zero.dry_grams * 1000
@@ -335,14 +351,14 @@ pub fn Weigher.note_gap(edit self, lost_frames: Size) {
 
 fn Weigher.settle(edit self) -> Weighing? {
   mass = @window.mean()
-  load = @zero.load_at(mass)
+  load = @zero.load_at(mass, @tare_grams)
   is_new_box = @is_ready and load is :box
 
   // A box on its way down can pass for a stray load. Its first touch can tip the mean past empty
   // before it unsettles the window, and its last creep can look settled while it's still too light.
   is_waiting = @is_ready and not is_new_box
   is_empty = load is :nothing or (is_waiting and @zero.is_empty_at_times(@window))
-  @is_ready = is_empty or (is_waiting and @zero.may_creep_to_box(@window))
+  @is_ready = is_empty or (is_waiting and @zero.may_creep_to_box(@window, @tare_grams))
   @status = match load {
     :nothing => :empty
     :less_than_a_box | :box => :occupied
@@ -351,8 +367,11 @@ fn Weigher.settle(edit self) -> Weighing? {
 
   if is_empty { @zero.track(@window) }
   if not is_new_box { return none }
-  net = mass - @zero.level
-  Weighing { grams: nearest_gram(net), uncertainty_grams: @uncertainty(net).ceil_div(1000) }
+  Weighing {
+    grams: nearest_gram(@zero.net(mass, @tare_grams)),
+    uncertainty_grams: @uncertainty(mass - @zero.level).ceil_div(1000),
+    tare_grams: @tare_grams,
+  }
 }
 
 fn nearest_gram(milligrams: Int) -> Int { (milligrams + 500) / 1000 }
@@ -360,23 +379,24 @@ fn nearest_gram(milligrams: Int) -> Int { (milligrams + 500) / 1000 }
 fn Weigher.settled_box_grams(self) -> Size? {
   if @status is not :occupied { return none }
   mass = @window.mean()
-  if @zero.load_at(mass) is :box { nearest_gram(mass - @zero.level) } else { none }
+  if @zero.load_at(mass, @tare_grams) is not :box { return none }
+  nearest_gram(@zero.net(mass, @tare_grams))
 }
 
 // The margin between heavy and light keeps noise from taking a small box on and off.
 fn Weigher.heft_of(self, frame: Frame, sample: Sample) -> Heft {
   if frame.fish >= @sensor.calibration.fish.high_rail { return :heavy }
   :mass(mass) = sample else return :neither
-  short = @zero.limits.min_box_grams * 1000 - (mass - @zero.level)
+  short = @zero.limits.min_box_grams * 1000 - @zero.net(mass, @tare_grams)
   if short <= 0 { return :heavy }
   if short > @zero.limits.empty_grams * 1000 { :light } else { :neither }
 }
 
-// In milligrams.
-fn Weigher.uncertainty(self, net: Int) -> Int {
-  require 0 <= net <= 2 * max_milligrams
+// In milligrams. The calibration's share is of the whole load, since the cell carries the tub too.
+fn Weigher.uncertainty(self, gross: Int) -> Int {
+  require 0 <= gross <= 2 * max_milligrams
 
-  calibration = (net * @zero.limits.calibration_ppm).ceil_div(1_000_000)
+  calibration = (gross * @zero.limits.calibration_ppm).ceil_div(1_000_000)
   rounding = 500
   @zero.unrest_of(@window) + @zero.uncertainty() + calibration + rounding
 }

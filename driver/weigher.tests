@@ -322,3 +322,31 @@ test "and goes off when it's short of that by more than the empty margin" {
   expect weigher.hold(2000, 40) == [] and weigher.hold(grams, 23) == []
   expect weigher.missed?.reason == reason
 }
+
+fn tared_weigher(grams: Grams = 3000) -> Weigher {
+  var weigher = ready_weigher()
+  weigher.set_tare(grams)
+  weigher
+}
+
+test "the tare starts at 0, and reads back as it was set" {
+  grams = each(0, 1, 10_000_000)
+  expect ready_weigher().tare_grams == 0 and tared_weigher(grams).tare_grams == grams
+}
+
+test "the lightest box is a net weight" {
+  var lightest = tared_weigher(), lighter = tared_weigher()
+  expect lightest.hold(5000) == [2000] and lighter.hold(4999) == []
+}
+
+test "so are heavy and light frames" {
+  (first, then, is_missed) = each((5000, 4949, true), (4999, 0, false), (5000, 4950, false))
+  var weigher = tared_weigher()
+  expect weigher.hold(first, 40) == [] and weigher.hold(then, 23) == []
+  expect (weigher.missed is not none) == is_missed
+}
+
+test "a box's uncertainty is that of the whole load, whatever the tare" {
+  var weigher = tared_weigher(each(1, 3000, 18_000))
+  expect weigher.uncertainty_of(20_000) == least_uncertainty
+}

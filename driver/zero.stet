@@ -49,22 +49,27 @@ pub fn Zero.new(calibration: Calibration, limits: Limits) -> Zero {
   Zero { limits, dry_grams, level: dry_grams * 1000, period_us: calibration.period_us }
 }
 
+// The weight above the zero, less the tare, in milligrams.
+pub fn Zero.net(self, mass: Milligrams, tare_grams: Grams) -> Int {
+  mass - @level - tare_grams * 1000
+}
+
 // What's on the platform, if the fish cell has settled at `mass`.
-pub fn Zero.load_at(self, mass: Milligrams) -> Load {
+pub fn Zero.load_at(self, mass: Milligrams, tare_grams: Grams) -> Load {
   if mass < @lowest_level() { return :underweight }
-  if mass - @level <= @limits.empty_grams * 1000 { return :nothing }
-  if mass - @level < @limits.min_box_grams * 1000 { :less_than_a_box } else { :box }
+  if @is_bare_at(mass) { return :nothing }
+  if @net(mass, tare_grams) < @limits.min_box_grams * 1000 { :less_than_a_box } else { :box }
 }
 
 // Whether any mass in the window is an empty platform's.
 pub fn Zero.is_empty_at_times(self, window: Window) -> Bool {
-  window.samples().any(sample => @load_at(sample) is :nothing)
+  window.samples().any(sample => @is_bare_at(sample))
 }
 
 // Whether a settled window's load could weigh as much as a box by the time that it comes to rest.
 // The scatter is left out, or noise would keep a load that's just too light in doubt for good.
-pub fn Zero.may_creep_to_box(self, window: Window) -> Bool {
-  window.mean() + window.drift(@limits.easing_us, @period_us) - @level
+pub fn Zero.may_creep_to_box(self, window: Window, tare_grams: Grams) -> Bool {
+  @net(window.mean(), tare_grams) + window.drift(@limits.easing_us, @period_us)
     >= @limits.min_box_grams * 1000
 }
 
@@ -84,14 +89,14 @@ pub fn Zero.track(edit self, window: Window) {
   if @age < window.size { return }
 
   // The mean isn't enough, since a window can still be steady as a load or a lift begins.
-  if window.samples().any(sample => @load_at(sample) is not :nothing) { return }
+  if window.samples().any(sample => not @is_bare_at(sample)) { return }
   proof sum_bounds(
     window.samples(),
     sample => sample,
     @lowest_level(),
     @level + @limits.empty_grams * 1000,
   )
-  prove @load_at(mass) is :nothing
+  prove @is_bare_at(mass)
   @level = min(mass, min(@level + @possible_water(), @highest_level()))
   @unfollowed = mass - @level
   @unrest = @unrest_of(window)
@@ -119,6 +124,10 @@ pub fn Zero.unrest_of(self, window: Window) -> Allowance {
 
 // How far the level may be from what the platform would weigh if it were emptied, in milligrams.
 pub fn Zero.uncertainty(self) -> Int { @unrest + @unfollowed + @possible_water() }
+
+fn Zero.is_bare_at(self, mass: Milligrams) -> Bool {
+  @lowest_level() <= mass <= @level + @limits.empty_grams * 1000
+}
 
 fn Zero.lowest_level(self) -> Int { (@dry_grams - @limits.empty_grams) * 1000 }
 

@@ -1,36 +1,8 @@
 // What the logbook shows of misses and corrections, on the scale that README.md sets up.
 
-import seascale { CatchBox, Limits, Miss, Scale }
-import ./quay { Stay, calibration, frame_of, stay }
-
-// A scale, with the frames that recorded its boxes and noted its misses.
-type Trial {
-  scale: Scale,
-  stays: List<Stay>,
-  next_frame: Int = 0,
-  box_frames: List<Int> = [],
-  miss_frames: List<Int> = [],
-}
-
-fn Trial.new(stays: [Stay]) -> Trial { Trial { scale: Scale.new(calibration, "COD"), stays } }
-
-fn Trial.run_to(edit self, last: Int) {
-  for at in @next_frame..=last {
-    if @scale.push(frame_of(@stays, at)) is not none { @box_frames.push(at) }
-    if @scale.weigher.missed is not none { @miss_frames.push(at) }
-    expect @scale.logbook.misses.size == @miss_frames.size
-  }
-
-  @next_frame = last + 1
-}
-
-// Gives the logbook to a new scale, whose frames start again from 0.
-fn Trial.restart(self, stays: [Stay]) -> Trial {
-  book = @scale.logbook
-  scale = Scale.new(calibration, "COD", Limits {}, book.boxes, book.misses)
-  expect scale.logbook == book and scale.logbook.totals.keys() == book.totals.keys()
-  Trial { scale, stays, miss_frames: @miss_frames }
-}
+import seascale { CatchBox, Miss }
+import ./quay { stay }
+import ./trials { Trial }
 
 test "a miss is listed with its species and reason, and isn't a box" {
   var trial = Trial.new([stay(25_000, 200, 249)])
@@ -99,10 +71,6 @@ fn three_cod() -> Trial {
   trial.run_to(1399)
   expect trial.scale.logbook.boxes.size == 3 and trial.scale.logbook.total("COD") == 73_000
   trial
-}
-
-fn Trial.totals(self) -> List<(Text, Int)> {
-  @scale.logbook.totals.map((species, grams) => (species, grams))
 }
 
 test "corrections move a box between totals or out of them, and outlast a restart" {

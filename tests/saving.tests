@@ -1,4 +1,4 @@
-// Saving the logbook as README.md does, and loading what was saved before it had corrections.
+// Saving the logbook as README.md does, and loading what was saved by earlier versions.
 
 import bytes { Bytes }
 import codec
@@ -43,4 +43,28 @@ test "a logbook reads back with its corrections" {
   scale.close_miss(2)
   text = json.encode(Saved { boxes: scale.logbook.boxes, misses: scale.logbook.misses })
   expect scale_from(json.decode<Saved>(text)).logbook == scale.logbook
+}
+
+test "and with each box's tare" {
+  saved = Saved { boxes: [CatchBox { ..boxes[0], tare_grams: each(0, 4500, 10_000_000) }] }
+  loaded = each(
+    json.try_decode<Saved>(json.encode(saved)),
+    bytes.try_decode<Saved>(bytes.encode(saved)),
+  ) else panic("it should load")
+  expect scale_from(loaded).logbook.boxes == saved.boxes
+}
+
+// A corrected logbook, as it was written before a CatchBox had a tare.
+const untared_json = `{"boxes":[{"species":"COD","grams":25000,"uncertainty_grams":15,"is_void":true},{"species":"POK","grams":18000,"uncertainty_grams":12,"is_void":false,"changed_from":"HAD"}],"misses":[{"species":"HAD","reason":"not_ready","grams":9000,"is_closed":false}]}`
+const untared_hex = "822248bec9a104c0154e73baa6d6ac19282343484144c0827d00a2051d01c0159a6d4e73a1d3e019a8610f43434f4401434841441950460c43504f4b00"
+
+test "boxes that were saved before there was a tare load with a tare of 0" {
+  old_bytes = codec.from_hex(untared_hex) else panic("it's hex")
+  saved = each(json.try_decode<Saved>(untared_json), bytes.try_decode<Saved>(old_bytes))
+    else panic("it should load")
+  expect scale_from(saved).logbook.boxes == [
+    CatchBox { ..boxes[0], is_void: true, tare_grams: 0 },
+    CatchBox { ..boxes[1], species: "POK", changed_from: "HAD", tare_grams: 0 },
+  ]
+  expect saved.misses == [Miss { species: "HAD", reason: :not_ready, grams: 9000 }]
 }

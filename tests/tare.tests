@@ -1,0 +1,102 @@
+// Boxes in tubs, on the scale that README.md sets up.
+
+import seascale { CatchBox, Grams, Miss, Weigher, Weighing }
+import ./quay { Stay, calibration, frame_of, stay }
+import ./trials { Trial }
+
+fn tared_trial(stays: [Stay], tare_grams: Grams = 3000) -> Trial {
+  var trial = Trial.new(stays)
+  trial.scale.set_tare(tare_grams)
+  trial
+}
+
+fn Trial.set_tare_after(edit self, frame: Int, grams: Grams) {
+  @run_to(frame)
+  @scale.set_tare(grams)
+}
+
+// Runs to frame 999, and returns each box with the frame that recorded it.
+fn Trial.finish(edit self) -> List<(Int, CatchBox)> {
+  @run_to(999)
+  List.filled_by(@box_frames.size, at => (@box_frames[at], @scale.logbook.boxes[at]))
+}
+
+fn cod(grams: Size, uncertainty_grams: Size, tare_grams: Grams) -> CatchBox {
+  CatchBox { species: "COD", grams, uncertainty_grams, tare_grams }
+}
+
+test "a tare is from 0 to ten tonnes" {
+  (grams, is_valid) = each((-1, false), (0, true), (10_000_000, true), (10_000_001, false))
+  expect (Grams.of(grams) is not none) == is_valid
+}
+
+test "a box and its total are net of the tare, if one is set" {
+  stays = [stay(28_000, 200, 399)]
+  var tared = tared_trial(stays), untared = Trial.new(stays)
+  expect tared.finish() == [(285, cod(25_000, 16, 3000))] and tared.totals() == [("COD", 25_000)]
+  expect untared.finish() == [(285, cod(28_000, 16, 0))]
+}
+
+test "a weigher with no logbook gives the same weight" {
+  var weigher = Weigher.new(calibration)
+  weigher.set_tare(3000)
+  answers = List.filled_by(1000, at => weigher.push(frame_of([stay(28_000, 200, 399)], at)))
+  expect answers[285] == Weighing { grams: 25_000, uncertainty_grams: 16, tare_grams: 3000 }
+  expect answers.count(answer => answer is not none) == 1
+}
+
+test "a tub with 2,010 g in it is a box" {
+  var trial = tared_trial([stay(5010, 200, 399)])
+  expect trial.finish() == [(285, cod(2010, 5, 3000))]
+}
+
+test "a tub with too little in it, or a load that's lighter than a tub, is neither box nor miss" {
+  var trial = tared_trial([stay(each(4900, 3060, 2940), 200, 399)])
+  trial.run_to(399)
+  expect trial.scale.weigher.status == :occupied and not trial.scale.weigher.is_ready
+  expect trial.finish() == [] and trial.miss_frames == []
+}
+
+test "a tare that's too big hides a box" {
+  var trial = tared_trial([stay(28_000, 200, 399)], each(26_500, 28_000, 30_000, 10_000_000))
+  expect trial.finish() == [] and trial.miss_frames == []
+}
+
+test "a miss's weight is net of the tare that it settled under" {
+  var trial = tared_trial([stay(28_000, 200, 399), stay(21_000, 450, 649)])
+  if each(false, true) { trial.set_tare_after(600, 4500) }
+  expect trial.finish() == [(285, cod(25_000, 16, 3000))] and trial.miss_frames == [674]
+  expect trial.scale.logbook.misses == [Miss { species: "COD", reason: :not_ready, grams: 18_000 }]
+}
+
+fn two_tares() -> Trial {
+  var trial = tared_trial([stay(28_000, 200, 399), stay(18_000, 600, 799)])
+  trial.set_tare_after(250, 4500)
+  trial.set_tare_after(550, 0)
+  trial
+}
+
+test "a box has the tare that's in force when it's recorded" {
+  var trial = two_tares()
+  expect trial.finish() == [(285, cod(23_500, 16, 4500)), (685, cod(18_000, 11, 0))]
+  expect trial.totals() == [("COD", 41_500)]
+}
+
+test "a tare applies from the very next frame" {
+  (frame, box) = each((284, cod(23_500, 16, 4500)), (285, cod(25_000, 16, 3000)))
+  var trial = tared_trial([stay(28_000, 200, 399)])
+  trial.set_tare_after(frame, 4500)
+  expect trial.finish() == [(285, box)]
+}
+
+test "a box keeps its tare through corrections and a restart, but the scale doesn't" {
+  var trial = two_tares()
+  trial.run_to(999)
+  trial.scale.change_species(1, "HAD")
+  trial.scale.set_tare(3000)
+  var after = trial.restart([])
+  expect after.totals() == [("HAD", 23_500), ("COD", 18_000)]
+  expect after.scale.logbook.boxes[0].tare_grams == 4500 and after.scale.weigher.tare_grams == 0
+  after.scale.void_box(1)
+  expect after.scale.logbook.boxes[0].tare_grams == 4500
+}
