@@ -14,8 +14,8 @@ pub data Weighing { grams: Size, uncertainty_grams: Size, tare_grams: Grams = 0 
 
 // What the latest frame showed.
 pub type Status =
-  | moving  // The platform hasn't settled.
-  | empty
+  | moving       // The platform hasn't settled.
+  | empty        // It's bare, or has just an empty tub on it.
   | occupied     // It has settled under a load.
   | underweight  // It weighs less than when it's dry, so it's lifted, jammed or missing.
   | saturated
@@ -80,10 +80,24 @@ pub spec fn Weigher.is_wholly_empty(self, zero: Int) -> Bool {
     and every mass in @window.samples() { @zero.dry_grams * 1000 - margin <= mass <= zero + margin }
 }
 
-// Whether some mass in the window is neither a load on `zero` nor a lift.
-pub spec fn Weigher.is_partly_empty(self, zero: Int) -> Bool {
+// Whether `mass` is neither a load on `zero` nor a lift.
+pub spec fn Weigher.is_bare(self, mass: Int, zero: Int) -> Bool {
   margin = @zero.limits.empty_grams * 1000
-  @window.samples().any(mass => @zero.dry_grams * 1000 - margin <= mass <= zero + margin)
+  @zero.dry_grams * 1000 - margin <= mass <= zero + margin
+}
+
+// Whether `mass` is a load on `zero` whose net weight is within the empty margin of 0.
+pub spec fn Weigher.is_tub(self, mass: Int, zero: Int) -> Bool {
+  margin = @zero.limits.empty_grams * 1000
+  mass > zero + margin and -margin <= mass - zero - @tare_grams * 1000 <= margin
+}
+
+pub spec fn Weigher.is_partly_bare(self, zero: Int) -> Bool {
+  @window.samples().any(mass => @is_bare(mass, zero))
+}
+
+pub spec fn Weigher.is_partly_empty(self, zero: Int) -> Bool {
+  @is_partly_bare(zero) or @window.samples().any(mass => @is_tub(mass, zero))
 }
 
 // The most water that can come in this many frames, in milligrams.
@@ -177,8 +191,12 @@ pub fn Weigher.push(edit self, frame: Frame) -> Weighing? {
   }
 
   claim (@status is :empty)
-    == (@has_settled() and dry - margin <= @window.mean() <= old_zero + margin)
-  claim (@status is :occupied) == (@has_settled() and @window.mean() > old_zero + margin)
+    == (@has_settled()
+      and (@is_bare(@window.mean(), old_zero) or @is_tub(@window.mean(), old_zero)))
+  claim (@status is :occupied)
+    == (@has_settled()
+      and @window.mean() > old_zero + margin
+      and not @is_tub(@window.mean(), old_zero))
   claim (@status is :underweight) == (@has_settled() and @window.mean() < dry - margin)
   claim (@status is :saturated) == @sensor.calibration.is_saturated(frame)
   claim (@status is :frozen) == (@sensor.is_frozen() and @status is not :saturated)
@@ -190,7 +208,8 @@ pub fn Weigher.push(edit self, frame: Frame) -> Weighing? {
   // Nor does it give up on a load that may yet creep up to a box's weight.
   claim if old @is_ready and @may_reach_box() { @is_ready or result is not none }
 
-  // Wherever the zero has gone, what's heavy enough to be recorded never passes for empty.
+  // Wherever the zero has gone, what's heavy enough to be recorded never passes for empty under the
+  // same tare.
   claim if result is not none { @window.mean() >= lightest_box }
   claim if @status is :empty { @window.mean() < lightest_box }
 
@@ -216,7 +235,7 @@ pub fn Weigher.push(edit self, frame: Frame) -> Weighing? {
     @status is :empty and every mass in @window.samples() { mass <= old_zero + margin }
   }
 
-  // It does follow an empty platform, once in each window's length, but no faster than water comes.
+  // It does follow a bare platform, once in each window's length, but no faster than water comes.
   spec age = min(old @zero.age + 1, Int.max_value())
   spec most_water = limits.max_water_grams * 1000
   spec highest = min(old_zero + min((old self).water_in(age), most_water), dry + most_water)
@@ -227,10 +246,13 @@ pub fn Weigher.push(edit self, frame: Frame) -> Weighing? {
     @zero.level == old_zero and @zero.age == age and @zero.unrest == old @zero.unrest
   }
 
-  // Since it was set, each window of the empty platform counts toward how far it may lag.
+  // Since it was set, each window of the bare platform counts toward how far it may lag.
   claim @zero.unfollowed == max(
     if @zero.age == 0 { 0 } else { old @zero.unfollowed },
-    if @has_settled() and @is_ready and (@status is :empty or @is_partly_empty(old_zero)) {
+    if @has_settled()
+        and @is_ready
+        and not @is_tub(@window.mean(), old_zero)
+        and (@status is :empty or @is_partly_bare(old_zero)) {
       (@window.mean() - @zero.level).abs()
     } else {
       0
@@ -356,16 +378,18 @@ fn Weigher.settle(edit self) -> Weighing? {
 
   // A box on its way down can pass for a stray load. Its first touch can tip the mean past empty
   // before it unsettles the window, and its last creep can look settled while it's still too light.
-  is_waiting = @is_ready and not is_new_box
-  is_empty = load is :nothing or (is_waiting and @zero.is_empty_at_times(@window))
-  @is_ready = is_empty or (is_waiting and @zero.may_creep_to_box(@window, @tare_grams))
+  is_waiting = @is_ready and load is :less_than_a_box | :underweight
+  is_bare = load is :nothing or (is_waiting and @zero.is_bare_at_times(@window))
+  is_tub = load is :empty_tub or (is_waiting and @zero.is_tub_at_times(@window, @tare_grams))
+  @is_ready = is_bare or is_tub or (is_waiting and @zero.may_creep_to_box(@window, @tare_grams))
   @status = match load {
-    :nothing => :empty
+    :nothing | :empty_tub => :empty
     :less_than_a_box | :box => :occupied
     :underweight => :underweight
   }
 
-  if is_empty { @zero.track(@window) }
+  // To the zero, a tub is a load like any other.
+  if is_bare { @zero.track(@window) }
   if not is_new_box { return none }
   Weighing {
     grams: nearest_gram(@zero.net(mass, @tare_grams)),

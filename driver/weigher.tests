@@ -350,3 +350,47 @@ test "a box's uncertainty is that of the whole load, whatever the tare" {
   var weigher = tared_weigher(each(1, 3000, 18_000))
   expect weigher.uncertainty_of(20_000) == least_uncertainty
 }
+
+test "a tub is empty within 50 g of the tare, and a bare platform is judged as before" {
+  (grams, status) = each(
+    (-51, Status.underweight),
+    (-50, :empty),
+    (50, :empty),
+    (51, :occupied),
+    (2949, :occupied),
+    (2950, :empty),
+    (3050, :empty),
+    (3051, :occupied),
+  )
+  var weigher = tared_weigher()
+  if each(false, true) { expect weigher.hold(28_000) == [25_000] }
+  expect weigher.hold(grams, 85) == [] and weigher.status == status
+  expect weigher.is_ready == (status == :empty)
+}
+
+test "the zero stays put under an empty tub, however light" {
+  (tare, tub) = each((3000, 3040), (3000, 2960), (800, 800), (30, 60))
+  var weigher = tared_weigher(tare)
+  expect weigher.hold(tub, 20_000) == [] and weigher.status == :empty
+  expect weigher.water_milligrams() == 0 and weigher.hold(tare + 25_000) == [25_000]
+}
+
+test "an empty tub adds nothing to the uncertainty but the water that may come under it" {
+  var weigher = tared_weigher()
+  expect weigher.hold(each(2960, 3000, 3040), 3000) == []
+  expect weigher.uncertainty_of(20_000) == least_uncertainty + 30
+}
+
+test "nor does one that settles while the window still has a mass from the bare platform" {
+  var weigher = ready_weigher(Limits { ..quiet, steady_grams: 100 })
+  weigher.set_tare(800)
+  expect weigher.hold(800, 200) == [] and weigher.uncertainty_of(20_000) < 30
+}
+
+test "the zero button takes no account of the tare" {
+  var heavy = tared_weigher(), light = tared_weigher(800)
+  expect heavy.hold(3000) == [] and light.hold(800) == []
+  expect heavy.zero_by_hand() fails :out_of_range
+  light.zero_by_hand()
+  expect light.water_milligrams() == 800_000
+}

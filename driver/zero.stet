@@ -5,7 +5,7 @@ import ./limits { Limits }
 import ./units { Allowance, Grams, Milligrams, Spread }
 import ./window { Window }
 
-pub type Load = underweight | nothing | less_than_a_box | box
+pub type Load = underweight | nothing | empty_tub | less_than_a_box | box
 
 pub type ZeroError = not_settled | out_of_range
 
@@ -58,12 +58,19 @@ pub fn Zero.net(self, mass: Milligrams, tare_grams: Grams) -> Int {
 pub fn Zero.load_at(self, mass: Milligrams, tare_grams: Grams) -> Load {
   if mass < @lowest_level() { return :underweight }
   if @is_bare_at(mass) { return :nothing }
-  if @net(mass, tare_grams) < @limits.min_box_grams * 1000 { :less_than_a_box } else { :box }
+  net = @net(mass, tare_grams)
+  if net.abs() <= @limits.empty_grams * 1000 { return :empty_tub }
+  if net < @limits.min_box_grams * 1000 { :less_than_a_box } else { :box }
 }
 
-// Whether any mass in the window is an empty platform's.
-pub fn Zero.is_empty_at_times(self, window: Window) -> Bool {
+// Whether any mass in the window is a bare platform's.
+pub fn Zero.is_bare_at_times(self, window: Window) -> Bool {
   window.samples().any(sample => @is_bare_at(sample))
+}
+
+// Whether any mass in the window is an empty tub's.
+pub fn Zero.is_tub_at_times(self, window: Window, tare_grams: Grams) -> Bool {
+  window.samples().any(sample => @load_at(sample, tare_grams) is :empty_tub)
 }
 
 // Whether a settled window's load could weigh as much as a box by the time that it comes to rest.
@@ -80,7 +87,7 @@ pub spec fn Zero.is_older_by(self, before: Zero, frames: Int) -> Bool {
   self == Zero { ..before, age: min(before.age + frames, Int.max_value()) }
 }
 
-// Takes a settled window of the empty platform, and moves the level toward its mean, at most once
+// Takes a settled window of the bare platform, and moves the level toward its mean, at most once
 // in each window's length. It rises only as fast as water could, but falls at once, since a lower
 // zero can't hide a load.
 pub fn Zero.track(edit self, window: Window) {

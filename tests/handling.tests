@@ -181,3 +181,28 @@ test "near the lightest box, what counts doesn't depend on how it's put down" (s
   expect_covered(heavier.change_load(2000 + margin, easing, 3000), 2000 + margin, 127)
   expect lighter.change_load(2000 - margin, easing, 3000) == [] and not lighter.weigher.is_ready
 }
+
+// A ready deck with a tare of 3 kg, and an empty tub of `grams` on the platform.
+fn deck_with_tub(limits: Limits, heave: F64, grams: Int = 3000) -> Deck {
+  var deck = ready_deck(limits, heave)
+  deck.weigher.set_tare(3000)
+  expect deck.change_load(grams, at_once, 200) == [] and deck.weigher.is_ready
+  deck
+}
+
+test "fish count if they're tipped at any pace into any tub that's shown as ready" (seed: Int) {
+  var rng = random.new(seed)
+  steady_grams = rng.between(5, 100)
+  excess = rng.between(-49, 49)
+  var deck = deck_with_tub(Limits { ..exact, steady_grams }, 0.4 * rng.float(), 3000 + excess)
+  grams = rng.between(2500, 50_000)
+  recorded = deck.lower(grams, 0.01 + 1.99 * rng.float())
+  expect_covered(recorded, grams + excess, most_uncertainty(steady_grams))
+}
+
+test "a load that creeps to rest in a tub is judged by its net weight" {
+  easing = Easing { seconds: each(0.3, 1.0, 2.0) }
+  var heavier = deck_with_tub(exact, 0.4), lighter = deck_with_tub(exact, 0.4)
+  expect_covered(heavier.change_load(5010, easing, 3000), 2010, 127)
+  expect lighter.change_load(4990, easing, 3000) == [] and not lighter.weigher.is_ready
+}

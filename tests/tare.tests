@@ -100,3 +100,32 @@ test "a box keeps its tare through corrections and a restart, but the scale does
   after.scale.void_box(1)
   expect after.scale.logbook.boxes[0].tare_grams == 4500
 }
+
+test "an empty tub is an empty platform, and neither a box nor a miss" {
+  var trial = tared_trial([stay(3000, 200, 399)])
+  trial.run_to(399)
+  expect trial.scale.weigher.status == :empty and trial.scale.weigher.is_ready
+  expect trial.finish() == [] and trial.miss_frames == []
+}
+
+// The frame and the weight of each box.
+fn Trial.weights(edit self) -> List<(Int, Int)> {
+  @finish().map(((frame, box)) => (frame, Int(box.grams)))
+}
+
+test "a basket that's tipped into a tub is a box, even if the tub was on when the scale started" {
+  var trial = tared_trial([stay(3000, each(200, 0), 399), stay(28_000, 400, 599)])
+  expect trial.weights() == [(485, 25_000)] and trial.miss_frames == []
+}
+
+test "a full tub can be swapped straight for an empty one" {
+  var trial = tared_trial([stay(28_000, 200, 399), stay(3000, 400, 599), stay(21_000, 600, 799)])
+  expect trial.weights() == [(285, 25_000), (685, 18_000)] and trial.miss_frames == []
+}
+
+test "what passed for an empty tub is recorded if the tare is lowered under it" {
+  (grams, tare) = each((28_000, 3000), (3000, 0))
+  var trial = tared_trial([stay(grams, 200, 399)], grams)
+  trial.set_tare_after(300, tare)
+  expect trial.weights() == [(301, grams - tare)] and trial.miss_frames == []
+}
