@@ -2,6 +2,7 @@
 
 import ./hardware { Calibration, Frame, SetupError }
 import ./ideal
+import ./leftover { Leftover }
 import ./limits { Limits }
 import ./sensor { Sample, Sensor }
 import ./units { Grams, max_milligrams }
@@ -35,7 +36,9 @@ pub type Weigher {
   internal readonly window: Window,
   internal readonly zero: Zero,
   internal readonly watch: Watch = Watch.new(),
+  internal readonly leftover: Leftover = Leftover.new(),
 }
+  claim if @is_ready { not @leftover.may_count_again(@tare_grams, @zero.limits) }
   claim @window.size == @zero.limits.window_size
   claim @zero.period_us == @sensor.calibration.period_us
   claim @sensor.frozen_frames == @zero.limits.frozen_frames
@@ -326,11 +329,20 @@ pub fn Weigher.push(edit self, frame: Frame) -> Weighing? {
 // How much the zero has moved from the dry platform's weight. It's mostly water.
 pub fn Weigher.water_milligrams(self) -> Int { @zero.level - @zero.dry_grams * 1000 }
 
-// Sets the weight that's taken off each box, from the next frame.
+// Sets the weight that's taken off each box, from the next frame. If what passed for an empty tub
+// may be a recorded box, and could now count again, the scale stops being ready.
 pub fn Weigher.set_tare(edit self, grams: Grams) {
-  claim identical(self, Weigher { ..old self, tare_grams: grams })
+  claim identical(self, Weigher { ..old self, tare_grams: grams, is_ready: @is_ready })
+  claim @is_ready
+    == (old @is_ready
+      and @leftover.hidden_milligrams - grams * 1000
+        < (@zero.limits.min_box_grams - @zero.limits.empty_grams) * 1000)
+  claim if grams >= old @tare_grams { @is_ready == old @is_ready }
+  claim never panics
+  claim never allocates
 
   @tare_grams = grams
+  if @leftover.may_count_again(grams, @zero.limits) { @is_ready = false }
 }
 
 // The zero button, for water that came too suddenly to be tracked. It can't zero a box away.
@@ -388,9 +400,12 @@ fn Weigher.settle(edit self) -> Weighing? {
     :underweight => :underweight
   }
 
+  if @status is :empty { @leftover.note_empty(mass - @zero.level, @zero.limits) }
+
   // To the zero, a tub is a load like any other.
   if is_bare { @zero.track(@window) }
   if not is_new_box { return none }
+  @leftover.note_box(@tare_grams)
   Weighing {
     grams: nearest_gram(@zero.net(mass, @tare_grams)),
     uncertainty_grams: @uncertainty(mass - @zero.level).ceil_div(1000),

@@ -394,3 +394,13 @@ test "the zero button takes no account of the tare" {
   light.zero_by_hand()
   expect light.water_milligrams() == 800_000
 }
+
+test "a recorded box that passed for a tub leaves the scale ready only while it would be light" {
+  (tare, is_ready) = each((26_051, true), (26_050, false))
+  var weigher = tared_weigher()
+  expect weigher.hold(28_000) == [25_000]
+  weigher.set_tare(28_000)
+  expect weigher.hold(28_000, 1) == [] and weigher.is_ready
+  weigher.set_tare(tare)
+  expect weigher.is_ready == is_ready
+}

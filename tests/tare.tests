@@ -129,3 +129,50 @@ test "what passed for an empty tub is recorded if the tare is lowered under it" 
   trial.set_tare_after(300, tare)
   expect trial.weights() == [(301, grams - tare)] and trial.miss_frames == []
 }
+
+test "a recorded box isn't counted again when the tare is raised to its weight and lowered" {
+  var trial = tared_trial([stay(28_000, 200, 499), stay(21_000, 700, 899)])
+  trial.set_tare_after(300, each(27_951, 28_000, 28_049))
+  trial.run_to(301)
+  expect trial.scale.weigher.status == :empty and trial.scale.weigher.is_ready
+  if each(false, true) { trial.scale.note_gap(5) }
+  trial.set_tare_after(310, each(0, 3000, 26_000))
+  expect not trial.scale.weigher.is_ready
+  trial.set_tare_after(600, 3000)
+  expect trial.weights() == [(285, 25_000), (785, 18_000)]
+}
+
+test "nor is one that was on when the scale started, though it shows as a miss" {
+  var trial = tared_trial([stay(28_000, 0, 399)], 28_000)
+  trial.set_tare_after(200, 3000)
+  expect trial.weights() == []
+  expect trial.scale.logbook.misses == [Miss { species: "COD", reason: :not_ready, grams: 25_000 }]
+}
+
+test "nor is it counted as part of a box that's stacked on it" {
+  var trial = tared_trial([stay(28_000, 200, 399), stay(49_000, 400, 599)])
+  trial.set_tare_after(300, 28_000)
+  trial.set_tare_after(450, 3000)
+  expect trial.weights() == [(285, 25_000)]
+}
+
+test "nor after it has served as the tub of a box that was stacked on it and lifted off" {
+  var trial = tared_trial([stay(49_000, 400, 599), stay(28_000, 200, 899)])
+  trial.set_tare_after(300, 28_000)
+  trial.set_tare_after(800, 3000)
+  expect trial.weights() == [(285, 25_000), (485, 21_000)]
+}
+
+test "a tub that was recorded for want of a tare can be tared where it stands, and filled" {
+  var trial = Trial.new([stay(3000, 200, 399), stay(28_000, 400, 599)])
+  trial.set_tare_after(300, 3000)
+  tare = each(3000, 2500, 4500)
+  trial.set_tare_after(450, tare)
+  expect trial.weights() == [(285, 3000), (485, 28_000 - tare)]
+}
+
+test "once a box has been swapped for an empty tub, any tare leaves the scale ready" {
+  var trial = tared_trial([stay(28_000, 200, 399), stay(3000, 400, 599), stay(21_000, 600, 799)])
+  trial.set_tare_after(650, 0)
+  expect trial.weights() == [(285, 25_000), (685, 21_000)]
+}
