@@ -26,6 +26,10 @@ type Model {
   masses_at_zero: List<Int> = [],
   empties_since_zero: List<Int> = [],
   was_empty: Bool = false,
+  tare: Int = 0,
+  // The tare of each box that may still be on, and the load when the platform was last empty.
+  tares_still_on: List<Int> = [0],
+  last_empty_load: Int = 0,
   boxes: List<CatchBox> = [],
   // One for each frame, and one for each gap.
   hefts: List<Heft> = [],
@@ -76,9 +80,17 @@ fn Model.settled_mass(self) -> Int? {
   if scatter_of(last) <= @limits.steady_grams * 1000 { last.sum() / last.size } else { none }
 }
 
-fn Model.is_empty_at(self, mass: Int) -> Bool {
+fn Model.net(self, mass: Int) -> Int { mass - @zero - @tare }
+
+fn Model.is_bare_at(self, mass: Int) -> Bool {
   @lowest_zero() <= mass <= @zero + @limits.empty_grams * 1000
 }
+
+fn Model.is_tub_at(self, mass: Int) -> Bool {
+  mass > @zero and not @is_bare_at(mass) and @net(mass).abs() <= @limits.empty_grams * 1000
+}
+
+fn Model.is_empty_at(self, mass: Int) -> Bool { @is_bare_at(mass) or @is_tub_at(mass) }
 
 fn Model.possible_water(self) -> Int {
   microseconds = @frames_since_zero * @calibration.period_us
@@ -86,13 +98,13 @@ fn Model.possible_water(self) -> Int {
 }
 
 // The terms that README.md lists, in its order.
-fn Model.uncertainty_grams(self, net: Int) -> Int {
+fn Model.uncertainty_grams(self, whole_load: Int) -> Int {
   terms = [
     scatter_of(@window()) + @drift_of(@window()),
     scatter_of(@masses_at_zero) + @drift_of(@masses_at_zero),
     @empties_since_zero.map(mass => (mass - @zero).abs()).max() else 0,
     @possible_water(),
-    (net * @limits.calibration_ppm).ceil_div(1_000_000),
+    (whole_load * @limits.calibration_ppm).ceil_div(1_000_000),
     500,
   ]
   terms.sum().ceil_div(1000)
@@ -158,15 +170,15 @@ fn Model.push(edit self, frame: Frame) -> Status {
 
   if not @was_empty { @happen(:not_ready) }
   if status is :saturated | :frozen | :unreadable { @happen(:interrupted) }
-  if @settled_mass() is some(mass) and mass - @zero >= @limits.min_box_grams * 1000 {
-    @happen(:settled(mass - @zero))
+  if @settled_mass() is some(mass) and @net(mass) >= @limits.min_box_grams * 1000 {
+    @happen(:settled(@net(mass)))
   }
 
   status
 }
 
 fn Model.heft_of(self, frame: Frame) -> Heft {
-  lightest_box = @zero + @limits.min_box_grams * 1000
+  lightest_box = @zero + @tare + @limits.min_box_grams * 1000
   if frame.fish >= @calibration.fish.high_rail { return :heavy }
   mass = @masses.last() else return :neither
   if mass >= lightest_box { return :heavy }
@@ -224,16 +236,20 @@ fn Model.weigh(edit self, frame: Frame) -> Status {
 }
 
 fn Model.judge(edit self, mass: Int) -> Status {
-  net = mass - @zero
+  net = @net(mass)
   if @was_empty and net >= @limits.min_box_grams * 1000 {
     grams = (net + 500) / 1000
-    @boxes.push(CatchBox { species: "COD", grams, uncertainty_grams: @uncertainty_grams(net) })
+    uncertainty_grams = @uncertainty_grams(mass - @zero)
+    @boxes.push(CatchBox { species: "COD", grams, uncertainty_grams, tare_grams: @tare / 1000 })
+    @tares_still_on.push(@tare)
     @was_empty = false
   }
 
   if @is_empty_at(mass) or (@was_empty and @window().any(each => @is_empty_at(each))) {
     @was_empty = true
-    @empties_since_zero.push(mass)
+    if not @is_tub_at(mass) and (@window() + [mass]).any(each => @is_bare_at(each)) {
+      @empties_since_zero.push(mass)
+    }
   } else if net + @drift_of(@window()) < @limits.min_box_grams * 1000 {
     @was_empty = false
   }
@@ -242,11 +258,21 @@ fn Model.judge(edit self, mass: Int) -> Status {
     return if mass < @zero { :underweight } else { :occupied }
   }
 
-  if @frames_since_zero >= @limits.window_size and @window().all(each => @is_empty_at(each)) {
+  load = mass - @zero
+  margin = @limits.empty_grams * 1000
+  @last_empty_load = load
+  @tares_still_on.retain(tare => load - tare > margin)
+  if @frames_since_zero >= @limits.window_size and @window().all(each => @is_bare_at(each)) {
     @set_zero(min(mass, min(@zero + @possible_water(), @highest_zero())), mass)
   }
 
   :empty
+}
+
+fn Model.set_tare(edit self, grams: Int) {
+  @tare = grams * 1000
+  short = @limits.min_box_grams * 1000 - (@last_empty_load - @tare)
+  if short <= @limits.empty_grams * 1000 and not @tares_still_on.is_empty() { @was_empty = false }
 }
 
 fn Model.zero_by_hand(edit self) -> Bool {
@@ -265,6 +291,15 @@ table Load | grams: Int {
   fish     | 1990
   small    | 2020
   large    | 25_000
+}
+
+table Tub | grams: Int {
+  no_tub  | 0
+  lid     | 40
+  tray    | 70
+  basket  | 800
+  crate   | 2020
+  bin     | 3000
 }
 
 table Gravity | thousandths: Int {
@@ -286,6 +321,9 @@ type Step =
   | gap(Frames)
   | zero
   | flicker(Flicker)
+  | put_down(Tub)  // It's under every load until the next one is put down.
+  | tare(Tub)
+  | tare_all(Tub)  // The tare is that of the tub with a large load in it.
 
 // Which converters read a count more at every other frame. At first neither does.
 data Flicker { fish: Bool = false, reference: Bool = false }
@@ -317,13 +355,13 @@ fn Setup.frames_of(self, step: Step) -> List<Frame> {
     }
     :saturate_fish => [Frame { ..@frame(0), fish: @calibration.fish.high_rail }]
     :saturate_reference => [Frame { ..@frame(0), reference: @calibration.reference.low_rail }]
-    :gap(_) | :zero | :flicker(_) => []
+    :gap(_) | :zero | :flicker(_) | :put_down(_) | :tare(_) | :tare_all(_) => []
   }
 }
 
 fn compare(setup: Setup, steps: [Step]) -> Logbook {
   var scale = Scale.new(setup.calibration, "COD", setup.limits), model = Model.new(setup)
-  var flicker = Flicker {}
+  var flicker = Flicker {}, with_tub = setup
   for step in steps {
     if step is :flicker(next) { flicker = next }
     if step is :gap(lost) {
@@ -335,7 +373,17 @@ fn compare(setup: Setup, steps: [Step]) -> Logbook {
       if model.zero_by_hand() { scale.zero_by_hand() } else { expect scale.zero_by_hand() fails _ }
     }
 
-    for exact in setup.frames_of(step) {
+    if step is :put_down(tub) {
+      with_tub.calibration.platform_grams = setup.calibration.platform_grams + tub.grams
+    }
+
+    if step is :tare(tub) | :tare_all(tub) {
+      grams = tub.grams + if step is :tare_all(_) { Load.large.grams } else { 0 }
+      scale.set_tare(grams)
+      model.set_tare(grams)
+    }
+
+    for exact in with_tub.frames_of(step) {
       frame = flicker.add_to(exact, model.pushed.size)
       misses_before = model.misses.size
       _ = scale.push(frame)
@@ -489,9 +537,35 @@ fn compare_with_brief_loads(seed: Int) -> Logbook {
 
 test "and with loads that come and go quickly" (seed: Int) { _ = compare_with_brief_loads(seed) }
 
+// The tare is often the tub's weight, but either may change at any time.
+fn compare_with_tubs(seed: Int) -> Logbook {
+  var rng = random.new(seed), steps = List<Step>(), tub = Tub.no_tub
+  setup = random_setup(edit rng)
+  for _ in 0..60 {
+    match rng.below(8) {
+      0 => {
+        tub = one_of(edit rng, Tub.all)
+        steps.push(:put_down(tub))
+      }
+      1..=3 => steps.push(:tare(tub))
+      4 => steps.push(:tare(one_of(edit rng, Tub.all)))
+      5 => steps.extend([Step.tare_all(tub), :hold(:large, :usual, rng.between(1, 30))])
+      else => {}
+    }
+
+    steps.push(random_step(edit rng))
+  }
+
+  compare(setup, steps)
+}
+
+test "and with tubs and tares" (seed: Int) { _ = compare_with_tubs(seed) }
+
 test "those runs record plenty of boxes" {
   expect List.filled_by(60, seed => compare_at_random(seed).boxes.size).sum() >= 150
   expect List.filled_by(60, seed => compare_with_freezes(seed).boxes.size).sum() >= 100
+  boxes = List.filled_by(60, seed => compare_with_tubs(seed).boxes).flat_map(each => each)
+  expect boxes.count(box => box.tare_grams > 0) >= 100
 }
 
 test "and note plenty of misses of each kind" {
