@@ -22,7 +22,7 @@ pub data Sight {
   is_ready: Bool,
   is_settled_empty: Bool,
   is_recorded: Bool,
-  // The weight, if the platform has settled as heavy as a box.
+  // The weight, if the platform has settled as heavy as a box. A recorded load needn't have one.
   grams: Size?,
 }
 

@@ -415,8 +415,9 @@ fn Weigher.settle(edit self) -> Weighing? {
 
 fn nearest_gram(milligrams: Int) -> Int { (milligrams + 500) / 1000 }
 
+// Only a miss needs this, so it isn't worked out again at each frame under a recorded box.
 fn Weigher.settled_box_grams(self) -> Size? {
-  if @status is not :occupied { return none }
+  if @status is not :occupied or @watch.load is :recorded { return none }
   mass = @window.mean()
   if @zero.load_at(mass, @tare_grams) is not :box { return none }
   nearest_gram(@zero.net(mass, @tare_grams))
