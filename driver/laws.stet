@@ -1,7 +1,8 @@
 // Rules about whole runs of calls. This file is only here for its proofs.
 
-import ../seascale { Calibration, CatchBox, Frame, Limits, Logbook, MissReason, Scale }
+import ../seascale { Calibration, CatchBox, Frame, Grams, Limits, Logbook, MissReason, Scale }
 import ./ideal
+import ./units { Milligrams }
 
 // A new scale goes by the setup that it's given, and starts from the dry platform.
 pub fn start(calibration: Calibration, limits: Limits) -> Scale {
@@ -17,7 +18,14 @@ pub fn start(calibration: Calibration, limits: Limits) -> Scale {
 }
 
 // All that a caller can do to a scale.
-pub type Step = push(Frame) | gap(Size) | zero_by_hand | select(Text) | correct(Correction)
+pub type Step =
+  | push(Frame)
+  | gap(Size)
+  | zero_by_hand
+  | select(Text)
+  | correct(Correction)
+  | set_tare(Grams)
+
 pub type Correction = void(Int) | change_species(Int, Text) | close(Int)
 
 // How long a step takes on deck, whether or not the driver sees the frames.
@@ -25,7 +33,7 @@ pub spec fn Step.periods(self) -> Int {
   match self {
     :push(_) => 1
     :gap(lost_frames) => lost_frames
-    :zero_by_hand | :select(_) | :correct(_) => 0
+    :zero_by_hand | :select(_) | :correct(_) | :set_tare(_) => 0
   }
 }
 
@@ -57,7 +65,7 @@ pub fn take_step(edit scale: Scale, step: Step) {
       frames + [frame]
     }
     :gap(_) => []
-    :zero_by_hand | :select(_) | :correct(_) => frames
+    :zero_by_hand | :select(_) | :correct(_) | :set_tare(_) => frames
   }
 
   // A freeze is judged from every frame that's pushed. No other step adds to those or forgets any.
@@ -80,11 +88,18 @@ pub fn take_step(edit scale: Scale, step: Step) {
     scale.weigher.zero.age == min(before.age + step.periods(), Int.max_value())
   }
 
-  // Only a frame can add a box, or change whether one would count.
+  // Only a frame can add a box, or change whether one would count, but a lower tare may stop one.
+  spec tare = old scale.weigher.tare_grams
+
   claim if step is not :push(_) {
     keeps_boxes(scale.logbook, old scale.logbook, [step])
-      and scale.weigher.is_ready == old scale.weigher.is_ready
+      and (scale.weigher.is_ready == old scale.weigher.is_ready
+        or (scale.weigher.tare_grams < tare and not scale.weigher.is_ready))
   }
+
+  // The tare stays as it was last set, and setting it leaves the logbook alone.
+  claim scale.weigher.tare_grams == if step is :set_tare(grams) { grams } else { tare }
+  claim if step is :set_tare(_) { identical(scale.logbook, old scale.logbook) }
 
   claim if step is :correct(_) { identical(scale.weigher, old scale.weigher) }
 
@@ -132,6 +147,7 @@ pub fn take_step(edit scale: Scale, step: Step) {
     :gap(lost_frames) => scale.note_gap(lost_frames)
     :zero_by_hand => scale.zero_by_hand() catch _ {}
     :select(species) => scale.species = species
+    :set_tare(grams) => scale.set_tare(grams)
     :correct(:void(number)) => scale.void_box(number) catch _ {}
     :correct(:change_species(number, species)) => scale.change_species(number, species) catch _ {}
     :correct(:close(number)) => scale.close_miss(number) catch _ {}
@@ -168,20 +184,24 @@ pub fn run_after_saturation(edit scale: Scale, frame: Frame, steps: [Step]) {
   }
 }
 
-// So too at a frozen frame. And all that time, whether a box would count stays as it was.
+// So too at a frozen frame. And all that time, whether a box would count stays as it was, unless
+// the tare is set.
 pub fn run_after_freeze(edit scale: Scale, frame: Frame, steps: [Step]) {
   spec pushed = old scale.weigher.sensor.pushed
   spec limits = old scale.weigher.zero.limits
   spec was_ready = old scale.weigher.is_ready
+  spec sets_tare = steps.any(step => step is :set_tare(_))
 
   proved require ideal.is_frozen_at(pushed + [frame], pushed.size, limits.frozen_frames)
   require steps.size < scale.weigher.zero.limits.window_size
 
-  claim keeps_boxes(scale.logbook, old scale.logbook, steps) and scale.weigher.is_ready == was_ready
+  claim keeps_boxes(scale.logbook, old scale.logbook, steps)
+  claim scale.weigher.is_ready == was_ready or (was_ready and sets_tare)
 
   _ = scale.push(frame)
   for at, step in steps {
-    invariant scale.weigher.window.fresh <= at and scale.weigher.is_ready == was_ready
+    invariant scale.weigher.window.fresh <= at
+    invariant scale.weigher.is_ready == was_ready or (was_ready and sets_tare)
     invariant keeps_boxes(scale.logbook, old scale.logbook, steps)
 
     take_step(edit scale, step)
@@ -239,7 +259,7 @@ pub fn run_without_button(edit scale: Scale, steps: [Step]) {
 pub fn weigh_with_water(edit scale: Scale, frame: Frame, lag: Int, water: Size) -> CatchBox? {
   claim if result is some(box) {
     weigher = scale.weigher
-    truth = weigher.window.mean() - weigher.zero.level - lag - water
+    truth = weigher.window.mean() - weigher.zero.level - weigher.tare_grams * 1000 - lag - water
     most = min(weigher.water_in(weigher.zero.age), weigher.zero.limits.max_water_grams * 1000)
     if lag.abs() <= weigher.zero.unfollowed and water <= most {
       (box.grams * 1000 - truth).abs() <= box.uncertainty_grams * 1000
@@ -247,6 +267,76 @@ pub fn weigh_with_water(edit scale: Scale, frame: Frame, lag: Int, water: Size) 
   }
 
   scale.push(frame)
+}
+
+// A box's weight plus its tare is what was on the platform above the zero, to the nearest gram.
+pub fn weigh_with_tare(edit scale: Scale, tare_grams: Grams, frame: Frame) -> CatchBox? {
+  claim if result is some(box) {
+    on_platform = scale.weigher.window.mean() - scale.weigher.zero.level
+    ((box.grams + box.tare_grams) * 1000 - on_platform).abs() <= 500
+      and box.tare_grams == tare_grams
+      and box.grams >= scale.weigher.zero.limits.min_box_grams
+  }
+
+  scale.set_tare(tare_grams)
+  scale.push(frame)
+}
+
+// Whether the platform has settled outside the empty margin's width, from `lowest` up.
+pub fn has_moved(scale: Scale, lowest: Milligrams) -> Bool {
+  limits = scale.weigher.zero.limits
+  scale.weigher.window.is_steady(limits.steady_grams)
+    and not (lowest <= scale.weigher.window.mean() <= lowest + limits.empty_grams * 1000)
+}
+
+// A recorded box that lies still isn't recorded again, whatever is done to the tare. Returns
+// whether `frame` recorded a box, which then lay still.
+pub fn run_after_box(edit scale: Scale, frame: Frame, lowest: Milligrams, steps: [Step]) -> Bool {
+  claim if result { scale.logbook.boxes.size == old scale.logbook.boxes.size + 1 }
+
+  if scale.push(frame) is none or has_moved(scale, lowest) { return false }
+  run_while_still(edit scale, lowest, steps)
+}
+
+// Nor is one that lies still from before a restart.
+pub fn restart_under_box(
+  calibration: Calibration,
+  limits: Limits,
+  lowest: Milligrams,
+  steps: [Step],
+) -> Scale? {
+  require lowest >= (calibration.platform_grams - limits.empty_grams + limits.min_box_grams) * 1000
+
+  claim if succeeds and result is some(scale) { scale.logbook.boxes.size == 0 }
+
+  var scale = Scale.new(calibration, "COD", limits)
+  if run_while_still(edit scale, lowest, steps) { scale } else { none }
+}
+
+// Whether the scale knows that a mass of `lowest` or more may be a recorded box.
+spec fn remembers_box(scale: Scale, lowest: Int) -> Bool {
+  zero = scale.weigher.zero
+  leftover = scale.weigher.leftover
+  leftover.tare_grams is some(tare)
+    and lowest > zero.level + (tare + zero.limits.empty_grams) * 1000
+    and lowest > (zero.dry_grams + zero.limits.max_water_grams) * 1000
+    and (not scale.weigher.is_ready or leftover.hidden_milligrams >= lowest - zero.level)
+}
+
+fn run_while_still(edit scale: Scale, lowest: Milligrams, steps: [Step]) -> Bool {
+  proved require remembers_box(scale, lowest)
+
+  claim if result { scale.logbook.boxes.size == old scale.logbook.boxes.size }
+
+  for step in steps {
+    invariant remembers_box(scale, lowest)
+    invariant scale.logbook.boxes.size == old scale.logbook.boxes.size
+
+    take_step(edit scale, step)
+    if has_moved(scale, lowest) { return false }
+  }
+
+  true
 }
 
 // What a caller could have seen at any time while a load was on.
@@ -307,7 +397,8 @@ pub fn restart(calibration: Calibration, limits: Limits, book: Logbook) -> Scale
   Scale.new(calibration, "COD", limits, book.boxes, book.misses)
 }
 
-// A box that's on the platform across a restart isn't written down again, as a box or as a miss.
+// A box that's on the platform across a restart isn't written down again, as a box or as a miss,
+// before it has gone off.
 pub fn run_after_restart(
   calibration: Calibration,
   limits: Limits,
@@ -334,6 +425,8 @@ pub spec fn weigh_alike(a: Scale, b: Scale) -> Bool {
   identical(a.weigher.sensor, b.weigher.sensor)
     and identical(a.weigher.window, b.weigher.window)
     and identical(a.weigher.zero, b.weigher.zero)
+    and identical(a.weigher.leftover, b.weigher.leftover)
+    and a.weigher.tare_grams == b.weigher.tare_grams
     and a.weigher.is_ready == b.weigher.is_ready
     and a.weigher.status == b.weigher.status
 }
