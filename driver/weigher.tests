@@ -404,3 +404,14 @@ test "a recorded box that passed for a tub leaves the scale ready only while it 
   weigher.set_tare(tare)
   expect weigher.is_ready == is_ready
 }
+
+test "a tare works up to the ten tonnes that the scale can read" {
+  crane = Calibration { ..bench_calibration(), test_grams: 2_000_000, platform_grams: 0 }
+  var weigher = Weigher.new(Calibration { ..crane, test_rise: 1_000_000 }, quiet)
+  (tare, recorded) = each((9_998_000, some(2000)), (10_000_000, none))
+  weigher.set_tare(tare)
+
+  // Each of the bench's grams reads as 200 here, and its platform's 5 kg has to be left out.
+  expect weigher.hold(-5000) == [] and weigher.hold(45_000).first() == recorded
+  expect weigher.is_ready == (recorded is none)
+}
