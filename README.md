@@ -1,5 +1,5 @@
 # seascale
-A driver for a scale that weighs boxes of fish on a moving boat. One load cell is under the fish, and another is under a known mass. You pass it their readings, and it tells you when a box has settled, what it weighs, how sure that is, and each species' total. It also notes the boxes that it missed, and lets the crew correct the logbook. It does no input or output of its own.
+A driver for a scale that weighs boxes of fish on a moving boat. One load cell is under the fish, and another is under a known mass. You pass it their readings, and it tells you when a box has settled, what it weighs, how sure that is, and each species' total. It also takes off the weight of a tub, notes the boxes that it missed, and lets the crew correct the logbook. It does no input or output of its own.
 
 Add it to your project with `stet add PATH/TO/seascale boat/seascale`. This program weighs a box on the simulated scale that comes with it:
 
@@ -28,6 +28,7 @@ demo/main.stet weighs a whole haul, with spray, a slam, a miss and a correction.
 | `Scale.new(calibration, species, limits, saved, saved_misses)` | Makes a scale. The last three are optional. |
 | `scale.push(frame)` | Takes one reading from each converter. If a box has just settled, records it and returns it. |
 | `scale.species = "HAD"` | Sets what the next box is recorded as. The caller chooses, and a box goes under the species that's selected when it settles. |
+| `scale.set_tare(3000)` | Takes that many grams off each box, from the next frame. `scale.weigher.tare_grams` reads it back. |
 | `scale.logbook` | Has the `boxes`, the `totals`, `total(species)`, the `misses` and `open_misses()`. |
 | `scale.weigher.missed` | Holds a miss's `reason` and `grams`, from the frame where it's noted until the next `push`. |
 | `scale.close_miss(number)` | Marks a miss as dealt with. It stays listed, with `is_closed` set. |
@@ -41,9 +42,9 @@ demo/main.stet weighs a whole haul, with spray, a slam, a miss and a correction.
 
 **The crew must let the platform settle after a wipe or a splash.** A box that follows straight on from either still counts, but is weighed from the old zero.
 
-There's no tare, so a box's weight is all that was put on the platform, and an empty tub of 2 kg is a box too. A box that's put back on an emptied platform is a new box.
+A box that's put back on an emptied platform is a new box.
 
-If you keep your own records, or have no heap, use a `Weigher`, which is a Scale without the species or the logbook. It has `missed` too.
+If you keep your own records, or have no heap, use a `Weigher`, which is a Scale without the species or the logbook. It has `missed`, `set_tare` and `tare_grams` too.
 
 For a real scale, fill in a `Calibration` at the quay. Both converters have to be read at the same steady rate, and to have at most 24 bits.
 
@@ -71,6 +72,37 @@ calibration = Calibration {
 **A converter is frozen** when its last 40 readings are all exactly equal. The scale then shows `:frozen`, and waits as it does while a cell is saturated. `frozen_frames` sets that number, which can't be 1, and 0 turns the check off for a very quiet converter. A shorter freeze isn't noticed, and nor is the start of a longer one, so `frozen_frames` should be at most half the window. If you shorten the window, lower it too. A converter that fails but still flickers isn't noticed either.
 
 That 40 and the thresholds below are the defaults of `Limits` (driver/limits.stet).
+
+## Tubs
+A tare is the weight of a tub, in whole grams from 0 to ten tonnes, and you can set it at any time. A new scale's is 0, so until then a box's weight is all that was put on the platform, and an empty tub of 2 kg is a box too.
+
+```stet
+import boat/seascale { Scale }
+import boat/seascale/simulator { Simulator, calibration }
+
+fn main() {
+  var deck = Simulator.new(:gale), scale = Scale.new(calibration(), "COD")
+  scale.set_tare(3000)
+  for tick in 0..900 {
+    if tick == 200 { deck.set_load(3000) }    // An empty tub is put down,
+    if tick == 500 { deck.set_load(28_000) }  // and 25 kg of cod is tipped into it.
+    if scale.push(deck.next_frame()) is some(box) {
+      Console.print("{box.grams} g of cod, in a tub of {box.tare_grams} g")
+    }
+  }
+}
+```
+
+A net weight is the weight above the zero, less the tare. Boxes, totals and misses give net weights, and the lightest box is 2 kg net. A box's `tare_grams` is the tare that was in force when it was recorded, and corrections and restarts keep it.
+
+**An empty tub counts as an empty platform** if it's within 50 g of the tare, so the status is `:empty` and the scale is ready. Tip the basket in all at once, since a load is judged when it first comes to rest.
+
+The tare has these limits:
+- **A tub that differs from the tare puts its box out by that much.** The tare is taken as exact, so the uncertainty doesn't cover that, or any water that's in the tub.
+- **A tare that's too big hides boxes.** A load of under 2 kg net is neither a box nor a miss.
+- **The tare has to be set again after a restart.**
+- Take an empty tub off before you lower the tare, or it's recorded as a box if it's then 2 kg net. A box that's already recorded isn't counted again when the tare is raised and lowered under it, though it can show as a miss. NOTES.md has that rule.
+- The zero only follows the water while the platform is bare, so let it settle with no tub now and then. Take the tub off before you zero by hand too. One of up to 1 kg would be zeroed as water, and so be taken off twice. One of up to 50 g is zeroed by itself.
 
 ## Misses, corrections and restarts
 Boxes and misses are each numbered from 1, in order, so box 3 is `scale.logbook.boxes[2]`. This program warns of a miss, corrects a box and saves the logbook, which it carries on from the next time that it's run:
@@ -114,10 +146,10 @@ fn main() {
 }
 ```
 
-**The logbook is in memory, so save it after each box, miss and correction.** A correction changes the box in `logbook.boxes`, and not the copy that `push` returned. Boxes that were saved before there were corrections load as they did. `CatchBox` and `Limits` have gained fields with defaults since then, so a pattern that named all of their fields now has to end in `..`.
+**The logbook is in memory, so save it after each box, miss and correction.** A correction changes the box in `logbook.boxes`, and not the copy that `push` returned. Boxes that were saved before there were corrections or tares load as they did, with a tare of 0. `CatchBox`, `Weighing` and `Limits` have gained fields with defaults since then, so a pattern that named all of their fields now has to end in `..`.
 
 **A miss is a load that goes off with no box recorded.**
-- A frame is heavy if its mass is at least 2 kg above the zero, or the fish cell is at or past its high rail. It's light if its mass is short of that by more than 50 g. Any other frame, or a gap, breaks a run of either.
+- A frame is heavy if its mass is at least 2 kg net, or the fish cell is at or past its high rail. It's light if its mass is short of that by more than 50 g. Any other frame, or a gap, breaks a run of either.
 - A load comes on at the 20th heavy frame in a row, or when a box is recorded. It goes off at the 20th light frame in a row, or when the platform settles empty. `load_frames` sets that number, which is 1 or more. A new scale starts as if a recorded load were on.
 - A miss has the species that's selected when it goes off. Its reason is the first of these that held at any time while it was on: `:not_ready`; `:interrupted`, by a gap or a saturated, frozen or unreadable frame; or else `:unsettled`.
 - Its `grams` is its weight when it first settled as heavy as a box, if it did. That goes into no total, and includes any fish or water that wasn't zeroed.
@@ -132,7 +164,7 @@ fn main() {
 1. **Align.** The quicker converter's stream is held back by the difference in the delays, with a cubic for the fraction of a frame.
 2. **Divide.** Both cells feel the same acceleration, so their ratio gives the mass on the platform.
 3. **Settle.** The platform has settled when the last 80 masses have a standard deviation of at most 10 g.
-4. **Judge.** If it settles no more than 50 g above its zero, it's empty, and the zero follows the water. If it was empty, and next settles at least 2 kg above its zero, that's a box. A lighter load stops boxes from counting, unless it may be a box that's still landing.
+4. **Judge.** If it settles no more than 50 g above its zero, it's empty, and the zero follows the water. It's also empty within 50 g of the tare, but the zero stays. If it was empty, and next settles at 2 kg net or more, that's a box. A lighter load stops boxes from counting, unless it may be a box that's still landing.
 
 Water and load are told apart only by size and speed. Anything more than 50 g above the zero is a load, and less is water, which is zeroed at up to 1 g a second and 1 kg in all. So after a long stay in spray, under a box or out of sight, the scale waits for a wipe or the zero button, since it mustn't zero a fish away.
 
@@ -142,7 +174,7 @@ A box's uncertainty is a cautious allowance, and not a standard error. It's the 
 - the scatter under the box, and how far its weight would drift in 2 s more, in case it's still being let down
 - the same at the zero, in case the last box was still being lifted
 - the most water that the zero was seen to lag by since it was set, and any more that may have come
-- 500 ppm for the calibration, and half a gram for the rounding
+- 500 ppm of the whole load, tub included, for the calibration, and half a gram for the rounding
 
 **It leaves out** what one short window can't show:
 - A box that's let down or lifted more gently than `easing_us` allows. By default, what's left to come has to fall by a factor of e in 2 s or less.
@@ -155,34 +187,37 @@ It's all integer arithmetic. bench/main.stet runs a simulated day of 10,800 boxe
 
 ## What's proved
 These hold for any readings, and any setup that the scale accepts. The rules about whole runs of calls are in driver/laws.stet.
-- **Once only.** Once a box is recorded, no other is until the platform has settled empty, whatever else is called. Wherever the zero has drifted to, a mass that's heavy enough to be recorded never passes for empty.
-- **A box that settles while the scale is ready is recorded,** once, under the selected species. The scale is ready from when the platform settles empty until it settles under a load or a lift. If that isn't a box, it stays ready while any mass in the window is an empty platform's, or the drift would bring the load up to a box's weight. The platform has settled exactly when a window's length of frames in a row have had a mass, and their exact variance is within the limit.
+- **Once only.** Once a box is recorded, no other is until the platform has settled empty, whatever else is called. That includes an empty tub. Wherever the zero has drifted to, a mass that's heavy enough to be recorded never passes for empty under the same tare. Whatever is done to the tare, a box that lies still, within a band of 50 g, isn't recorded again, even after a restart.
+- **A box that settles while the scale is ready is recorded,** once, under the selected species. The scale is ready from when the platform settles empty until it settles under a lift or a load other than an empty tub, unless a lower tare stops it first. If that isn't a box, it stays ready while any mass in the window is an empty platform's or tub's, or the drift would bring the load up to a box's weight. The platform has settled exactly when a window's length of frames in a row have had a mass, and their exact variance is within the limit.
 - **Saturation.** Nothing is recorded at a frame where either cell is saturated, or until a window's length of frames has followed it. No saturated reading goes into a weight or a zero, and nor does one from before a saturation or a gap get into a later window.
-- **Freezes.** The status is `:frozen` exactly when either converter is frozen and neither cell is saturated. Nothing is recorded at a frozen frame, or until a window's length of frames has followed it, and all that time `is_ready` stays as it was. The zero stays at a frozen frame, and the time counts toward the water that may have come. No frozen reading, and none from before a freeze, gets into a later window.
-- **The weight** is the mean of the latest frames' masses less the zero, to the nearest gram. Each mass is the one that driver/ideal.stet defines. That definition's interpolation follows any cubic, to within its rounding, and an acceleration that's the same in both aligned readings divides out exactly.
+- **Freezes.** The status is `:frozen` exactly when either converter is frozen and neither cell is saturated. Nothing is recorded at a frozen frame, or until a window's length of frames has followed it, and all that time `is_ready` stays as it was, unless the tare is set. The zero stays at a frozen frame, and the time counts toward the water that may have come. No frozen reading, and none from before a freeze, gets into a later window.
+- **The weight** is the mean of the latest frames' masses less the zero and the tare, to the nearest gram. Each mass is the one that driver/ideal.stet defines. That definition's interpolation follows any cubic, to within its rounding, and an acceleration that's the same in both aligned readings divides out exactly.
+- **The tare** starts at 0 and stays as it was last set, and setting it changes nothing in the logbook. A box shows the tare that was in force, and its weight plus that tare is what was on the platform above the zero, to the nearest gram. The status is `:empty` exactly when the platform has settled bare or with an empty tub.
 - **The zero** moves by itself only when the platform has settled and no mass in the window is more than `empty_grams` above the zero. It then follows the platform, but rises by no more than the water that could have come since it was last set, so from any one setting to any later one it rises no faster than `water_milligrams_per_second`. By itself or by hand, it never rises more than `max_water_grams` above the dry platform.
 - **The uncertainty** is the sum of the terms above, rounded up. It covers any water that the zero was seen to lag by, and any more that has come within the limits, even during a gap. The size of the drift is only tested.
 - **Every load is one box or one miss,** and never both. Loads come on and go off by the rules above, and NOTES.md says which wins if two apply at one frame. A miss is listed, open, with the species, reason and weight that they give. The load that a new scale starts with is neither.
 - **Totals.** Each species' total is exactly the sum of its boxes that aren't void, after any corrections. The totals list just the species that have such a box, in order.
-- **A correction** is refused exactly when its number is unknown, its box is void or its miss is closed, with that error and no change. Otherwise it changes just that box or miss, and the totals. A box keeps its number, weight and uncertainty, and `changed_from` keeps its first species.
+- **A correction** is refused exactly when its number is unknown, its box is void or its miss is closed, with that error and no change. Otherwise it changes just that box or miss, and the totals. A box keeps its number, weight, uncertainty and tare, and `changed_from` keeps its first species.
 - **Misses and corrections don't affect weighing.** A correction leaves the weigher exactly as it was. Two scales that differ only in their loads, logbooks and species get the same weight, status, readiness and zero from any frame.
 - **A restart** from a logbook's boxes and misses gives the same boxes, misses and totals, in the same order.
 - **A setup** is refused exactly when its delays, its span or its lightest box are outside the bounds that a `SetupError` states.
-- `Weigher.push` always ends, and never panics. The compiler checks that it doesn't allocate. A logbook panics only if a total reaches 2^63 grams.
+- `Weigher.push` always ends. Neither it nor `Weigher.set_tare` panics, and the compiler checks that they don't allocate. A logbook panics only if a total reaches 2^63 grams.
 
 The proofs stop at the readings. They take the calibration and your calls of `note_gap` on trust, and know nothing of real boxes or boats.
 
 ## What's only tested
 - That a real motion cancels, which takes holding back the right stream by the right time. This is tried on sine waves and on the simulated boat.
 - That the uncertainty covers the whole error. This is tried on the simulated boat, and on boxes that creep or swing to rest (tests/handling.tests).
-- That a box is never taken for a stray load as it lands. This is tried on boxes that are lowered smoothly in up to 2 s, or that creep or swing to rest.
+- That a box is never taken for a stray load as it lands. This is tried on boxes that are lowered smoothly in up to 2 s, or that creep or swing to rest, and on fish that are tipped into a tub.
 - That a converter which sticks does no harm before it counts as frozen. This is tried on the simulated boat with the default limits, where the box has to be recorded once and within its uncertainty.
 - That a real box is one load. On the simulated boat, each of 100 hurried or dripping boxes is recorded or missed, and boxes that are given time leave no miss.
-- `open_misses()` and `first_species()`, and that a logbook reads back from JSON, or from what was saved before there were corrections.
+- `open_misses()` and `first_species()`, and that a logbook reads back from JSON, or from what was saved before there were corrections or tares.
+- That a lower tare stops the scale being ready only when a recorded box may still be on, and that such a box isn't counted again when another is stacked on it (tests/tare.tests).
+- That a scale whose tare is never set answers as it did before there was one. The tests from then still pass.
 - That a setup which leaves out a rail doesn't compile (test/setup.sh).
 - The drift, the default limits, and when a frame is `:unreadable` and not `:moving`.
 
-The whole driver is also compared, after every frame, with a plain version that works out its own uncertainties and misses (tests/model.tests). That uses random calibrations and limits, with either cell the quicker. The simulator is the only sea that it has been to.
+The whole driver is also compared, after every frame, with a plain version that works out its own uncertainties and misses (tests/model.tests). That uses random calibrations, limits and tares, with either cell the quicker. The simulator is the only sea that it has been to.
 
 ## What's checked at run time
-A number outside its type's range, such as a reading of more than 24 bits, a `frozen_frames` of 1 or a `load_frames` of 0, panics where your code passes it, so use `Counts.of` for one that you don't trust.
+A number outside its type's range, such as a reading of more than 24 bits, a `frozen_frames` of 1, a `load_frames` of 0 or a negative tare, panics where your code passes it, so use `Counts.of` or `Grams.of` for one that you don't trust.
