@@ -101,7 +101,7 @@ The tare has these limits:
 - **A tub that differs from the tare puts its box out by that much.** The tare is taken as exact, so the uncertainty doesn't cover that, or any water that's in the tub.
 - **A tare that's too big hides boxes.** A load of under 2 kg net is neither a box nor a miss.
 - **The tare has to be set again after a restart.**
-- Take an empty tub off before you lower the tare, or it's recorded as a box if it's then 2 kg net. A box that's already recorded isn't counted again when the tare is raised and lowered under it, though it can show as a miss. NOTES.md has that rule.
+- Take an empty tub off before you lower the tare, or it's recorded as a box if it's then 2 kg net. A recorded box that lies still isn't counted again when the tare is raised and lowered under it, though it can show as a miss. NOTES.md has that rule.
 - The zero only follows the water while the platform is bare, so let it settle with no tub now and then. Take the tub off before you zero by hand too. One of up to 1 kg would be zeroed as water, and so be taken off twice. One of up to 50 g is zeroed by itself.
 
 ## Misses, corrections and restarts
@@ -186,24 +186,31 @@ A box's uncertainty is a cautious allowance, and not a standard error. It's the 
 It's all integer arithmetic. bench/main.stet runs a simulated day of 10,800 boxes in each sea. A frame took 20 to 30 ns on one x86-64 core. In the gale no box was more than 4 g out, and boxes averaged 1 g heavy, from the spray that lands while they settle.
 
 ## What's proved
-These hold for any readings, and any setup that the scale accepts. The rules about whole runs of calls are in driver/laws.stet.
-- **Once only.** Once a box is recorded, no other is until the platform has settled empty, whatever else is called. That includes an empty tub. Wherever the zero has drifted to, a mass that's heavy enough to be recorded never passes for empty under the same tare. Whatever is done to the tare, a box that lies still, within a band of 50 g, isn't recorded again, even after a restart.
-- **A box that settles while the scale is ready is recorded,** once, under the selected species. The scale is ready from when the platform settles empty until it settles under a lift or a load other than an empty tub, unless a lower tare stops it first. If that isn't a box, it stays ready while any mass in the window is an empty platform's or tub's, or the drift would bring the load up to a box's weight. The platform has settled exactly when a window's length of frames in a row have had a mass, and their exact variance is within the limit.
+These hold for any readings, and any setup that the scale accepts. The numbers are the default limits. The rules about whole runs of calls are in driver/laws.stet.
+
+**The proofs stop at the readings.** They take the calibration, the tare and your calls of `note_gap` on trust, and know nothing of real boxes or boats. So in the rules below:
+- *Bare* means no more than 50 g above the zero, and not underweight. A light tub passes for that if as much water has just run off, and is then zeroed.
+- *An empty tub* is any load within 50 g of the tare. A stray fish or water of that weight passes for one, and is weighed with the next box if it stays.
+- *Empty* means bare, or with an empty tub.
+- *Frozen* starts at a converter's 40th equal reading. The 39 before it are treated as good ones.
+
+The rules are:
+- **Once only.** After a box is recorded, no other is until the platform has settled empty, whatever else is called. A load that's heavy enough to be recorded never passes for empty under the same tare, wherever the zero has drifted to. No change of tare records a box again, even after a restart, as long as the weight on the platform stays within a band of 50 g.
+- **A box that settles while the scale is ready is recorded,** once, under the selected species. The platform has settled exactly when the last 80 frames all had a mass, with no gap since, and their standard deviation is at most 10 g.
+- **The scale is ready** from when the platform settles empty until it settles in any other way. It stays ready for what may be a box that's still landing: that is, while any mass in the window is an empty platform's, or the drift would bring the load up to a box's weight. Lowering the tare can also stop it being ready.
 - **Saturation.** Nothing is recorded at a frame where either cell is saturated, or until a window's length of frames has followed it. No saturated reading goes into a weight or a zero, and nor does one from before a saturation or a gap get into a later window.
 - **Freezes.** The status is `:frozen` exactly when either converter is frozen and neither cell is saturated. Nothing is recorded at a frozen frame, or until a window's length of frames has followed it, and all that time `is_ready` stays as it was, unless the tare is set. The zero stays at a frozen frame, and the time counts toward the water that may have come. No frozen reading, and none from before a freeze, gets into a later window.
 - **The weight** is the mean of the latest frames' masses less the zero and the tare, to the nearest gram. Each mass is the one that driver/ideal.stet defines. That definition's interpolation follows any cubic, to within its rounding, and an acceleration that's the same in both aligned readings divides out exactly.
 - **The tare** starts at 0 and stays as it was last set, and setting it changes nothing in the logbook. A box shows the tare that was in force, and its weight plus that tare is what was on the platform above the zero, to the nearest gram. The status is `:empty` exactly when the platform has settled bare or with an empty tub.
-- **The zero** moves by itself only when the platform has settled and no mass in the window is more than `empty_grams` above the zero. It then follows the platform, but rises by no more than the water that could have come since it was last set, so from any one setting to any later one it rises no faster than `water_milligrams_per_second`. By itself or by hand, it never rises more than `max_water_grams` above the dry platform.
-- **The uncertainty** is the sum of the terms above, rounded up. It covers any water that the zero was seen to lag by, and any more that has come within the limits, even during a gap. The size of the drift is only tested.
-- **Every load is one box or one miss,** and never both. Loads come on and go off by the rules above, and NOTES.md says which wins if two apply at one frame. A miss is listed, open, with the species, reason and weight that they give. The load that a new scale starts with is neither.
+- **The zero** moves by itself only when the platform has settled and every mass in the window is a bare platform's. It then follows the platform, but rises by no more than the water that could have come since it was last set, at 1 g a second. By itself or by hand, it never rises more than 1 kg above the dry platform.
+- **The uncertainty** is the sum of the terms above, rounded up. It covers any water that the zero was seen to lag by while the platform was bare, and any more that has come within the limits, even during a gap. It doesn't cover water from before a restart until the platform has settled bare. The size of the drift is only tested.
+- **Every load that the scale notices is one box or one miss,** and never both. That's a load as "Misses, corrections and restarts" defines it, so a real box can still go unnoticed, or be recorded and then show as a miss. A miss is listed, open, with the species, reason and weight that those rules give. The load that a new scale starts with is neither.
 - **Totals.** Each species' total is exactly the sum of its boxes that aren't void, after any corrections. The totals list just the species that have such a box, in order.
 - **A correction** is refused exactly when its number is unknown, its box is void or its miss is closed, with that error and no change. Otherwise it changes just that box or miss, and the totals. A box keeps its number, weight, uncertainty and tare, and `changed_from` keeps its first species.
-- **Misses and corrections don't affect weighing.** A correction leaves the weigher exactly as it was. Two scales that differ only in their loads, logbooks and species get the same weight, status, readiness and zero from any frame.
+- **Misses and corrections don't affect weighing.** A correction leaves the weigher exactly as it was. What's in the logbook, what has been missed and which species is selected make no difference to the weight, status, readiness or zero that a frame gives.
 - **A restart** from a logbook's boxes and misses gives the same boxes, misses and totals, in the same order.
 - **A setup** is refused exactly when its delays, its span or its lightest box are outside the bounds that a `SetupError` states.
 - `Weigher.push` always ends. Neither it nor `Weigher.set_tare` panics, and the compiler checks that they don't allocate. A logbook panics only if a total reaches 2^63 grams.
-
-The proofs stop at the readings. They take the calibration and your calls of `note_gap` on trust, and know nothing of real boxes or boats.
 
 ## What's only tested
 - That a real motion cancels, which takes holding back the right stream by the right time. This is tried on sine waves and on the simulated boat.
