@@ -1,8 +1,7 @@
 # Notes
 
 ## Open questions about the spec
-- **May lowering the tare count a box again?** By the ticket, a recorded box that's still on passes for an empty tub if the tare is raised to its whole weight, and is recorded again when the tare is put back. Rule 1 forbids that, so the second change stops the scale being ready (see below). The cost is that a real tub is treated so too if the scale can't tell it from a recorded box, as when it has been on since a restart.
-- **Should lowering the tare under any other empty tub record it?** Here it does, as the ticket's rules give, if the tub is then as heavy as a box. That also lets a box which passed for a tub be recorded once the tare is put right.
+None.
 
 ## Rules that must always hold
 1. A box is recorded once. No other counts until the platform has been seen empty, or with just an empty tub.
@@ -17,7 +16,6 @@
 10. Misses and corrections never change what the scale weighs, when it's ready, or its zero.
 11. A box's weight plus its tare is what was on the platform above the zero, to the nearest gram.
 12. Setting the tare changes nothing that's already in the logbook.
-13. A scale whose tare is never set answers as it did before there was a tare.
 
 ## Other rules
 - A load that settles but is too light for a box, such as a stray fish or a splash, stops boxes from counting until it's cleared or zeroed by hand. Otherwise it would be weighed as part of the next box. It has to show in every mass of a window, since until then it could be a box's first touch. One that's drifting fast enough to reach a box's weight within `easing_us` is waited for.
@@ -42,5 +40,5 @@
 - A void box is refused even its present species. A box that's changed back to its first species still shows that it was changed.
 - An empty tub is like a bare platform for the status, for readiness and for a box's first touch. But the zero isn't followed under it, and how far it is from the tare isn't in the uncertainty.
 - A load that's lighter than the tare by more than 50 g is a stray load, and `:occupied`. `:underweight` and zeroing by hand take no account of the tare.
-- A recorded box may still be on until the platform settles empty at no more than 50 g over that box's tare. A new scale starts as if one with no tare were on. Until then, setting a tare under which the empty tub wouldn't be light stops the scale being ready at once. No other change of tare does anything before the next frame.
+- A recorded box may still be on until the platform settles empty at no more than 50 g over that box's tare. A new scale starts as if one with no tare were on. Until then, setting a tare under which the empty tub wouldn't be light stops the scale being ready at once. No other change of tare does anything before the next frame. So lowering it under any other empty tub records that tub, if it's then as heavy as a box.
 - A change of tare can make frames heavy or light, so a load that hasn't moved can come on or go off, and be a miss. A miss's weight is net of the tare at the frame where it settled.

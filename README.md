@@ -220,7 +220,6 @@ The rules are:
 - That a real box is one load. On the simulated boat, each of 100 hurried or dripping boxes is recorded or missed, and boxes that are given time leave no miss.
 - `open_misses()` and `first_species()`, and that a logbook reads back from JSON, or from what was saved before there were corrections or tares.
 - That a lower tare stops the scale being ready only when a recorded box may still be on, and that such a box isn't counted again when another is stacked on it (tests/tare.tests).
-- That a scale whose tare is never set answers as it did before there was one. The tests from then still pass.
 - That a setup which leaves out a rail doesn't compile (test/setup.sh).
 - The drift, the default limits, and when a frame is `:unreadable` and not `:moving`.
 
