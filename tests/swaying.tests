@@ -1,0 +1,43 @@
+// Boxes that creep or sway to rest, on the scale that README.md sets up.
+
+import math { tau }
+import seascale { Calibration, Limits, Logbook, Scale }
+import ./quay { calibration, live }
+
+// Runs for 30 s. The load comes after 2 s, and `grams_at` is given the seconds since then.
+fn weigh(grams_at: fn(F64) -> F64) -> Logbook {
+  var scale = Scale.new(calibration, "COD")
+  for at in 0..30_000_000 / calibration.period_us {
+    seconds = F64(at * calibration.period_us - 2_000_000) / 1e6
+    grams = if seconds < 0.0 { 0.0 } else { grams_at(seconds) }
+    var frame = live(at, 0)
+    frame.fish += (80.0 * grams).round().to_int() else panic("a load is finite")
+    _ = scale.push(frame)
+  }
+
+  scale.logbook
+}
+
+fn expect_one_box(book: Logbook, grams: Int) {
+  expect book.boxes.size == 1 and book.misses == []
+  expect (book.boxes[0].grams - grams).abs() <= book.boxes[0].uncertainty_grams
+}
+
+test "a box that's let down gently while it sways is within its uncertainty" {
+  (seconds, sway_grams, hertz) = each((2.0, 3000.0, 1.0), (1.5, 4000.0, 1.2))
+  book = weigh(t => {
+    left = (-t / seconds).exp()
+    25_000.0 * (1.0 - left) + sway_grams * left * (tau * hertz * t).sin()
+  })
+
+  expect_one_box(book, 25_000)
+}
+
+test "a small box that's let down in that way isn't taken for a stray load" {
+  book = weigh(t => {
+    left = (-t / 2.0).exp()
+    if t < 18.0 { 2150.0 * (1.0 - left) + 300.0 * left * (tau * t).sin() } else { 0.0 }
+  })
+
+  expect_one_box(book, 2150)
+}
