@@ -1,5 +1,6 @@
 // The whole driver, on the simulated boat.
 
+import math { tau }
 import random
 import ./simulator { Sea, Simulator, calibration, frame_rate }
 
@@ -40,6 +41,47 @@ test "in any sea, with spray, each box is recorded once and to within 10 g" {
   expect scale.logbook.boxes.size == 25 and scale.logbook.misses == []
   expect boat.water_grams > 120.0
   expect (F64(scale.weigher.water_milligrams()) / 1000.0 - boat.water_grams).abs() < 5.0
+}
+
+// The sums are those from before a swing was allowed for in the drift. An ordinary box mustn't wait
+// for that, and may pay for it with at most twice the uncertainty.
+test "ordinary boxes are recorded as soon as they settle, and are fairly certain" {
+  (sea, frames_before, uncertainty_before) =
+    each((Sea.harbor, 31_800, 6956), (:moderate, 31_831, 6891), (:gale, 31_972, 7068))
+  var boat = Simulator.new(sea), rng = random.new(1), frames = 0
+  var scale = ready_scale(edit boat)
+  for _ in 0..200 {
+    boat.set_load(rng.between(2100, 60_000))
+    while scale.push(boat.next_frame()) is none { frames += 1 }
+    boat.set_load(0)
+    expect scale.run(edit boat, 3) == []
+  }
+
+  expect frames <= frames_before
+  expect scale.logbook.boxes.sum(box => box.uncertainty_grams) <= 2 * uncertainty_before
+}
+
+test "in any sea, a box that creeps and swings is recorded once, within its uncertainty" (
+  seed: Int,
+) {
+  var rng = random.new(seed), boat = Simulator.new(Sea.all[rng.below(Sea.all.size)], seed)
+  var scale = ready_scale(edit boat)
+  grams = rng.between(2100, 50_000)
+  creep_seconds = 0.5 + 1.5 * rng.float()
+  swing_seconds = 0.5 + 1.5 * rng.float()
+  hertz = 1.0 + 0.5 * rng.float()
+  share = 0.2 * rng.float()
+  for at in 0..20 * frame_rate {
+    seconds = F64(at) / F64(frame_rate)
+    swing = share * (-seconds / swing_seconds).exp() * (tau * hertz * seconds).sin()
+
+    // Water is the only load that the simulator adds just as it's given.
+    boat.water_grams = F64(grams) * (1.0 - (-seconds / creep_seconds).exp() + swing)
+    _ = scale.push(boat.next_frame())
+  }
+
+  [box] = scale.logbook.boxes else panic("there should be one box")
+  expect (box.grams - grams).abs() <= box.uncertainty_grams
 }
 
 test "a box goes under the species that's selected when it settles" {

@@ -1,3 +1,5 @@
+import math { tau }
+import random
 import ./samples { bench_calibration }
 
 // A window whose masses are alternately `wobble` grams over and under `grams` of water.
@@ -42,4 +44,38 @@ test "water may have come at the rate that's set, up to the most that's set" {
   var zero = Zero.new(bench_calibration(), limits)
   zero.wait(100)
   expect zero.uncertainty() == milligrams
+}
+
+// A window's mean may be no further from where the load comes to rest than its unrest says. The
+// creep and the swing are of sizes that can cancel, at any phase.
+test "the unrest covers any creep with any swing, in any window of four or more" (seed: Int) {
+  var rng = random.new(seed)
+  for _ in 0..50 {
+    size = 4 + (253.0 * rng.float().powi(4)).to_int_clamped(0, 252)
+    period_us = (800_000 + rng.below(2) * rng.below(1_000_000)).ceil_div(size)
+    easing_us = if size >= 80 and rng.chance(0.5) {
+      rng.between(1, 10) * 1_000_000
+    } else {
+      2_000_000
+    }
+
+    creep_seconds = F64(easing_us) / 1e6 * (1.0 - 0.99 * rng.float().powi(3))
+    swing_seconds = F64(easing_us) / 1e6 * (1.0 - 0.99 * rng.float())
+    fastest_hertz = min(10.0, 0.5e6 / F64(period_us))
+    hertz = 1.0 + (fastest_hertz - 1.0) * rng.float().powi(3)
+    swing = 1e5 * rng.float().powi(3)
+    phase = tau * rng.float()
+
+    var window = Window.new(size)
+    for at in 0..size {
+      seconds = F64(at * period_us) / 1e6
+      left = 1e5 * (-seconds / creep_seconds).exp()
+        + swing * (-seconds / swing_seconds).exp() * (tau * hertz * seconds + phase).sin()
+      window.push(left.round().to_int() else panic("a mass is finite"))
+    }
+
+    limits = Limits { window_size: size, easing_us }
+    zero = Zero.new(Calibration { ..bench_calibration(), period_us }, limits)
+    expect window.mean().abs() <= zero.unrest_of(window)
+  }
 }

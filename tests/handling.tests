@@ -26,6 +26,28 @@ data Easing { seconds: F64, hertz: F64 = 0.0 }
 
 const at_once = Easing { seconds: 0.001 }
 
+// A change that creeps, with a swing on top that starts from nothing. The swing's size is `share`
+// of the change.
+data Sway { creep_seconds: F64, swing: Easing, share: F64 }
+
+// The gentlest creeps and the slowest swings are the hardest to tell apart, so they're favored.
+fn random_sway(edit rng: random.Rng) -> Sway {
+  Sway {
+    creep_seconds: 2.0 - 1.99 * rng.float().powi(2),
+    swing: Easing {
+      seconds: 2.0 - 1.99 * rng.float().powi(2),
+      hertz: 1.0 + 9.0 * rng.float().powi(4),
+    },
+    share: 0.6 * rng.float() - 0.3,
+  }
+}
+
+// How much of the change is still to come.
+fn Sway.left_at(self, elapsed: F64) -> F64 {
+  swing = (-elapsed / @swing.seconds).exp() * (tau * @swing.hertz * elapsed).sin()
+  (-elapsed / @creep_seconds).exp() - @share * swing
+}
+
 type Deck {
   weigher: Weigher,
   // As a fraction of gravity.
@@ -67,6 +89,19 @@ fn Deck.change_load(edit self, to_grams: Int, easing: Easing, frames: Int) -> Li
     elapsed = F64(frame) * period_seconds
     left = (-elapsed / easing.seconds).exp() * (tau * easing.hertz * elapsed).cos()
     if @tick(F64(to_grams) - change * left) is some(box) { recorded.push(box) }
+  }
+
+  recorded
+}
+
+// Changes the load for 30 s, or until `is_done`. Returns the boxes that were recorded.
+fn Deck.sway(edit self, to_grams: Int, sway: Sway, is_done: fn(Weigher) -> Bool) -> List<Weighing> {
+  change = F64(to_grams) - @grams
+  var recorded = List<Weighing>()
+  for frame in 1..=3000 {
+    left = sway.left_at(F64(frame) * period_seconds)
+    if @tick(F64(to_grams) - change * left) is some(box) { recorded.push(box) }
+    if is_done(@weigher) { break }
   }
 
   recorded
@@ -115,6 +150,16 @@ test "so is any box that creeps, or swings at least once a second" (seed: Int) {
   expect_covered(deck.change_load(grams, easing, 2000), grams, 127)
 }
 
+// That's the scatter, 30 times as much drift, and the rounding.
+const most_when_swinging = 315
+
+test "so is any box that creeps and swings at once, however near the lightest box" (seed: Int) {
+  var rng = random.new(seed)
+  grams = each(rng.between(2010, 2250), rng.between(2250, 50_000))
+  var deck = ready_deck(exact, 0.4 * rng.float())
+  expect_covered(deck.sway(grams, random_sway(edit rng), _ => false), grams, most_when_swinging)
+}
+
 test "a gentler one needs a longer limit" {
   easing = Easing { seconds: 6.0 }
   var usual = ready_deck(exact), patient = ready_deck(Limits { ..exact, easing_us: 6_000_000 })
@@ -131,6 +176,20 @@ test "a box is within its uncertainty if the last one was lifted off gently" {
   easing = Easing { seconds: each(0.3, 1.0, 2.0) }
   while deck.weigher.water_milligrams() == 0 { expect deck.change_load(0, easing, 1) == [] }
   expect_covered(deck.change_load(18_000, at_once, 100), 18_000, 125)
+}
+
+test "or if it crept and swung at once as it was lifted" (seed: Int) {
+  var rng = random.new(seed), deck = ready_deck(Limits { calibration_ppm: 0 }, 0.4 * rng.float())
+  for _ in 0..5 {
+    expect deck.change_load(25_000, at_once, 100).size == 1
+    deck.weigher.note_gap(6000)
+
+    // The next box lands as soon as the zero has been set from what's still coming off.
+    water = deck.weigher.water_milligrams()
+    expect deck.sway(0, random_sway(edit rng), each => each.water_milligrams() != water) == []
+    expect_covered(deck.change_load(18_000, at_once, 100), 18_000, most_when_swinging)
+    expect deck.change_load(0, at_once, 200) == []
+  }
 }
 
 // A window's scatter and drift come to under 13 times its limit. The rest is for a splash and the
