@@ -8,8 +8,8 @@ None.
 2. Nothing is recorded while either cell is saturated, and no saturated reading goes into a weight.
 3. The scale never zeroes itself under a load, and a tub is one.
 4. Each species' total is exactly the sum of its boxes that aren't void, in grams, after any corrections and restarts.
-5. A box that settles on a platform that was empty is recorded, even if it's lowered smoothly or creeps to rest within `easing_us`.
-6. The boat's motion doesn't change a box's weight by more than the uncertainty that comes with it. Nor does letting it down gently, or lifting the last one gently, within `easing_us`.
+5. A box that settles on a platform that was empty is recorded, even if it's lowered smoothly or creeps to rest within `easing_us`, swings, or does both.
+6. The boat's motion doesn't change a box's weight by more than the uncertainty that comes with it. Nor does letting it down gently, or lifting the last one gently, within `easing_us`, whether or not it swings too.
 7. Nothing is recorded while either converter is frozen, or until a window's length of frames has followed, and no frozen reading gets into a later window.
 8. A freeze never makes a recorded box count again, and never stops a ready scale from being ready.
 9. Every load that comes on and goes off is recorded as one box or noted as one miss, never both.
@@ -18,6 +18,7 @@ None.
 12. Setting the tare changes nothing that's already in the logbook.
 
 ## Other rules
+- Allowing for a swing doesn't make a box wait. In each simulated sea, it at most doubles ordinary boxes' average uncertainty.
 - A load that settles but is too light for a box, such as a stray fish or a splash, stops boxes from counting until it's cleared or zeroed by hand. Otherwise it would be weighed as part of the next box. It has to show in every mass of a window, since until then it could be a box's first touch. One that's drifting fast enough to reach a box's weight within `easing_us` is waited for.
 - Boxes go on full, or are tipped into a tub in one go. One that's filled on the platform counts only if it's heavy enough the first time that it comes to rest, and at that weight.
 - A load that's within its uncertainty of `min_box_grams` may or may not count as a box.

@@ -171,14 +171,17 @@ Water and load are told apart only by size and speed. Anything more than 50 g ab
 A box that's let down gently isn't made to wait until it's at rest, so it's recorded a little light.
 
 A box's uncertainty is a cautious allowance, and not a standard error. It's the sum of:
-- the scatter under the box, and how far its weight would drift in 2 s more, in case it's still being let down
+- the scatter under the box, and its drift, which is how far its weight would move in 2 s more, in case it's still being let down
 - the same at the zero, in case the last box was still being lifted
 - the most water that the zero was seen to lag by since it was set, and any more that may have come
 - 500 ppm of the whole load, tub included, for the calibration, and half a gram for the rounding
 
+A swing can hide a creep, so the drift goes by the fastest of four estimates of the creep's speed (driver/window.stet). A box that's still swinging when it's recorded may be given some 300 g for that, and an ordinary one in the simulator is given about 50 g in all. A window of fewer than 10 frames is too coarse for those estimates, so there any scatter is taken for the worst that it could hide, and most boxes are given over 300 g.
+
 **It leaves out** what one short window can't show:
 - A box that's let down or lifted more gently than `easing_us` allows. By default, what's left to come has to fall by a factor of e in 2 s or less.
-- A load that swings less often than once a second, or that a hand or a rope holds still for a window's length.
+- A load that swings less often than once a second, or seems to because it keeps time with the frames, or that a hand or a rope holds still for a window's length.
+- A creep that's hidden by a swing, if the window has only 2 or 3 frames. If you raise `easing_us`, that takes a window of 80 frames or more.
 - A splash, or water that's wiped off, between the last empty platform and the box. So too for water that comes faster than its limit.
 - A wrong offset or delay, which lets some of the swell through, and any other error in the calibration beyond `calibration_ppm`.
 - A converter that has failed without being seen as frozen, that's too coarse for its noise to show as scatter, or that lets through vibration near its frame rate.
@@ -214,8 +217,8 @@ The rules are:
 
 ## What's only tested
 - That a real motion cancels, which takes holding back the right stream by the right time. This is tried on sine waves and on the simulated boat.
-- That the uncertainty covers the whole error. This is tried on the simulated boat, and on boxes that creep or swing to rest (tests/handling.tests).
-- That a box is never taken for a stray load as it lands. This is tried on boxes that are lowered smoothly in up to 2 s, or that creep or swing to rest, and on fish that are tipped into a tub.
+- That the uncertainty covers the whole error. This is tried on the simulated boat, and on boxes that creep, swing or do both as they're let down or lifted (tests/handling.tests).
+- That a box is never taken for a stray load as it lands. This is tried on boxes that are lowered smoothly in up to 2 s, or that creep, swing or do both, and on fish that are tipped into a tub.
 - That a converter which sticks does no harm before it counts as frozen. This is tried on the simulated boat with the default limits, where the box has to be recorded once and within its uncertainty.
 - That a real box is one load. On the simulated boat, each of 100 hurried or dripping boxes is recorded or missed, and boxes that are given time leave no miss.
 - `open_misses()` and `first_species()`, and that a logbook reads back from JSON, or from what was saved before there were corrections or tares.

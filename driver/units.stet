@@ -14,8 +14,8 @@ pub type Milligrams = Int where -max_milligrams <= it <= max_milligrams
 // How far a mass may be out, in milligrams.
 pub type Spread = Milligrams where it >= 0
 
-// A cautious allowance for an error, in milligrams. A few of them can be added without overflow.
-pub type Allowance = Int where 0 <= it <= 1 << 58
+// A cautious allowance for an error, in milligrams. Three of them can be added without overflow.
+pub type Allowance = Int where 0 <= it <= 1 << 61
 
 pub const min_counts = -(1 << 23)
 pub const max_counts = (1 << 23) - 1

@@ -90,11 +90,77 @@ pub fn Window.scatter(self) -> Spread {
   low
 }
 
+// How far the mass would move in `time_us`, at the fastest that it may be creeping, rounded up. A
+// swing can cancel a creep between the window's halves, so their difference isn't enough.
+pub fn Window.drift(self, time_us: Microseconds, period_us: Period) -> Allowance {
+  claim result <= 12 * max_milligrams * time_us
+
+  // Under a swing of once a second or more, no creep goes further than this.
+  var hidden = (12 * @scatter() * time_us).ceil_div((@size - 1) * period_us)
+  if @size >= 10 {
+    hidden = min(hidden, (@creep_under_swing() * time_us).ceil_div(@size * period_us))
+  }
+
+  max(hidden, @drift_between_halves(time_us, period_us))
+}
+
+type Percent = Int where -40 <= it <= 40
+
+// Three ways to average the steps from each tenth of a window to the next. Each adds up to 100, so
+// each gives the true speed of a steady creep. In a window of 0.8 s or more, no swing of once a
+// second or more makes all three too low. They came from a numerical search for the weights that do
+// that with the least noise, and zero.tests tries them on swings of every kind.
+const step_weights: [[Percent; 9]; 3] = [
+  [10, 30, 16, -8, -4, -3, 18, 20, 21],  // The slowest swings cancel out of this one.
+  [5, 9, -10, -14, 6, 17, 37, 29, 21],   // This is for one that dies away within the window,
+  [-3, -9, -1, 16, 25, 30, 22, 16, 4],   // and this for a quick one.
+]
+
+// How far a creep may go in the window's length, whatever swing is on top of it.
+fn Window.creep_under_swing(self) -> Int {
+  claim 0 <= result <= 72 * max_milligrams
+
+  var means: [Milligrams; 10] = [0; 10]
+  for tenth in 0..10 { means[tenth] = @mean_of_tenth(tenth) }
+
+  var fastest = 0
+  for weights in step_weights {
+    invariant 0 <= fastest <= 720 * max_milligrams
+
+    var speed = 0
+    for at in 0..9 {
+      invariant speed.abs() <= 80 * max_milligrams * at
+
+      speed += weights[at] * (means[at + 1] - means[at])
+    }
+
+    fastest = max(fastest, speed.abs())
+  }
+
+  // That's a hundred times the step, and ten steps make a window.
+  fastest.ceil_div(10)
+}
+
+// A sample that's in two tenths counts toward each by its share. Positions are in tenths of a
+// frame.
+fn Window.mean_of_tenth(self, tenth: Int) -> Milligrams {
+  require 0 <= tenth < 10
+
+  start = tenth * @size
+  end = start + @size
+  var total = 0
+  for at in start / 10..end.ceil_div(10) {
+    invariant total.abs() <= max_milligrams * ((10 * at).clamp(start, end) - start)
+
+    total += (min(10 * at + 10, end) - max(10 * at, start)) * @nth_oldest(at)
+  }
+
+  total / @size
+}
+
 // How far the mass would move in `time_us`, if it went on as it did from the window's older half to
 // its newer one. It's rounded up.
-pub fn Window.drift(self, time_us: Microseconds, period_us: Period) -> Allowance {
-  claim result <= 2 * max_milligrams * time_us
-
+fn Window.drift_between_halves(self, time_us: Microseconds, period_us: Period) -> Allowance {
   half = @size / 2
   apart = @size - half
   var change = 0, weights = 0

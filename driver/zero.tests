@@ -4,8 +4,11 @@ import ./samples { bench_calibration }
 
 // A window whose masses are alternately `wobble` grams over and under `grams` of water.
 fn window_with(grams: Int, wobble: Int = 0) -> Window {
-  var window = Window.new(4)
-  for sign in [1, -1, 1, -1] { window.push((5000 + grams + sign * wobble) * 1000) }
+  var window = Window.new(80)
+  for _ in 0..40 {
+    for sign in [1, -1] { window.push((5000 + grams + sign * wobble) * 1000) }
+  }
+
   window
 }
 

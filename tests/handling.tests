@@ -128,6 +128,15 @@ fn expect_covered(recorded: [Weighing], grams: Int, most_grams: Int) {
   expect box.uncertainty_grams <= most_grams
 }
 
+// A window with 10 g of scatter has at most 116 g of drift if it only creeps, and 304 g if it
+// swings.
+fn most_for(easing: Easing, creeping: Int) -> Int {
+  if easing.hertz == 0.0 { creeping } else { 315 }
+}
+
+// The zero may be set from a window that swings too, and may lag by the empty margin.
+const most_when_swaying = 2 * 315 + 50
+
 test "a box that's let down gently in still water is within its uncertainty" {
   var deck = ready_deck(Limits {})
   expect_covered(deck.change_load(25_000, Easing { seconds: 1.0 }, 1000), 25_000, 125)
@@ -137,27 +146,23 @@ test "so is one that creeps or rings to rest, at any pace up to the limit and in
   grams = each(2500, 25_000)
   easing = Easing { seconds: each(0.05, 0.3, 1.0, 2.0), hertz: each(0.0, 1.5, 6.0) }
   var deck = ready_deck(exact, each(0.0, 0.4))
-  expect_covered(deck.change_load(grams, easing, 2000), grams, 125)
+  expect_covered(deck.change_load(grams, easing, 2000), grams, most_for(easing, 125))
 }
 
-// No window with 10 g of scatter has more than 116 g of drift.
 test "so is any box that creeps, or swings at least once a second" (seed: Int) {
   var rng = random.new(seed)
   grams = rng.between(2500, 50_000)
   hertz = if rng.below(2) == 0 { 0.0 } else { 1.0 + 9.0 * rng.float() }
   easing = Easing { seconds: 0.01 + 1.99 * rng.float(), hertz }
   var deck = ready_deck(exact, 0.4 * rng.float())
-  expect_covered(deck.change_load(grams, easing, 2000), grams, 127)
+  expect_covered(deck.change_load(grams, easing, 2000), grams, most_for(easing, 127))
 }
-
-// That's the scatter, 30 times as much drift, and the rounding.
-const most_when_swinging = 315
 
 test "so is any box that creeps and swings at once, however near the lightest box" (seed: Int) {
   var rng = random.new(seed)
   grams = each(rng.between(2010, 2250), rng.between(2250, 50_000))
   var deck = ready_deck(exact, 0.4 * rng.float())
-  expect_covered(deck.sway(grams, random_sway(edit rng), _ => false), grams, most_when_swinging)
+  expect_covered(deck.sway(grams, random_sway(edit rng), _ => false), grams, most_when_swaying)
 }
 
 test "a gentler one needs a longer limit" {
@@ -187,14 +192,14 @@ test "or if it crept and swung at once as it was lifted" (seed: Int) {
     // The next box lands as soon as the zero has been set from what's still coming off.
     water = deck.weigher.water_milligrams()
     expect deck.sway(0, random_sway(edit rng), each => each.water_milligrams() != water) == []
-    expect_covered(deck.change_load(18_000, at_once, 100), 18_000, most_when_swinging)
+    expect_covered(deck.change_load(18_000, at_once, 100), 18_000, most_when_swaying)
     expect deck.change_load(0, at_once, 200) == []
   }
 }
 
-// A window's scatter and drift come to under 13 times its limit. The rest is for a splash and the
+// A window's scatter and drift come to under 32 times its limit. The rest is for a splash and the
 // box's first touch, which the zero may not have followed.
-fn most_uncertainty(steady_grams: Int) -> Int { 14 * steady_grams + 50 }
+fn most_uncertainty(steady_grams: Int) -> Int { 32 * steady_grams + 50 }
 
 test "a box counts if it's lowered onto a platform that's empty, but splashed or loosely judged" {
   (splash, steady_grams) = each((49, 10), (0, 100))
@@ -237,7 +242,11 @@ test "near the lightest box, what counts doesn't depend on how it's put down" (s
   margin = rng.between(if hertz == 0.0 { 1 } else { 10 }, 120)
   heave = 0.4 * rng.float()
   var heavier = ready_deck(exact, heave), lighter = ready_deck(exact, heave)
-  expect_covered(heavier.change_load(2000 + margin, easing, 3000), 2000 + margin, 127)
+  expect_covered(
+    heavier.change_load(2000 + margin, easing, 3000),
+    2000 + margin,
+    most_for(easing, 127),
+  )
   expect lighter.change_load(2000 - margin, easing, 3000) == [] and not lighter.weigher.is_ready
 }
 

@@ -58,9 +58,35 @@ fn scatter_of(masses: [Int]) -> Int {
   (squares.ceil_div(2 * masses.size.pow(2)) - 1).isqrt() + 1
 }
 
+const step_percents: List<List<Int>> = [
+  [10, 30, 16, -8, -4, -3, 18, 20, 21],
+  [5, 9, -10, -14, 6, 17, 37, 29, 21],
+  [-3, -9, -1, 16, 25, 30, 22, 16, 4],
+]
+
+// The fastest of the speeds that README.md gives, times the easing time.
+fn Model.drift_of(self, masses: [Int]) -> Int {
+  if masses.is_empty() { return 0 }
+  plain = @plain_drift_of(masses)
+  span_us = (masses.size - 1) * @calibration.period_us
+  most = max(plain, (12 * scatter_of(masses) * @limits.easing_us).ceil_div(span_us))
+  if masses.size < 10 { return most }
+
+  // With each mass repeated ten times, the tenths are whole.
+  repeated = masses.flat_map(mass => List.filled(10, mass))
+  means = repeated.chunks(masses.size).map(tenth => tenth.sum() / tenth.size)
+  drifts = step_percents.map(percents => {
+    step = List.filled_by(9, at => percents[at] * (means[at + 1] - means[at])).sum()
+    per_window = (10 * step.abs()).ceil_div(100)
+    (per_window * @limits.easing_us).ceil_div(masses.size * @calibration.period_us)
+  })
+
+  (drifts.max() else 0).clamp(plain, most)
+}
+
 // The speed from the older half to the newer, times the easing time. A mass counts once for each
 // step from the nearer end of its half.
-fn Model.drift_of(self, masses: [Int]) -> Int {
+fn Model.plain_drift_of(self, masses: [Int]) -> Int {
   half = masses.size / 2
   if half == 0 { return 0 }
   older = nested(masses.first_items(half))
@@ -484,6 +510,13 @@ fn compare_at_random(seed: Int) -> Logbook {
 
 test "so it does with any delays, calibration and limits" (seed: Int) {
   _ = compare_at_random(seed)
+}
+
+test "and with windows that are long enough to cut into tenths" (seed: Int) {
+  var rng = random.new(seed)
+  var setup = random_setup(edit rng)
+  setup.limits.window_size = rng.between(10, 23)
+  _ = compare(setup, List.filled_by(40, _ => random_step(edit rng)))
 }
 
 // The readings have no other noise, so a converter sticks for as long as it doesn't flicker.

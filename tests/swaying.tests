@@ -1,8 +1,9 @@
 // Boxes that creep or sway to rest, on the scale that README.md sets up.
 
 import math { tau }
-import seascale { Calibration, Limits, Logbook, Scale }
-import ./quay { calibration, live }
+import seascale { CatchBox, Logbook, Scale }
+import ./quay { calibration, live, stay }
+import ./trials { Trial }
 
 // Runs for 30 s. The load comes after 2 s, and `grams_at` is given the seconds since then.
 fn weigh(grams_at: fn(F64) -> F64) -> Logbook {
@@ -40,4 +41,12 @@ test "a small box that's let down in that way isn't taken for a stray load" {
   })
 
   expect_one_box(book, 2150)
+}
+
+test "a box that's simply put down pays nothing for that" {
+  var trial = Trial.new([stay(25_000, 200, 399)])
+  trial.run_to(2999)
+  expect trial.box_frames == [285] and trial.miss_frames == []
+  expect trial.scale.logbook.boxes
+    == [CatchBox { species: "COD", grams: 25_000, uncertainty_grams: 15 }]
 }
