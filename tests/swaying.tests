@@ -1,15 +1,23 @@
 // Boxes that creep or sway to rest, on the scale that README.md sets up.
 
 import math { tau }
-import seascale { CatchBox, Logbook, Scale }
+import seascale { Calibration, CatchBox, Limits, Logbook, Period, Scale, WindowSize }
 import ./quay { calibration, live, stay }
 import ./trials { Trial }
 
+fn new_scale(period_us: Period, window_size: WindowSize) -> Scale {
+  Scale.new(Calibration { ..calibration, period_us }, "COD", Limits { window_size })
+}
+
 // Runs for 30 s. The load comes after 2 s, and `grams_at` is given the seconds since then.
-fn weigh(grams_at: fn(F64) -> F64) -> Logbook {
-  var scale = Scale.new(calibration, "COD")
-  for at in 0..30_000_000 / calibration.period_us {
-    seconds = F64(at * calibration.period_us - 2_000_000) / 1e6
+fn weigh(
+  grams_at: fn(F64) -> F64,
+  period_us: Period = 10_000,
+  window_size: WindowSize = 80,
+) -> Logbook {
+  var scale = new_scale(period_us, window_size)
+  for at in 0..30_000_000 / period_us {
+    seconds = F64(at * period_us - 2_000_000) / 1e6
     grams = if seconds < 0.0 { 0.0 } else { grams_at(seconds) }
     var frame = live(at, 0)
     frame.fish += (80.0 * grams).round().to_int() else panic("a load is finite")
@@ -49,4 +57,17 @@ test "a box that's simply put down pays nothing for that" {
   expect trial.box_frames == [285] and trial.miss_frames == []
   expect trial.scale.logbook.boxes
     == [CatchBox { species: "COD", grams: 25_000, uncertainty_grams: 15 }]
+}
+
+test "a window that lasts less than 0.8 s is refused" {
+  (period_us, window_size) = each((250, 256), (1000, 80), (3124, 256), (10_000, 79))
+  expect new_scale(period_us, window_size) fails _
+}
+
+test "in one that lasts just that long, a swinging box is within its uncertainty" {
+  (period_us, window_size) = each((3125, 256), (10_000, 80), (100_000, 8))
+  book =
+    weigh(t => 25_000.0 * (1.0 - (-t / 0.8).exp() * (tau * 1.2 * t).cos()), period_us, window_size)
+
+  expect_one_box(book, 25_000)
 }
