@@ -41,6 +41,8 @@ pub type Weigher {
   claim if @is_ready { not @leftover.may_count_again(@tare_grams, @zero.limits) }
   claim @window.size == @zero.limits.window_size
   claim @zero.period_us == @sensor.calibration.period_us
+  // No weigher has a window so short that part of a swing could pass for rest.
+  claim @window.size * @sensor.calibration.period_us >= 800_000
   claim @sensor.frozen_frames == @zero.limits.frozen_frames
   // Each mass that counts comes from the latest frames, all since the last saturation, freeze or
   // gap.
