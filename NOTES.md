@@ -16,6 +16,7 @@ None.
 10. Misses and corrections never change what the scale weighs, when it's ready, or its zero.
 11. A box's weight plus its tare is what was on the platform above the zero, to the nearest gram.
 12. Setting the tare changes nothing that's already in the logbook.
+13. No setup is accepted whose window lasts less than 0.8 s.
 
 ## Other rules
 - Allowing for a swing doesn't make a box wait. In each simulated sea, it at most doubles ordinary boxes' average uncertainty.
@@ -33,7 +34,7 @@ None.
 - Time under a box, in a gap, saturated or frozen counts toward the water that may have come. So a scrap of up to 50 g that's left by a box which stayed a minute is zeroed at once.
 - Zeroing by hand needs a settled platform, from 50 g under its dry weight to 1 kg over it.
 - Species are compared exactly, so "cod" and "COD" have separate totals.
-- A setup is refused if the lightest box could pass for a wet platform, the delays differ by 253 periods or more, or the reference reads like less than 1 g or more than 10 t on the fish cell.
+- A setup is refused if the lightest box could pass for a wet platform, the delays differ by 253 periods or more, or the reference reads like less than 1 g or more than 10 t on the fish cell. Any of those is given as the reason before a short window is.
 - A load is on from the frame where it comes on until just before the one where it goes off. Only what happens in that time counts toward a miss's reason and weight, so a gap among its first 19 heavy frames only delays it.
 - A settled platform outranks a run at the same frame. A load doesn't go off at the frame that records it, or come on while the platform is settled empty. A run that's already long enough then counts at its next frame.
 - The frames that the driver needs to align after an interruption have no mass, so they're neither heavy nor light.

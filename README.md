@@ -69,6 +69,8 @@ calibration = Calibration {
 
 **Each Channel has to give its rails,** and a reading at or past either is saturated. For a 24-bit converter they're -8,388,608 and 8,388,607, and for a 23-bit one -4,194,304 and 4,194,303. If a converter or its cell gives out before the ends of its range, give the readings where it does. Rails that are too wide hide a saturation.
 
+**The window has to last at least 0.8 s,** which is `window_size` times `period_us`, or the setup is refused with `:window_too_short`. The default of 80 frames suits up to 100 frames a second, and the longest, 256, suits up to 320. With faster converters, slow them down, or average each run of readings into one frame: at 4,000 a second, average 40, and give a period of 10,000. Do the same for both, so that the difference in their delays stays as it is. If any reading in a run is at or past a rail, pass that one and not the average, or the saturation is hidden.
+
 **A converter is frozen** when its last 40 readings are all exactly equal. The scale then shows `:frozen`, and waits as it does while a cell is saturated. `frozen_frames` sets that number, which can't be 1, and 0 turns the check off for a very quiet converter. A shorter freeze isn't noticed, and nor is the start of a longer one, so `frozen_frames` should be at most half the window. If you shorten the window, lower it too. A converter that fails but still flickers isn't noticed either.
 
 That 40 and the thresholds below are the defaults of `Limits` (driver/limits.stet).
@@ -212,7 +214,7 @@ The rules are:
 - **A correction** is refused exactly when its number is unknown, its box is void or its miss is closed, with that error and no change. Otherwise it changes just that box or miss, and the totals. A box keeps its number, weight, uncertainty and tare, and `changed_from` keeps its first species.
 - **Misses and corrections don't affect weighing.** A correction leaves the weigher exactly as it was. What's in the logbook, what has been missed and which species is selected make no difference to the weight, status, readiness or zero that a frame gives.
 - **A restart** from a logbook's boxes and misses gives the same boxes, misses and totals, in the same order.
-- **A setup** is refused exactly when its delays, its span or its lightest box are outside the bounds that a `SetupError` states.
+- **A setup** is refused exactly when its delays, its span, its lightest box or its window's length are outside the bounds that a `SetupError` states. So no scale has a window of less than 0.8 s.
 - `Weigher.push` always ends. Neither it nor `Weigher.set_tare` panics, and the compiler checks that they don't allocate. A logbook panics only if a total reaches 2^63 grams.
 
 ## What's only tested

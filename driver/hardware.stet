@@ -50,7 +50,7 @@ fn Channel.is_at_rail(self, reading: Counts) -> Bool {
   reading <= @low_rail or reading >= @high_rail
 }
 
-pub type SetupError = delays_too_far_apart | span_out_of_range | box_too_light
+pub type SetupError = delays_too_far_apart | span_out_of_range | box_too_light | window_too_short
 
 pub SetupError is Shown {
   fn text(self) -> Text {
@@ -58,6 +58,7 @@ pub SetupError is Shown {
       :delays_too_far_apart => "the converters' delays must differ by less than 253 periods"
       :span_out_of_range => "test_grams * reference_rise / test_rise must be from 1 g to 10 t"
       :box_too_light => "min_box_grams must be more than max_water_grams + 2 * empty_grams"
+      :window_too_short => "window_size * period_us must be at least 0.8 s"
     }
   }
 }

@@ -11,7 +11,7 @@ pub type LoadFrames = Int where it >= 1
 // The defaults suit boxes of 2 to 60 kg, and about 100 frames a second.
 pub data Limits {
   // The platform has settled when this many masses in a row have a standard deviation of at most
-  // `steady_grams`.
+  // `steady_grams`. That many periods have to last at least 0.8 s.
   window_size: WindowSize = 80,
   steady_grams: Grams = 10,
   // Anything more than this above the zero is a load.

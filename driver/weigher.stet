@@ -7,7 +7,7 @@ import ./limits { Limits }
 import ./sensor { Sample, Sensor }
 import ./units { Grams, max_milligrams }
 import ./watch { Heft, MissedLoad, Sight, Watch }
-import ./window { Window }
+import ./window { Window, min_window_us }
 import ./zero { Zero, ZeroError }
 
 // A box weighs `grams`, give or take `uncertainty_grams`, once `tare_grams` has been taken off.
@@ -146,6 +146,7 @@ pub spec fn is_usable(calibration: Calibration, limits: Limits) -> Bool {
   (calibration.fish.delay_us - calibration.reference.delay_us).abs() < 253 * calibration.period_us
     and 1000 <= ideal.span(calibration) <= max_milligrams
     and limits.min_box_grams > limits.max_water_grams + 2 * limits.empty_grams
+    and limits.window_size * calibration.period_us >= 800_000
 }
 
 pub fn Weigher.new(calibration: Calibration, limits: Limits = Limits {}) -> Weigher
@@ -167,11 +168,10 @@ pub fn Weigher.new(calibration: Calibration, limits: Limits = Limits {}) -> Weig
       and result.tare_grams == 0
   }
 
-  Weigher {
-    sensor: Sensor.new(calibration, limits),
-    window: Window.new(limits.window_size),
-    zero: Zero.new(calibration, limits),
-  }
+  sensor = Sensor.new(calibration, limits)
+  zero = Zero.new(calibration, limits)
+  if limits.window_size * calibration.period_us < min_window_us { fail :window_too_short }
+  Weigher { sensor, window: Window.new(limits.window_size), zero }
 }
 
 // Takes the next frame. Returns a box's weight once, at the frame where it settles.

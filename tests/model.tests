@@ -451,7 +451,9 @@ fn one_of<T: Copy>(edit rng: random.Rng, choices: [T]) -> T { choices[rng.below(
 // number of milligrams, so the driver's fixed-point numbers are exact and the answers must be
 // equal.
 fn random_setup(edit rng: random.Rng) -> Setup {
-  period_us = one_of(edit rng, [32, 9600, 320_000, 1_600_000])
+  window_size = rng.between(2, 10)
+  shortest = 800_000.ceil_div(window_size).round_up(32)
+  period_us = one_of(edit rng, [shortest, shortest + 9600, 480_000, 1_600_000])
   test_grams = one_of(edit rng, [1, 500, 20_000])
   calibration = Calibration {
     period_us,
@@ -464,12 +466,12 @@ fn random_setup(edit rng: random.Rng) -> Setup {
   }
 
   limits = Limits {
-    window_size: rng.between(2, 10),
+    window_size,
     steady_grams: one_of(edit rng, [0, 4, 10, 30]),
     empty_grams: one_of(edit rng, [15, 50, 70]),
     min_box_grams: one_of(edit rng, [1975, 2000, 2020]),
     max_water_grams: one_of(edit rng, [0, 20, 60, 1000]),
-    water_milligrams_per_second: u32(one_of(edit rng, [0, 333, 1000, 90_000])),
+    water_milligrams_per_second: u32(one_of(edit rng, [0, 1, 30, 333, 1000, 90_000])),
     calibration_ppm: u16(one_of(edit rng, [0, 77, 500, 65_535])),
     easing_us: one_of(edit rng, [0, 7000, 2_000_000, 10_000_000]),
     frozen_frames: 0,
