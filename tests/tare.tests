@@ -176,3 +176,40 @@ test "once a box has been swapped for an empty tub, any tare leaves the scale re
   trial.set_tare_after(650, 0)
   expect trial.weights() == [(285, 25_000), (685, 21_000)]
 }
+
+// Box 1 is recorded at frame 285. The tare is then mistyped, and put right.
+fn mistyped_trial(stays: [Stay], mistyped: Grams, restart_tare: Grams? = none) -> Trial {
+  var trial = tared_trial([stay(28_000, 200, 999)] + stays)
+  trial.run_to(350)
+  expect trial.box_frames == [285]
+  if restart_tare is some(grams) {
+    trial = Trial { ..trial.restart(trial.stays), next_frame: 351 }
+    trial.scale.set_tare(grams)
+  }
+
+  trial.set_tare_after(400, mistyped)
+  trial.set_tare_after(600, 3000)
+  trial.run_to(2999)
+  expect trial.scale.logbook.boxes == [cod(25_000, 16, 3000)]
+  trial
+}
+
+test "a recorded box isn't a miss for a mistyped tare, even after a restart" {
+  trial = mistyped_trial([], each(30_000, 28_000), each(none, some(0), some(3000)))
+  expect trial.miss_frames == []
+}
+
+test "but a box that follows it too soon still is" {
+  trial = mistyped_trial([stay(21_000, 1050, 1249)], each(30_000, 28_000), each(none, some(3000)))
+  expect trial.miss_frames == [1274]
+  expect trial.scale.logbook.misses == [Miss { species: "COD", reason: :not_ready, grams: 18_000 }]
+}
+
+test "and so is one that the mistyped tare kept from being recorded" {
+  var trial = tared_trial([stay(28_000, 200, 999)])
+  trial.set_tare_after(100, 30_000)
+  trial.set_tare_after(600, 3000)
+  trial.run_to(2999)
+  expect trial.box_frames == [] and trial.miss_frames == [1024]
+  expect trial.scale.logbook.misses == [Miss { species: "COD", reason: :not_ready, grams: 25_000 }]
+}
