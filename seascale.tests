@@ -251,3 +251,34 @@ test "when the crew hurries or the boxes drip, each one is recorded or missed" {
 
   expect scale.logbook.misses.size > 50
 }
+
+// Some tares make the box an empty tub, and some put it where spray takes it from light to heavy.
+test "whatever is done to the tare, a recorded box that lies still is one box and no miss" (
+  seed: Int,
+) {
+  var rng = random.new(seed), boat = Simulator.new(Sea.all[rng.below(Sea.all.size)], seed)
+  boat.spray_grams_per_second = rng.float()
+  var scale = ready_scale(edit boat)
+  tub = rng.below(2) * 3000
+  grams = tub + rng.between(2100, 60_000)
+  scale.set_tare(tub)
+  boat.set_load(grams)
+  expect scale.run(edit boat, 3).size == 1
+  for _ in 0..25 {
+    match rng.below(10) {
+      0 => scale =
+        Scale.new(calibration(), "COD", Limits {}, scale.logbook.boxes, scale.logbook.misses)
+      1 => scale.sit_out(edit boat, [Outage.lost_frames, :saturation, :free_fall][rng.below(3)], 50)
+      2 => scale.set_tare(tub)
+      3 => scale.set_tare(grams)
+      4 => scale.set_tare(grams - rng.between(1880, 2020))
+      else => scale.set_tare(rng.below(2 * grams))
+    }
+
+    for _ in 0..rng.below(120) { _ = scale.push(boat.next_frame()) }
+  }
+
+  boat.set_load(0)
+  expect scale.run(edit boat, 3) == [] and scale.weigher.is_ready
+  expect scale.logbook.boxes.size == 1 and scale.logbook.misses == []
+}

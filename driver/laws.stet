@@ -339,6 +339,63 @@ fn run_while_still(edit scale: Scale, lowest: Milligrams, steps: [Step]) -> Bool
   true
 }
 
+// Whether the latest frame's own mass is outside that band, or the platform has settled outside it.
+// A frame with no mass, such as a saturated one, shows no movement.
+pub fn has_stirred(scale: Scale, lowest: Milligrams) -> Bool {
+  highest = lowest + scale.weigher.zero.limits.empty_grams * 1000
+  has_moved(scale, lowest)
+    or (scale.weigher.window.latest() is some(mass) and not (lowest <= mass <= highest))
+}
+
+// A recorded box that lies still is never a miss, whatever is done to the tare. That's so even when
+// it's lifted, since no load that would be a miss is ever on. Returns whether `frame` recorded a
+// box, which then lay still.
+pub fn rest_after_box(edit scale: Scale, frame: Frame, lowest: Milligrams, steps: [Step]) -> Bool {
+  claim if result {
+    scale.logbook.misses.size == old scale.logbook.misses.size
+      and scale.weigher.watch.pending() is none
+  }
+
+  if scale.push(frame) is none or has_stirred(scale, lowest) { return false }
+  run_at_rest(edit scale, lowest, steps)
+}
+
+// Nor is one that lies still from before a restart.
+pub fn rest_after_restart(
+  calibration: Calibration,
+  limits: Limits,
+  lowest: Milligrams,
+  steps: [Step],
+) -> Scale? {
+  require lowest >= (calibration.platform_grams - limits.empty_grams + limits.min_box_grams) * 1000
+
+  claim if succeeds and result is some(scale) {
+    scale.logbook.misses.size == 0 and scale.weigher.watch.pending() is none
+  }
+
+  var scale = Scale.new(calibration, "COD", limits)
+  if run_at_rest(edit scale, lowest, steps) { scale } else { none }
+}
+
+fn run_at_rest(edit scale: Scale, lowest: Milligrams, steps: [Step]) -> Bool {
+  proved require remembers_box(scale, lowest) and scale.weigher.watch.load is :recorded
+
+  claim if result {
+    scale.logbook.misses.size == old scale.logbook.misses.size
+      and scale.weigher.watch.pending() is none
+  }
+
+  for step in steps {
+    invariant remembers_box(scale, lowest) and scale.weigher.watch.pending() is none
+    invariant scale.logbook.misses.size == old scale.logbook.misses.size
+
+    take_step(edit scale, step)
+    if has_stirred(scale, lowest) { return false }
+  }
+
+  true
+}
+
 // What a caller could have seen at any time while a load was on.
 pub data Seen { was_not_ready: Bool = false, was_interrupted: Bool = false }
 

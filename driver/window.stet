@@ -33,6 +33,13 @@ pub spec fn Window.oldest_first(self) -> [Milligrams] { @ring[@next..@size] + @r
 
 pub fn Window.is_full(self) -> Bool { @fresh == @size }
 
+// The sample that came last, unless there has been a restart since.
+pub fn Window.latest(self) -> Milligrams? {
+  claim result == if @fresh == 0 { none } else { some(@oldest_first()[@size - 1]) }
+
+  if @fresh == 0 { none } else { @nth_oldest(@size - 1) }
+}
+
 // Whether the samples' standard deviation is at most `milligrams`.
 pub spec fn Window.deviates_at_most(self, milligrams: Int) -> Bool {
   total = @samples().sum()
