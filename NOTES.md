@@ -12,11 +12,12 @@ None.
 6. The boat's motion doesn't change a box's weight by more than the uncertainty that comes with it. Nor does letting it down gently, or lifting the last one gently, within `easing_us`, whether or not it swings too.
 7. Nothing is recorded while either converter is frozen, or until a window's length of frames has followed, and no frozen reading gets into a later window.
 8. A freeze never makes a recorded box count again, and never stops a ready scale from being ready.
-9. Every load that comes on and goes off is recorded as one box or noted as one miss, never both.
+9. Every load that comes on and goes off is recorded as one box or noted as one miss, never both, unless it's taken for a recorded box that the tare hid.
 10. Misses and corrections never change what the scale weighs, when it's ready, or its zero.
 11. A box's weight plus its tare is what was on the platform above the zero, to the nearest gram.
 12. Setting the tare changes nothing that's already in the logbook.
 13. No setup is accepted whose window lasts less than 0.8 s.
+14. No change of tare makes a recorded box that lies still into a miss, or into a second box, even after a restart.
 
 ## Other rules
 - Allowing for a swing doesn't make a box wait. In each simulated sea, it at most doubles ordinary boxes' average uncertainty.
@@ -43,4 +44,5 @@ None.
 - An empty tub is like a bare platform for the status, for readiness and for a box's first touch. But the zero isn't followed under it, and how far it is from the tare isn't in the uncertainty.
 - A load that's lighter than the tare by more than 50 g is a stray load, and `:occupied`. `:underweight` and zeroing by hand take no account of the tare.
 - A recorded box may still be on until the platform settles empty at no more than 50 g over that box's tare. A new scale starts as if one with no tare were on. Until then, setting a tare under which the empty tub wouldn't be light stops the scale being ready at once. No other change of tare does anything before the next frame. So lowering it under any other empty tub records that tub, if it's then as heavy as a box.
-- A change of tare can make frames heavy or light, so a load that hasn't moved can come on or go off, and be a miss. A miss's weight is net of the tare at the frame where it settled.
+- A change of tare can make frames heavy or light, so an unrecorded load that hasn't moved can come on or go off, and be a miss. A miss's weight is net of the tare at the frame where it settled.
+- A recorded load is hidden if it goes off at a frame that wouldn't be light under its own tare, which is taken as 0 after a restart. It's seen to be lifted at a run of frames that would be, or if the platform settles empty at one. If the platform settles empty under less than the hidden weight, only that much stays hidden.

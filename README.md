@@ -103,7 +103,8 @@ The tare has these limits:
 - **A tub that differs from the tare puts its box out by that much.** The tare is taken as exact, so the uncertainty doesn't cover that, or any water that's in the tub.
 - **A tare that's too big hides boxes.** A load of under 2 kg net is neither a box nor a miss.
 - **The tare has to be set again after a restart.**
-- Take an empty tub off before you lower the tare, or it's recorded as a box if it's then 2 kg net. A recorded box that lies still isn't counted again when the tare is raised and lowered under it, though it can show as a miss. NOTES.md has that rule.
+- Take an empty tub off before you lower the tare, or it's recorded as a box if it's then 2 kg net.
+- **A load that a lower tare reveals may be taken for a recorded box, and then it isn't a miss.** Whatever is done to the tare, a recorded box that lies still is neither counted again nor missed, even after a restart. If a higher tare hides it, the next load to come on is taken for that box, unless it's over 1,050 g heavier, which water can't explain, or the box was seen to be lifted. So a box that's swapped straight for a hidden one isn't noticed. After a restart, the scale treats anything of 1,950 g or more that's already on in the same way, even a tub or a box that was never recorded.
 - The zero only follows the water while the platform is bare, so let it settle with no tub now and then. Take the tub off before you zero by hand too. One of up to 1 kg would be zeroed as water, and so be taken off twice. One of up to 50 g is zeroed by itself.
 
 ## Misses, corrections and restarts
@@ -151,7 +152,7 @@ fn main() {
 **The logbook is in memory, so save it after each box, miss and correction.** A correction changes the box in `logbook.boxes`, and not the copy that `push` returned. Boxes that were saved before there were corrections or tares load as they did, with a tare of 0. `CatchBox`, `Weighing` and `Limits` have gained fields with defaults since then, so a pattern that named all of their fields now has to end in `..`.
 
 **A miss is a load that goes off with no box recorded.**
-- A frame is heavy if its mass is at least 2 kg net, or the fish cell is at or past its high rail. It's light if its mass is short of that by more than 50 g. Any other frame, or a gap, breaks a run of either.
+- A frame is heavy if its mass is at least 2 kg net, or the fish cell is at or past its high rail while no recorded box may be hidden (see "Tubs"). It's light if its mass is short of that by more than 50 g. Any other frame, or a gap, breaks a run of either.
 - A load comes on at the 20th heavy frame in a row, or when a box is recorded. It goes off at the 20th light frame in a row, or when the platform settles empty. `load_frames` sets that number, which is 1 or more. A new scale starts as if a recorded load were on.
 - A miss has the species that's selected when it goes off. Its reason is the first of these that held at any time while it was on: `:not_ready`; `:interrupted`, by a gap or a saturated, frozen or unreadable frame; or else `:unsettled`.
 - Its `grams` is its weight when it first settled as heavy as a box, if it did. That goes into no total, and includes any fish or water that wasn't zeroed.
@@ -200,7 +201,7 @@ These hold for any readings, and any setup that the scale accepts. The numbers a
 - *Frozen* starts at a converter's 40th equal reading. The 39 before it are treated as good ones.
 
 The rules are:
-- **Once only.** After a box is recorded, no other is until the platform has settled empty, whatever else is called. A load that's heavy enough to be recorded never passes for empty under the same tare, wherever the zero has drifted to. No change of tare records a box again, even after a restart, as long as the weight on the platform stays within a band of 50 g.
+- **Once only.** After a box is recorded, no other is until the platform has settled empty, whatever else is called. A load that's heavy enough to be recorded never passes for empty under the same tare, wherever the zero has drifted to. No change of tare records a box again, even after a restart, as long as the weight on the platform stays within a band of 50 g. Nor does one make it a miss, if every frame's own mass is in that band too.
 - **A box that settles while the scale is ready is recorded,** once, under the selected species. The platform has settled exactly when the last 80 frames all had a mass, with no gap since, and their standard deviation is at most 10 g.
 - **The scale is ready** from when the platform settles empty until it settles in any other way. It stays ready for what may be a box that's still landing: that is, while any mass in the window is an empty platform's, or the drift would bring the load up to a box's weight. Lowering the tare can also stop it being ready.
 - **Saturation.** Nothing is recorded at a frame where either cell is saturated, or until a window's length of frames has followed it. No saturated reading goes into a weight or a zero, and nor does one from before a saturation or a gap get into a later window.
@@ -209,7 +210,7 @@ The rules are:
 - **The tare** starts at 0 and stays as it was last set, and setting it changes nothing in the logbook. A box shows the tare that was in force, and its weight plus that tare is what was on the platform above the zero, to the nearest gram. The status is `:empty` exactly when the platform has settled bare or with an empty tub.
 - **The zero** moves by itself only when the platform has settled and every mass in the window is a bare platform's. It then follows the platform, but rises by no more than the water that could have come since it was last set, at 1 g a second. By itself or by hand, it never rises more than 1 kg above the dry platform.
 - **The uncertainty** is the sum of the terms above, rounded up. It covers any water that the zero was seen to lag by while the platform was bare, and any more that has come within the limits, even during a gap. It doesn't cover water from before a restart until the platform has settled bare. The size of the drift is only tested.
-- **Every load that the scale notices is one box or one miss,** and never both. That's a load as "Misses, corrections and restarts" defines it, so a real box can still go unnoticed, or be recorded and then show as a miss. A miss is listed, open, with the species, reason and weight that those rules give. The load that a new scale starts with is neither.
+- **Every load that the scale notices is one box or one miss,** and never both. That's a load as "Misses, corrections and restarts" defines it, so a real box can still go unnoticed, or be recorded and then show as a miss. A miss is listed, open, with the species, reason and weight that those rules give. The load that a new scale starts with is neither, and nor is one that's taken for a hidden box. Only a recorded load is ever hidden, and only if it goes off with a weight that wouldn't be light under its own tare.
 - **Totals.** Each species' total is exactly the sum of its boxes that aren't void, after any corrections. The totals list just the species that have such a box, in order.
 - **A correction** is refused exactly when its number is unknown, its box is void or its miss is closed, with that error and no change. Otherwise it changes just that box or miss, and the totals. A box keeps its number, weight, uncertainty and tare, and `changed_from` keeps its first species.
 - **Misses and corrections don't affect weighing.** A correction leaves the weigher exactly as it was. What's in the logbook, what has been missed and which species is selected make no difference to the weight, status, readiness or zero that a frame gives.
@@ -225,6 +226,7 @@ The rules are:
 - That a real box is one load. On the simulated boat, each of 100 hurried or dripping boxes is recorded or missed, and boxes that are given time leave no miss.
 - `open_misses()` and `first_species()`, and that a logbook reads back from JSON, or from what was saved before there were corrections or tares.
 - That a lower tare stops the scale being ready only when a recorded box may still be on, and that such a box isn't counted again when another is stacked on it (tests/tare.tests).
+- That a recorded box isn't a miss when it gathers spray under a wrong tare, or has had another stacked on it, and when a hidden box is forgotten.
 - That a setup which leaves out a rail doesn't compile (test/setup.sh).
 - The drift, the default limits, and when a frame is `:unreadable` and not `:moving`.
 

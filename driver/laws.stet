@@ -103,7 +103,8 @@ pub fn take_step(edit scale: Scale, step: Step) {
 
   claim if step is :correct(_) { identical(scale.weigher, old scale.weigher) }
 
-  // A recorded load stays so until it goes off. Any other becomes a box, or goes off as a miss.
+  // A recorded load stays so until it goes off. Any other becomes a box, or goes off as a miss,
+  // unless what comes on is a recorded load that was hidden.
   spec was = old scale.weigher.watch
   spec boxes = old scale.logbook.boxes.size
   spec misses = old scale.logbook.misses
@@ -116,7 +117,10 @@ pub fn take_step(edit scale: Scale, step: Step) {
 
   claim if was.load is not :recorded {
     if scale.weigher.watch.load is :recorded {
-      scale.logbook.boxes.size == boxes + 1 and not scale.weigher.is_ready
+      (scale.logbook.boxes.size == boxes + 1 and not scale.weigher.is_ready)
+        or (scale.logbook.boxes.size == boxes
+          and was.load is :off
+          and scale.weigher.shows_hidden_box(was.hidden.milligrams))
     } else {
       scale.logbook.boxes.size == boxes
     }
@@ -377,8 +381,20 @@ pub fn rest_after_restart(
   if run_at_rest(edit scale, lowest, steps) { scale } else { none }
 }
 
+// Whether a mass of `lowest` or more is either on as a recorded load, or hidden.
+spec fn follows_box(scale: Scale, lowest: Int) -> Bool {
+  zero = scale.weigher.zero
+  watch = scale.weigher.watch
+  scale.weigher.leftover.tare_grams is some(tare)
+    and lowest >= zero.level + (tare + zero.limits.min_box_grams - zero.limits.empty_grams) * 1000
+    and (watch.load is :recorded
+      or (watch.load is :off
+        and watch.hidden.milligrams is some(hidden)
+        and hidden >= lowest - zero.level))
+}
+
 fn run_at_rest(edit scale: Scale, lowest: Milligrams, steps: [Step]) -> Bool {
-  proved require remembers_box(scale, lowest) and scale.weigher.watch.load is :recorded
+  proved require remembers_box(scale, lowest) and follows_box(scale, lowest)
 
   claim if result {
     scale.logbook.misses.size == old scale.logbook.misses.size
@@ -386,7 +402,7 @@ fn run_at_rest(edit scale: Scale, lowest: Milligrams, steps: [Step]) -> Bool {
   }
 
   for step in steps {
-    invariant remembers_box(scale, lowest) and scale.weigher.watch.pending() is none
+    invariant remembers_box(scale, lowest) and follows_box(scale, lowest)
     invariant scale.logbook.misses.size == old scale.logbook.misses.size
 
     take_step(edit scale, step)
@@ -399,7 +415,8 @@ fn run_at_rest(edit scale: Scale, lowest: Milligrams, steps: [Step]) -> Bool {
 // What a caller could have seen at any time while a load was on.
 pub data Seen { was_not_ready: Bool = false, was_interrupted: Bool = false }
 
-// Takes steps until a load has come on and gone off, and returns none if they run out first.
+// Takes steps until a load has come on and gone off, and returns none if they run out first. It
+// also stops if what comes on is a recorded load that was hidden.
 pub fn run_one_load(edit scale: Scale, steps: [Step]) -> Seen? {
   proved require not scale.weigher.has_load()
 
@@ -409,7 +426,11 @@ pub fn run_one_load(edit scale: Scale, steps: [Step]) -> Seen? {
   // It's one box or one miss, and never both. Nothing is written down while no load has come on.
   claim scale.logbook.boxes.size >= boxes and scale.logbook.misses.size >= misses
   claim scale.logbook.boxes.size + scale.logbook.misses.size
-    == boxes + misses + Int(result is not none or scale.weigher.watch.load is :recorded)
+      == boxes + misses + Int(result is not none or scale.weigher.watch.load is :recorded)
+    or (old scale.weigher.watch.hidden.milligrams is not none
+      and result is none
+      and scale.weigher.watch.load is :recorded
+      and scale.logbook.boxes.size + scale.logbook.misses.size == boxes + misses)
 
   // A miss has the first reason that held.
   claim if result is some(seen) and scale.logbook.misses.size > misses {
@@ -419,6 +440,11 @@ pub fn run_one_load(edit scale: Scale, steps: [Step]) -> Seen? {
   var seen = Seen {}
   for step in steps {
     invariant scale.logbook.misses.size == misses
+    invariant if scale.weigher.watch.load is :off
+        and old scale.weigher.watch.hidden.milligrams is none {
+      scale.weigher.watch.hidden.milligrams is none
+    }
+
     invariant match scale.weigher.watch.load {
       :off => scale.logbook.boxes.size == boxes and seen == Seen {}
       :recorded => scale.logbook.boxes.size == boxes + 1 and not scale.weigher.is_ready
@@ -426,7 +452,10 @@ pub fn run_one_load(edit scale: Scale, steps: [Step]) -> Seen? {
     }
 
     was_on = scale.weigher.watch.load is not :off
+    boxes_before = scale.logbook.boxes.size
     take_step(edit scale, step)
+    is_written = was_on or scale.logbook.boxes.size > boxes_before
+    if scale.weigher.watch.load is :recorded and not is_written { return none }
     if scale.weigher.watch.load is :off {
       if was_on { return seen }
     } else {

@@ -1,8 +1,9 @@
 // Remembers that a recorded box may still be on the platform. A tare that's raised to its weight
 // makes it pass for an empty tub, and it mustn't count again when the tare is lowered.
 
+import ./hidden { Remains }
 import ./limits { Limits }
-import ./units { Grams }
+import ./units { Grams, Gross }
 
 pub type Leftover {
   // The least tare of the recorded boxes that may still be on, if any may be. At first that's a box
@@ -33,4 +34,11 @@ pub fn Leftover.note_empty(edit self, milligrams: Int, limits: Limits) {
 // Whether what's hidden could weigh as a box under this tare. The empty margin allows for noise.
 pub fn Leftover.may_count_again(self, tare_grams: Grams, limits: Limits) -> Bool {
   @hidden_milligrams >= (tare_grams + limits.min_box_grams - limits.empty_grams) * 1000
+}
+
+// What a frame with this much above the zero shows of the boxes.
+pub fn Leftover.remains_in(self, milligrams: Gross, limits: Limits) -> Remains {
+  tare = @tare_grams else return :gone
+  is_light = milligrams < (tare + limits.min_box_grams - limits.empty_grams) * 1000
+  if is_light { :gone } else { :maybe_in(milligrams) }
 }

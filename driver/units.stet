@@ -11,6 +11,9 @@ pub type Grams = Int where 0 <= it <= max_grams
 // be negative, since a platform that bounces pulls on its cell.
 pub type Milligrams = Int where -max_milligrams <= it <= max_milligrams
 
+// A weight above the zero, in milligrams.
+pub type Gross = Int where -2 * max_milligrams <= it <= 2 * max_milligrams
+
 // How far a mass may be out, in milligrams.
 pub type Spread = Milligrams where it >= 0
 

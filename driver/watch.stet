@@ -1,7 +1,8 @@
 // Follows each load from when it comes on until it goes off, to notice one that wasn't recorded.
 // It's only told what the weigher saw and did, and has no say in either.
 
-import ./limits { LoadFrames }
+import ./hidden { Hidden, Remains }
+import ./limits { Limits }
 
 // Why a load wasn't recorded. It's the first of these that held at any time while it was on.
 pub type MissReason =
@@ -18,6 +19,7 @@ pub type Heft = heavy | light | neither
 // What the weigher made of a frame.
 pub data Sight {
   heft: Heft,
+  remains: Remains,
   is_interrupted: Bool,
   is_ready: Bool,
   is_settled_empty: Bool,
@@ -37,6 +39,7 @@ pub type Watch {
   // How many frames in a row have been heavy, or light. They stop at `load_frames`.
   pub readonly heavy_run: Int = 0,
   pub readonly light_run: Int = 0,
+  pub readonly hidden: Hidden = Hidden.new(),
 }
 
 // The load that's on, unless it has been recorded.
@@ -47,20 +50,28 @@ pub spec fn Watch.pending(self) -> MissedLoad? {
 pub fn Watch.new() -> Watch { Watch {} }
 
 // Takes the next frame. Returns the load that went off at it, if that wasn't recorded.
-pub fn Watch.push(edit self, sight: Sight, load_frames: LoadFrames) -> MissedLoad? {
+pub fn Watch.push(edit self, sight: Sight, limits: Limits) -> MissedLoad? {
+  load_frames = limits.load_frames
   @heavy_run = if sight.heft is :heavy { min(@heavy_run, load_frames - 1) + 1 } else { 0 }
   @light_run = if sight.heft is :light { min(@light_run, load_frames - 1) + 1 } else { 0 }
+  @hidden.push(sight.remains, sight.is_settled_empty, limits)
   if sight.is_recorded {
     @load = :recorded
     return none
   }
 
   if sight.is_settled_empty or @light_run == load_frames {
+    if @load is :recorded { @hidden.note_off(sight.remains) }
     return if replace(edit @load, :off) is :unrecorded(missed) { missed } else { none }
   }
 
   if @load is :off and @heavy_run == load_frames {
-    @load = :unrecorded(MissedLoad { reason: :unsettled })
+    if @hidden.explains(sight.remains, limits) {
+      @hidden.forget()
+      @load = :recorded
+    } else {
+      @load = :unrecorded(MissedLoad { reason: :unsettled })
+    }
   }
 
   if edit @load is :unrecorded(missed) {
@@ -75,6 +86,7 @@ pub fn Watch.push(edit self, sight: Sight, load_frames: LoadFrames) -> MissedLoa
 pub fn Watch.note_gap(edit self) {
   @heavy_run = 0
   @light_run = 0
+  @hidden.note_gap()
   if edit @load is :unrecorded(missed) { missed.interrupt() }
 }
 

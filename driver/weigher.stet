@@ -1,6 +1,7 @@
 // Takes frames, and decides when there's a new box to record.
 
 import ./hardware { Calibration, Frame, SetupError }
+import ./hidden { Remains }
 import ./ideal
 import ./leftover { Leftover }
 import ./limits { Limits }
@@ -128,15 +129,31 @@ pub spec fn Weigher.latest_load(self) -> Int {
   ideal.mass_at(@sensor.calibration, frames, frames.size - 1) - @zero.level - @tare_grams * 1000
 }
 
-// Whether the latest frame, which was `frame`, is heavy.
-pub spec fn Weigher.is_heavy(self, frame: Frame) -> Bool {
-  frame.fish >= @sensor.calibration.fish.high_rail
+// Whether the latest frame, which was `frame`, is heavy. `hidden` is what was hidden until then.
+pub spec fn Weigher.is_heavy(self, frame: Frame, hidden: Int?) -> Bool {
+  (frame.fish >= @sensor.calibration.fish.high_rail and hidden is none)
     or (@sensor.has_mass() and @latest_load() >= @zero.limits.min_box_grams * 1000)
 }
 
 pub spec fn Weigher.is_light(self) -> Bool {
   @sensor.has_mass()
     and @latest_load() < (@zero.limits.min_box_grams - @zero.limits.empty_grams) * 1000
+}
+
+// Whether the latest frame's mass wouldn't be light under a recorded box's own tare.
+pub spec fn Weigher.may_show_box(self) -> Bool {
+  @sensor.has_mass()
+    and @leftover.tare_grams is some(tare)
+    and @latest_load() + (@tare_grams - tare) * 1000
+      >= (@zero.limits.min_box_grams - @zero.limits.empty_grams) * 1000
+}
+
+// Whether it could be the recorded load that was hidden, with any water on it.
+pub spec fn Weigher.shows_hidden_box(self, hidden: Int?) -> Bool {
+  @may_show_box()
+    and hidden is some(milligrams)
+    and @latest_load() + @tare_grams * 1000
+      <= milligrams + (@zero.limits.max_water_grams + @zero.limits.empty_grams) * 1000
 }
 
 pub spec fn Weigher.has_load(self) -> Bool { @watch.load is not :off }
@@ -164,6 +181,7 @@ pub fn Weigher.new(calibration: Calibration, limits: Limits = Limits {}) -> Weig
       and result.watch.load is :recorded
       and result.watch.heavy_run == 0
       and result.watch.light_run == 0
+      and result.watch.hidden.milligrams is none
       and result.missed is none
       and result.tare_grams == 0
   }
@@ -271,18 +289,27 @@ pub fn Weigher.push(edit self, frame: Frame) -> Weighing? {
   // an empty platform.
   spec run = limits.load_frames
   spec was = old @watch
+  spec hidden = was.hidden.milligrams
 
-  claim @watch.heavy_run == if @is_heavy(frame) { min(was.heavy_run + 1, run) } else { 0 }
+  claim @watch.heavy_run == if @is_heavy(frame, hidden) { min(was.heavy_run + 1, run) } else { 0 }
   claim @watch.light_run == if @is_light() { min(was.light_run + 1, run) } else { 0 }
   claim @has_load()
     == (result is not none
       or (@status is not :empty
         and if (old self).has_load() { @watch.light_run < run } else { @watch.heavy_run == run }))
 
-  // It's a miss exactly when it goes off with no box recorded.
+  // It's a miss exactly when it goes off with no box recorded, unless it's one that was hidden.
   claim (@watch.load is :recorded)
-    == (result is not none or (@has_load() and was.load is :recorded))
+    == (result is not none
+      or (@has_load()
+        and (was.load is :recorded or (was.load is :off and @shows_hidden_box(hidden)))))
   claim @missed == if @has_load() { none } else { was.pending() }
+
+  // Only a recorded load is ever hidden, and only if it goes off with a box's weight still there.
+  claim if hidden is none {
+    (@watch.hidden.milligrams is not none)
+      == (was.load is :recorded and not @has_load() and @may_show_box())
+  }
 
   // It keeps the weight that it first settled at as a box.
   claim if @watch.pending() is some(load) {
@@ -317,6 +344,7 @@ pub fn Weigher.push(edit self, frame: Frame) -> Weighing? {
 
   sight = Sight {
     heft: @heft_of(frame, sample),
+    remains: @remains_in(sample),
     is_interrupted: @status is :saturated | :frozen | :unreadable,
     is_ready: @is_ready,
     is_settled_empty: @status is :empty,
@@ -324,7 +352,7 @@ pub fn Weigher.push(edit self, frame: Frame) -> Weighing? {
     grams: @settled_box_grams(),
   }
 
-  @missed = @watch.push(sight, @zero.limits.load_frames)
+  @missed = @watch.push(sight, @zero.limits)
   box
 }
 
@@ -427,11 +455,18 @@ fn Weigher.settled_box_grams(self) -> Size? {
 
 // The margin between heavy and light keeps noise from taking a small box on and off.
 fn Weigher.heft_of(self, frame: Frame, sample: Sample) -> Heft {
-  if frame.fish >= @sensor.calibration.fish.high_rail { return :heavy }
+  // A hidden box can take the cell to its rail too, and then there's no mass to know it by.
+  is_at_rail = frame.fish >= @sensor.calibration.fish.high_rail
+  if is_at_rail and @watch.hidden.milligrams is none { return :heavy }
   :mass(mass) = sample else return :neither
   short = @zero.limits.min_box_grams * 1000 - @zero.net(mass, @tare_grams)
   if short <= 0 { return :heavy }
   if short > @zero.limits.empty_grams * 1000 { :light } else { :neither }
+}
+
+fn Weigher.remains_in(self, sample: Sample) -> Remains {
+  :mass(mass) = sample else return :unseen
+  @leftover.remains_in(mass - @zero.level, @zero.limits)
 }
 
 // In milligrams. The calibration's share is of the whole load, since the cell carries the tub too.

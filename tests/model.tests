@@ -33,6 +33,10 @@ type Model {
   boxes: List<CatchBox> = [],
   // One for each frame, and one for each gap.
   hefts: List<Heft> = [],
+  // Likewise, whether each showed that the recorded boxes were gone.
+  boxes_gone: List<Bool> = [],
+  // What was left on when each recorded load went off, while it may still be there.
+  left_on: List<Int> = [],
   // This is none while no load is on.
   events: List<Event>? = some([:recorded]),
   misses: List<Miss> = [],
@@ -184,14 +188,22 @@ fn Model.push(edit self, frame: Frame) -> Status {
   boxes_before = @boxes.size
   status = @weigh(frame)
   @hefts.push(@heft_of(frame))
+  suspect = @follow_recorded_boxes(status)
   if @boxes.size > boxes_before {
     @events = some((@events else []) + [Event.recorded])
   } else if status is :empty or @has_run(:light) {
-    if @events.take() is some(events) and not events.has(:recorded) {
-      @misses.push(miss_of(events))
+    if @events.take() is some(events) {
+      if not events.has(:recorded) {
+        @misses.push(miss_of(events))
+      } else if suspect is some(load) {
+        @left_on.push(load)
+      }
     }
   } else if @events is none and @has_run(:heavy) {
-    @events = some([])
+    most_gain = (@limits.max_water_grams + @limits.empty_grams) * 1000
+    is_known = suspect is some(load) and @left_on.any(left => load - left <= most_gain)
+    @events = some(if is_known { [Event.recorded] } else { [] })
+    if is_known { @left_on.clear() }
   }
 
   if not @was_empty { @happen(:not_ready) }
@@ -203,9 +215,24 @@ fn Model.push(edit self, frame: Frame) -> Status {
   status
 }
 
+// Returns the latest frame's load, if it wouldn't be light under some recorded box's own tare.
+fn Model.follow_recorded_boxes(edit self, status: Status) -> Int? {
+  load = @masses.last().map(mass => mass - @zero)
+  light = (@limits.min_box_grams - @limits.empty_grams) * 1000
+  may_be_box = load is some(seen) and @tares_still_on.any(tare => seen - tare >= light)
+  @boxes_gone.push(load is not none and not may_be_box)
+  gone_frames = @boxes_gone.last_items(@limits.load_frames).count(is_gone => is_gone)
+  if gone_frames == @limits.load_frames or (status is :empty and not may_be_box) {
+    @left_on.clear()
+  }
+
+  if status is :empty and load is some(seen) { @left_on = @left_on.map(left => min(left, seen)) }
+  if may_be_box { load } else { none }
+}
+
 fn Model.heft_of(self, frame: Frame) -> Heft {
   lightest_box = @zero + @tare + @limits.min_box_grams * 1000
-  if frame.fish >= @calibration.fish.high_rail { return :heavy }
+  if frame.fish >= @calibration.fish.high_rail and @left_on.is_empty() { return :heavy }
   mass = @masses.last() else return :neither
   if mass >= lightest_box { return :heavy }
   if mass < lightest_box - @limits.empty_grams * 1000 { :light } else { :neither }
@@ -231,6 +258,7 @@ fn Model.note_gap(edit self, lost: Int) {
   @frames_since_zero += lost
   @forget()
   @hefts.push(:neither)
+  @boxes_gone.push(false)
   @happen(:interrupted)
 }
 

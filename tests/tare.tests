@@ -142,11 +142,10 @@ test "a recorded box isn't counted again when the tare is raised to its weight a
   expect trial.weights() == [(285, 25_000), (785, 18_000)]
 }
 
-test "nor is one that was on when the scale started, though it shows as a miss" {
+test "nor is one that was on when the scale started, and that isn't a miss either" {
   var trial = tared_trial([stay(28_000, 0, 399)], 28_000)
   trial.set_tare_after(200, 3000)
-  expect trial.weights() == []
-  expect trial.scale.logbook.misses == [Miss { species: "COD", reason: :not_ready, grams: 25_000 }]
+  expect trial.weights() == [] and trial.miss_frames == []
 }
 
 test "nor is it counted as part of a box that's stacked on it" {
@@ -160,7 +159,7 @@ test "nor after it has served as the tub of a box that was stacked on it and lif
   var trial = tared_trial([stay(49_000, 400, 599), stay(28_000, 200, 899)])
   trial.set_tare_after(300, 28_000)
   trial.set_tare_after(800, 3000)
-  expect trial.weights() == [(285, 25_000), (485, 21_000)]
+  expect trial.weights() == [(285, 25_000), (485, 21_000)] and trial.miss_frames == []
 }
 
 test "a tub that was recorded for want of a tare can be tared where it stands, and filled" {
@@ -212,4 +211,31 @@ test "and so is one that the mistyped tare kept from being recorded" {
   trial.run_to(2999)
   expect trial.box_frames == [] and trial.miss_frames == [1024]
   expect trial.scale.logbook.misses == [Miss { species: "COD", reason: :not_ready, grams: 25_000 }]
+}
+
+test "a box that takes a hidden one's place is a miss, unless the scale can't tell them apart" {
+  (grams, first, misses) = each(
+    (28_000, 530, [1024]),  // The platform was bare between them.
+    (29_051, 500, [1024]),  // It's heavier than any water could have made the hidden one.
+    (29_049, 500, []),
+    (21_000, 500, []),
+  )
+  var trial = tared_trial([stay(28_000, 200, 499), stay(grams, first, 999)])
+  trial.set_tare_after(400, 30_000)
+  trial.set_tare_after(600, 3000)
+  trial.run_to(2999)
+  expect trial.box_frames == [285] and trial.miss_frames == misses
+}
+
+test "a box that's briefly stacked on a hidden one is a miss, and the hidden one still isn't" {
+  var trial = tared_trial([stay(49_000, 500, 549), stay(28_000, 200, 999)])
+  trial.set_tare_after(400, each(28_000, 30_000))
+  trial.set_tare_after(700, 3000)
+  trial.run_to(2999)
+  expect trial.box_frames == [285] and trial.miss_frames == [574]
+}
+
+test "a tub that has been on since the scale started hides no miss" {
+  var trial = tared_trial([stay(28_000, 200, 399), stay(21_000, 450, 649), stay(3000, 0, 999)])
+  expect trial.weights() == [(285, 25_000)] and trial.miss_frames == [674]
 }
