@@ -1,4 +1,4 @@
-// Boxes that creep or sway to rest, on the scale that README.md sets up.
+// Boxes and platforms that are handled by people, on the scale that README.md sets up.
 
 import math { tau }
 import seascale { Calibration, CatchBox, Limits, Logbook, Period, Scale, WindowSize }
@@ -77,4 +77,12 @@ test "in one that lasts just that long, a swinging box is within its uncertainty
     weigh(t => 25_000.0 * (1.0 - (-t / 0.8).exp() * (tau * 1.2 * t).cos()), period_us, window_size)
 
   expect_one_box(book, 25_000)
+}
+
+test "a platform that was held up just before a box adds that to its uncertainty" {
+  (held_grams, grams, uncertainty_grams) = each((-45, 25_045, 60), (0, 25_000, 15))
+  var trial = Trial.new([stay(held_grams, 300, 499), stay(25_000, 500, 799)])
+  trial.run_to(2999)
+  expect trial.box_frames == [585] and trial.miss_frames == []
+  expect trial.scale.logbook.boxes == [CatchBox { species: "COD", grams, uncertainty_grams }]
 }
