@@ -273,6 +273,18 @@ pub fn weigh_with_water(edit scale: Scale, frame: Frame, lag: Int, water: Size) 
   scale.push(frame)
 }
 
+// Nor can a zero that was set from a platform that was held up. On a platform that's really dry, a
+// box is never heavier than the truth by more than its uncertainty, wherever the zero has gone.
+pub fn weigh_on_dry_platform(edit scale: Scale, frame: Frame) -> CatchBox? {
+  claim if result is some(box) {
+    weigher = scale.weigher
+    truth = weigher.window.mean() - (weigher.zero.dry_grams + weigher.tare_grams) * 1000
+    box.grams * 1000 - truth <= box.uncertainty_grams * 1000
+  }
+
+  scale.push(frame)
+}
+
 // A box's weight plus its tare is what was on the platform above the zero, to the nearest gram.
 pub fn weigh_with_tare(edit scale: Scale, tare_grams: Grams, frame: Frame) -> CatchBox? {
   claim if result is some(box) {

@@ -221,6 +221,16 @@ test "so does any box, lowered at any pace onto any platform that's shown as rea
   )
 }
 
+test "a box is within its uncertainty however the dry platform was held up before it" (seed: Int) {
+  var rng = random.new(seed), deck = ready_deck(exact, 0.4 * rng.float())
+  for _ in 0..rng.between(1, 3) {
+    expect deck.change_load(-rng.below(50), at_once, rng.between(1, 300)) == []
+  }
+
+  grams = rng.between(2100, 50_000)
+  expect_covered(deck.change_load(grams, at_once, 100), grams, most_when_swaying)
+}
+
 test "a splash stays in the uncertainty when a box's landing begins with a dip" {
   var deck = ready_deck(Limits { ..exact, steady_grams: 15 })
   expect deck.change_load(44, at_once, 200) == []
