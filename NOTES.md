@@ -9,7 +9,7 @@ None.
 3. The scale never zeroes itself under a load, and a tub is one.
 4. Each species' total is exactly the sum of its boxes that aren't void, in grams, after any corrections and restarts.
 5. A box that settles on a platform that was empty is recorded, even if it's lowered smoothly or creeps to rest within `easing_us`, swings, or does both.
-6. The boat's motion doesn't change a box's weight by more than the uncertainty that comes with it. Nor does letting it down gently, or lifting the last one gently, within `easing_us`, whether or not it swings too.
+6. The boat's motion doesn't change a box's weight by more than the uncertainty that comes with it. Nor does letting it down gently, or lifting the last one gently, within `easing_us`, whether or not it swings too, or holding up a dry platform before it.
 7. Nothing is recorded while either converter is frozen, or until a window's length of frames has followed, and no frozen reading gets into a later window.
 8. A freeze never makes a recorded box count again, and never stops a ready scale from being ready.
 9. Every load that comes on and goes off is recorded as one box or noted as one miss, never both, unless it's taken for a recorded box that the tare hid.

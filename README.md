@@ -177,6 +177,7 @@ A box's uncertainty is a cautious allowance, and not a standard error. It's the 
 - the scatter under the box, and its drift, which is how far its weight would move in 2 s more, in case it's still being let down
 - the same at the zero, in case the last box was still being lifted
 - the most water that the zero was seen to lag by since it was set, and any more that may have come
+- however far the zero is below the dry weight, since water can't do that, so something was holding the platform up
 - 500 ppm of the whole load, tub included, for the calibration, and half a gram for the rounding
 
 A swing can hide a creep, so the drift goes by the fastest of four estimates of the creep's speed (driver/window.stet). A box that's still swinging when it's recorded may be given some 300 g for that, and an ordinary one in the simulator is given about 50 g in all. A window of fewer than 10 frames is too coarse for those estimates, so there any scatter is taken for the worst that it could hide, and most boxes are given over 300 g.
@@ -186,6 +187,7 @@ A swing can hide a creep, so the drift goes by the fastest of four estimates of 
 - A load that swings less often than once a second, or seems to because it keeps time with the frames, or that a hand or a rope holds still for a window's length.
 - A creep that's hidden by a swing, if the window has only 2 or 3 frames. If you raise `easing_us`, that takes a window of 80 frames or more.
 - A splash, or water that's wiped off, between the last empty platform and the box. So too for water that comes faster than its limit.
+- A wet platform that's held up just before a box, by up to the weight of its water. That can't be told from one that was wiped.
 - A wrong offset or delay, which lets some of the swell through, and any other error in the calibration beyond `calibration_ppm`.
 - A converter that has failed without being seen as frozen, that's too coarse for its noise to show as scatter, or that lets through vibration near its frame rate.
 
@@ -209,7 +211,7 @@ The rules are:
 - **The weight** is the mean of the latest frames' masses less the zero and the tare, to the nearest gram. Each mass is the one that driver/ideal.stet defines. That definition's interpolation follows any cubic, to within its rounding, and an acceleration that's the same in both aligned readings divides out exactly.
 - **The tare** starts at 0 and stays as it was last set, and setting it changes nothing in the logbook. A box shows the tare that was in force, and its weight plus that tare is what was on the platform above the zero, to the nearest gram. The status is `:empty` exactly when the platform has settled bare or with an empty tub.
 - **The zero** moves by itself only when the platform has settled and every mass in the window is a bare platform's. It then follows the platform, but rises by no more than the water that could have come since it was last set, at 1 g a second. By itself or by hand, it never rises more than 1 kg above the dry platform.
-- **The uncertainty** is the sum of the terms above, rounded up. It covers any water that the zero was seen to lag by while the platform was bare, and any more that has come within the limits, even during a gap. It doesn't cover water from before a restart until the platform has settled bare. The size of the drift is only tested.
+- **The uncertainty** is the sum of the terms above, rounded up. It covers any water that the zero was seen to lag by while the platform was bare, and any more that has come within the limits, even during a gap. It doesn't cover water from before a restart until the platform has settled bare. On a platform that's really dry, the weight is never above the settled load by more than the uncertainty, however the zero was led. The size of the drift is only tested.
 - **Every load that the scale notices is one box or one miss,** and never both. That's a load as "Misses, corrections and restarts" defines it, so a real box can still go unnoticed, or be recorded and then show as a miss. A miss is listed, open, with the species, reason and weight that those rules give. The load that a new scale starts with is neither, and nor is one that's taken for a hidden box. Only a recorded load is ever hidden, and only if it goes off with a weight that wouldn't be light under its own tare.
 - **Totals.** Each species' total is exactly the sum of its boxes that aren't void, after any corrections. The totals list just the species that have such a box, in order.
 - **A correction** is refused exactly when its number is unknown, its box is void or its miss is closed, with that error and no change. Otherwise it changes just that box or miss, and the totals. A box keeps its number, weight, uncertainty and tare, and `changed_from` keeps its first species.

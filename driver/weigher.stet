@@ -119,7 +119,8 @@ pub spec fn Weigher.unrest(self) -> Int {
 pub spec fn Weigher.is_uncertainty(self, grams: Int) -> Bool {
   unseen = min(@water_in(@zero.age), @zero.limits.max_water_grams * 1000)
   calibration = ((@window.mean() - @zero.level) * @zero.limits.calibration_ppm).ceil_div(1_000_000)
-  total = @unrest() + @zero.unrest + @zero.unfollowed + unseen + calibration + 500
+  held_up = max(-@water_milligrams(), 0)
+  total = @unrest() + @zero.unrest + @zero.unfollowed + unseen + held_up + calibration + 500
   total <= grams * 1000 < total + 1000
 }
 

@@ -130,7 +130,11 @@ pub fn Zero.unrest_of(self, window: Window) -> Allowance {
 }
 
 // How far the level may be from what the platform would weigh if it were emptied, in milligrams.
-pub fn Zero.uncertainty(self) -> Int { @unrest + @unfollowed + @possible_water() }
+pub fn Zero.uncertainty(self) -> Int {
+  // Water can't make the platform lighter than when it's dry, so something was holding it up.
+  held_up = max(@dry_grams * 1000 - @level, 0)
+  @unrest + @unfollowed + @possible_water() + held_up
+}
 
 fn Zero.is_bare_at(self, mass: Milligrams) -> Bool {
   @lowest_level() <= mass <= @level + @limits.empty_grams * 1000

@@ -134,6 +134,7 @@ fn Model.uncertainty_grams(self, whole_load: Int) -> Int {
     scatter_of(@masses_at_zero) + @drift_of(@masses_at_zero),
     @empties_since_zero.map(mass => (mass - @zero).abs()).max() else 0,
     @possible_water(),
+    if @zero < @dry() { @dry() - @zero } else { 0 },
     (whole_load * @limits.calibration_ppm).ceil_div(1_000_000),
     500,
   ]
