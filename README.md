@@ -230,7 +230,8 @@ The rules are:
 - That a lower tare stops the scale being ready only when a recorded box may still be on, and that such a box isn't counted again when another is stacked on it (tests/tare.tests).
 - That a recorded box isn't a miss when it gathers spray under a wrong tare, or has had another stacked on it, and when a hidden box is forgotten.
 - That a setup which leaves out a rail doesn't compile (test/setup.sh).
-- The drift, the default limits, and when a frame is `:unreadable` and not `:moving`.
+- That adding the package to a new project passes with nothing cached, and that the first program above then runs (test/install.sh).
+- The drift and the default limits.
 
 The whole driver is also compared, after every frame, with a plain version that works out its own uncertainties and misses (tests/model.tests). That uses random calibrations, limits and tares, with either cell the quicker. The simulator is the only sea that it has been to.
 

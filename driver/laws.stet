@@ -1,6 +1,8 @@
 // Rules about whole runs of calls. This file is only here for its proofs.
 
-import ../seascale { Calibration, CatchBox, Frame, Grams, Limits, Logbook, MissReason, Scale }
+import ../seascale {
+  Calibration, CatchBox, Frame, Grams, Limits, Logbook, MissReason, Scale, Weigher,
+}
 import ./ideal
 import ./units { Milligrams }
 
@@ -406,7 +408,7 @@ spec fn follows_box(scale: Scale, lowest: Int) -> Bool {
 }
 
 fn run_at_rest(edit scale: Scale, lowest: Milligrams, steps: [Step]) -> Bool {
-  proved require remembers_box(scale, lowest) and follows_box(scale, lowest)
+  proved require follows_box(scale, lowest)
 
   claim if result {
     scale.logbook.misses.size == old scale.logbook.misses.size
@@ -414,7 +416,7 @@ fn run_at_rest(edit scale: Scale, lowest: Milligrams, steps: [Step]) -> Bool {
   }
 
   for step in steps {
-    invariant remembers_box(scale, lowest) and follows_box(scale, lowest)
+    invariant follows_box(scale, lowest)
     invariant scale.logbook.misses.size == old scale.logbook.misses.size
 
     take_step(edit scale, step)
@@ -518,24 +520,69 @@ pub fn run_after_restart(
   scale
 }
 
-// Whether two scales are the same but for their loads, their logbooks and their species.
-pub spec fn weigh_alike(a: Scale, b: Scale) -> Bool {
-  identical(a.weigher.sensor, b.weigher.sensor)
-    and identical(a.weigher.window, b.weigher.window)
-    and identical(a.weigher.zero, b.weigher.zero)
-    and identical(a.weigher.leftover, b.weigher.leftover)
-    and a.weigher.tare_grams == b.weigher.tare_grams
-    and a.weigher.is_ready == b.weigher.is_ready
-    and a.weigher.status == b.weigher.status
+// Whether two weighers are the same but for their loads and misses.
+pub spec fn weigh_alike(a: Weigher, b: Weigher) -> Bool {
+  identical(a.sensor, b.sensor)
+    and identical(a.window, b.window)
+    and identical(a.zero, b.zero)
+    and identical(a.leftover, b.leftover)
+    and a.tare_grams == b.tare_grams
+    and a.is_ready == b.is_ready
+    and a.status == b.status
 }
 
 // Whatever either has missed or had corrected, they go on weighing alike.
 pub fn push_to_both(edit a: Scale, edit b: Scale, frame: Frame) -> Bool {
-  proved require weigh_alike(a, b)
+  proved require weigh_alike(a.weigher, b.weigher)
 
-  claim result and weigh_alike(a, b)
+  claim result and weigh_alike(a.weigher, b.weigher)
 
+  var x = copy a.weigher, y = copy b.weigher
+  agree = push_to_weighers(edit x, edit y, frame)
   first = a.push(frame)
   second = b.push(frame)
+  prove identical(a.weigher, x)
+  prove identical(b.weigher, y)
+  prove agree
   first?.grams == second?.grams and first?.uncertainty_grams == second?.uncertainty_grams
+}
+
+// The same of the weighers alone, which is a much shorter search.
+fn push_to_weighers(edit x: Weigher, edit y: Weigher, frame: Frame) -> Bool {
+  proved require weigh_alike(x, y)
+
+  claim result and weigh_alike(x, y)
+
+  spec level = x.zero.level
+  first = x.push(frame)
+  second = y.push(frame)
+  prove identical(x.sensor, y.sensor)
+  prove identical(x.window, y.window)
+  prove x.zero.limits == y.zero.limits
+    and x.zero.dry_grams == y.zero.dry_grams
+    and x.tare_grams == y.tare_grams
+  prove x.has_settled() == y.has_settled()
+  prove x.window.mean() == y.window.mean()
+  prove (x.status is :frozen) == (y.status is :frozen)
+  prove (x.status is :saturated) == (y.status is :saturated)
+  prove (x.status is :unreadable) == (y.status is :unreadable)
+  prove (x.status is :underweight) == (y.status is :underweight)
+  prove (x.status is :empty) == (y.status is :empty)
+  prove (x.status is :occupied) == (y.status is :occupied)
+  prove x.status == y.status by { cases x.status }
+  prove x.is_wholly_empty(level) == y.is_wholly_empty(level)
+  prove x.zero.level == y.zero.level
+  prove x.zero.age == y.zero.age
+  prove x.unrest() == y.unrest()
+  prove x.zero.unrest == y.zero.unrest
+  prove (first is none) == (second is none)
+  prove x.is_partly_bare(level) == y.is_partly_bare(level)
+  prove x.is_partly_empty(level) == y.is_partly_empty(level)
+  prove x.may_reach_box() == y.may_reach_box()
+  prove x.is_ready == y.is_ready
+  prove x.zero.unfollowed == y.zero.unfollowed
+  prove identical(x.zero, y.zero)
+  prove identical(x.leftover, y.leftover)
+  prove first?.grams == second?.grams
+  first == second
 }

@@ -51,7 +51,16 @@ pub spec fn Sensor.has_mass(self) -> Bool {
   ideal.has_mass_at(@calibration, @frames(), @frames().size - 1)
 }
 
+// Whether there were enough frames for a mass, and yet the latest didn't give one.
+pub spec fn Sensor.is_unreadable(self) -> Bool {
+  @frames().size > ideal.warm_up(@calibration) and not @has_mass()
+}
+
 pub fn Sensor.new(calibration: Calibration, limits: Limits = Limits {}) -> Sensor {
+  spec lead_us = (calibration.fish.delay_us - calibration.reference.delay_us).abs()
+
+  claim succeeds
+    == (lead_us < 253 * calibration.period_us and 1000 <= ideal.span(calibration) <= max_milligrams)
   claim if succeeds { result.calibration == calibration and result.frames() == [] }
 
   milligrams = calibration.test_grams * 1000 * calibration.reference_rise / calibration.test_rise
@@ -70,6 +79,7 @@ pub fn Sensor.push(edit self, frame: Frame) -> Sample {
   claim @calibration == old @calibration and @frozen_frames == old @frozen_frames
   claim @pushed == old @pushed + [frame]
   claim @frames() == if result is :saturated | :frozen { [] } else { (old self).frames() + [frame] }
+  claim (result is :unreadable) == @is_unreadable()
   claim (result is :mass(_)) == @has_mass()
   claim if result is :mass(mass) {
     mass == ideal.mass_at(@calibration, @frames(), @frames().size - 1)
@@ -93,6 +103,16 @@ pub fn Sensor.push(edit self, frame: Frame) -> Sample {
 pub fn Sensor.restart(edit self) { @aligner.restart() }
 
 fn Sensor.divide(self, pair: Pair) -> Sample {
+  spec mass = ideal.mass_of(@calibration, pair.fish, pair.reference)
+  spec has_gravity =
+    4 * (pair.reference - @calibration.reference.offset) >= @calibration.reference_rise
+
+  claim if has_gravity and mass.abs() <= max_milligrams {
+    result is :mass(milligrams) and milligrams == mass
+  } else {
+    result is :unreadable
+  }
+
   load = pair.fish - @calibration.fish.offset
   gravity = pair.reference - @calibration.reference.offset
 

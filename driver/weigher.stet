@@ -5,10 +5,10 @@ import ./hidden { Remains }
 import ./ideal
 import ./leftover { Leftover }
 import ./limits { Limits }
-import ./sensor { Sample, Sensor }
+import ./sensor { Sensor }
 import ./units { Grams, max_milligrams }
 import ./watch { Heft, MissedLoad, Sight, Watch }
-import ./window { Window, min_window_us }
+import ./window { Window, mean_is_between, min_window_us }
 import ./zero { Zero, ZeroError }
 
 // A box weighs `grams`, give or take `uncertainty_grams`, once `tare_grams` has been taken off.
@@ -224,6 +224,7 @@ pub fn Weigher.push(edit self, frame: Frame) -> Weighing? {
   claim (@status is :underweight) == (@has_settled() and @window.mean() < dry - margin)
   claim (@status is :saturated) == @sensor.calibration.is_saturated(frame)
   claim (@status is :frozen) == (@sensor.is_frozen() and @status is not :saturated)
+  claim (@status is :unreadable) == @sensor.is_unreadable()
 
   // A ready scale doesn't give up on a box for its first touch, while the window still has a mass
   // from the empty platform.
@@ -325,35 +326,12 @@ pub fn Weigher.push(edit self, frame: Frame) -> Weighing? {
   claim never allocates
   claim terminates
 
-  @zero.count_frames(1)
-  sample = @sensor.push(frame)
+  @read(frame)
 
-  // A restart leaves `is_ready` alone. A slam neither makes a recorded box new, nor loses one
-  // that's landing.
-  if sample is :mass(mass) { @window.push(mass) } else { @window.restart() }
-  var box: Weighing? = none
-  if @window.is_steady(@zero.limits.steady_grams) {
-    box = @settle()
-  } else {
-    @status = match sample {
-      :mass(_) | :filling => :moving
-      :saturated => :saturated
-      :frozen => :frozen
-      :unreadable => :unreadable
-    }
-  }
-
-  sight = Sight {
-    heft: @heft_of(frame, sample),
-    remains: @remains_in(sample),
-    is_interrupted: @status is :saturated | :frozen | :unreadable,
-    is_ready: @is_ready,
-    is_settled_empty: @status is :empty,
-    is_recorded: box is not none,
-    grams: @settled_box_grams(),
-  }
-
-  @missed = @watch.push(sight, @zero.limits)
+  // If every mass is a bare platform's, so is their mean, and it can't be taken for a tub's.
+  proof mean_is_between(@window, dry - margin, old_zero + margin)
+  box = if @window.is_steady(@zero.limits.steady_grams) { @settle() } else { none }
+  @follow_load(frame, box is not none)
   box
 }
 
@@ -414,7 +392,99 @@ pub fn Weigher.note_gap(edit self, lost_frames: Size) {
   @status = :moving
 }
 
+// These are the three stages of `push`. Each has its own share of that function's claims, since to
+// prove them all at once takes a longer search than `stet add` makes.
+
+// Takes a frame into the window, and sets the status that holds unless the platform has settled.
+fn Weigher.read(edit self, frame: Frame) {
+  claim identical(self, Weigher {
+    ..old self,
+    status: @status,
+    sensor: @sensor,
+    window: @window,
+    zero: @zero,
+  })
+
+  claim @zero.is_older_by(old @zero, 1) and @sensor.calibration == old @sensor.calibration
+  claim @status is :moving | :saturated | :frozen | :unreadable
+  claim (@status is :saturated) == @sensor.calibration.is_saturated(frame)
+  claim (@status is :frozen) == (@sensor.is_frozen() and @status is not :saturated)
+  claim (@status is :unreadable) == @sensor.is_unreadable()
+  claim @sensor.pushed == old @sensor.pushed + [frame]
+  claim @sensor.frames()
+    == if @status is :saturated | :frozen { [] } else { old @sensor.frames() + [frame] }
+  claim @window.fresh
+    == if @sensor.has_mass() { min(old @window.fresh + 1, @window.size) } else { 0 }
+  claim if @status is not :moving { @window.fresh == 0 }
+
+  @zero.count_frames(1)
+  sample = @sensor.push(frame)
+
+  // A restart leaves `is_ready` alone. A slam neither makes a recorded box new, nor loses one
+  // that's landing.
+  if sample is :mass(mass) { @window.push(mass) } else { @window.restart() }
+  @status = match sample {
+    :mass(_) | :filling => :moving
+    :saturated => :saturated
+    :frozen => :frozen
+    :unreadable => :unreadable
+  }
+}
+
+// Judges a window that has settled.
 fn Weigher.settle(edit self) -> Weighing? {
+  spec before = old self
+  spec old_zero = old @zero.level
+
+  claim identical(self, Weigher {
+    ..before,
+    status: @status,
+    is_ready: @is_ready,
+    zero: @zero,
+    leftover: @leftover,
+  })
+
+  claim (result is not none)
+    == (before.is_ready and before.net() >= before.zero.limits.min_box_grams * 1000)
+  claim if result is some(box) {
+    @is_nearest_gram(box.grams) and box.tare_grams == @tare_grams
+  }
+
+  claim if result is some(box) { @is_uncertainty(box.uncertainty_grams) }
+  claim @status
+    == if before.is_bare(@window.mean(), old_zero) or before.is_tub(@window.mean(), old_zero) {
+      :empty
+    } else if @window.mean() > old_zero {
+      :occupied
+    } else {
+      :underweight
+    }
+
+  spec may_be_landing = before.is_partly_empty(old_zero) or before.may_reach_box()
+
+  claim @is_ready == (@status is :empty or (before.is_ready and result is none and may_be_landing))
+  claim if @is_ready
+      and not before.is_tub(@window.mean(), old_zero)
+      and (@status is :empty or before.is_partly_bare(old_zero)) {
+    @zero.has_tracked(before.zero, @window)
+  } else {
+    @zero == before.zero
+  }
+
+  // A recorded box is remembered until the platform is empty at no more than its own tare.
+  spec gross = before.window.mean() - old_zero
+  spec box_tare = before.leftover.tare_grams
+
+  claim if @status is not :empty {
+    @leftover.hidden_milligrams == before.leftover.hidden_milligrams
+      and @leftover.tare_grams
+        == if result is none { box_tare } else { some(min(@tare_grams, box_tare else @tare_grams)) }
+  } else if box_tare is some(tare) and gross > (tare + before.zero.limits.empty_grams) * 1000 {
+    @leftover.hidden_milligrams == gross and @leftover.tare_grams == box_tare
+  } else {
+    @leftover.hidden_milligrams == 0 and @leftover.tare_grams is none
+  }
+
   mass = @window.mean()
   load = @zero.load_at(mass, @tare_grams)
   is_new_box = @is_ready and load is :box
@@ -437,11 +507,70 @@ fn Weigher.settle(edit self) -> Weighing? {
   if is_bare { @zero.track(@window) }
   if not is_new_box { return none }
   @leftover.note_box(@tare_grams)
+  @weighing()
+}
+
+fn Weigher.weighing(self) -> Weighing {
+  proved require @net() >= 0
+
+  claim @is_nearest_gram(result.grams) and result.tare_grams == @tare_grams
+  claim @is_uncertainty(result.uncertainty_grams)
+
+  mass = @window.mean()
   Weighing {
     grams: nearest_gram(@zero.net(mass, @tare_grams)),
     uncertainty_grams: @uncertainty(mass - @zero.level).ceil_div(1000),
     tare_grams: @tare_grams,
   }
+}
+
+// Tells the watch what was made of the latest frame.
+fn Weigher.follow_load(edit self, frame: Frame, is_recorded: Bool) {
+  proved require @sensor.has_mass() == (@window.fresh > 0)
+  proved require if @sensor.calibration.is_saturated(frame) { @window.fresh == 0 }
+  proved require if @has_settled_box() { @status is :occupied }
+  proved require if @status is :occupied { @has_settled() }
+
+  spec run = old @zero.limits.load_frames
+  spec was = old @watch
+  spec hidden = was.hidden.milligrams
+
+  claim identical(self, Weigher { ..old self, watch: @watch, missed: @missed })
+  claim @watch.heavy_run == if @is_heavy(frame, hidden) { min(was.heavy_run + 1, run) } else { 0 }
+  claim @watch.light_run == if @is_light() { min(was.light_run + 1, run) } else { 0 }
+  claim @has_load()
+    == (is_recorded
+      or (@status is not :empty
+        and if (old self).has_load() { @watch.light_run < run } else { @watch.heavy_run == run }))
+  claim (@watch.load is :recorded)
+    == (is_recorded
+      or (@has_load()
+        and (was.load is :recorded or (was.load is :off and @shows_hidden_box(hidden)))))
+  claim @missed == if @has_load() { none } else { was.pending() }
+  claim if hidden is none {
+    (@watch.hidden.milligrams is not none)
+      == (was.load is :recorded and not @has_load() and @may_show_box())
+  }
+
+  claim if @watch.pending() is some(load) {
+    if was.pending()?.grams is none and @has_settled_box() {
+      load.grams is some(grams) and @is_nearest_gram(grams)
+    } else {
+      load.grams == was.pending()?.grams
+    }
+  }
+
+  sight = Sight {
+    heft: @heft_of(frame),
+    remains: @remains(),
+    is_interrupted: @status is :saturated | :frozen | :unreadable,
+    is_ready: @is_ready,
+    is_settled_empty: @status is :empty,
+    is_recorded,
+    grams: @settled_box_grams(),
+  }
+
+  @missed = @watch.push(sight, @zero.limits)
 }
 
 fn nearest_gram(milligrams: Int) -> Int { (milligrams + 500) / 1000 }
@@ -455,18 +584,18 @@ fn Weigher.settled_box_grams(self) -> Size? {
 }
 
 // The margin between heavy and light keeps noise from taking a small box on and off.
-fn Weigher.heft_of(self, frame: Frame, sample: Sample) -> Heft {
+fn Weigher.heft_of(self, frame: Frame) -> Heft {
   // A hidden box can take the cell to its rail too, and then there's no mass to know it by.
   is_at_rail = frame.fish >= @sensor.calibration.fish.high_rail
   if is_at_rail and @watch.hidden.milligrams is none { return :heavy }
-  :mass(mass) = sample else return :neither
+  mass = @window.latest() else return :neither
   short = @zero.limits.min_box_grams * 1000 - @zero.net(mass, @tare_grams)
   if short <= 0 { return :heavy }
   if short > @zero.limits.empty_grams * 1000 { :light } else { :neither }
 }
 
-fn Weigher.remains_in(self, sample: Sample) -> Remains {
-  :mass(mass) = sample else return :unseen
+fn Weigher.remains(self) -> Remains {
+  mass = @window.latest() else return :unseen
   @leftover.remains_in(mass - @zero.level, @zero.limits)
 }
 

@@ -2,7 +2,7 @@
 // drift however long the scale runs, as sums of floats would.
 
 import ./hardware { Period }
-import ./units { Allowance, Grams, Microseconds, Milligrams, Spread, max_milligrams }
+import ./units { Drift, Grams, Microseconds, Milligrams, Spread, max_milligrams }
 
 const max_size = 256
 
@@ -102,16 +102,18 @@ pub fn Window.scatter(self) -> Spread {
 
 // How far the mass would move in `time_us`, at the fastest that it may be creeping, rounded up. A
 // swing can cancel a creep between the window's halves, so their difference isn't enough.
-pub fn Window.drift(self, time_us: Microseconds, period_us: Period) -> Allowance {
-  claim result <= 12 * max_milligrams * time_us
-
-  // Under a swing of once a second or more, no creep goes further than this.
-  var hidden = (12 * @scatter() * time_us).ceil_div((@size - 1) * period_us)
+pub fn Window.drift(self, time_us: Microseconds, period_us: Period) -> Drift {
+  var hidden = @most_drift(time_us, period_us)
   if @size >= 10 {
     hidden = min(hidden, (@creep_under_swing() * time_us).ceil_div(@size * period_us))
   }
 
   max(hidden, @drift_between_halves(time_us, period_us))
+}
+
+// Under a swing of once a second or more, no creep with this much scatter drifts further than this.
+fn Window.most_drift(self, time_us: Microseconds, period_us: Period) -> Drift {
+  (12 * @scatter() * time_us).ceil_div((@size - 1) * period_us)
 }
 
 type Percent = Int where -40 <= it <= 40
@@ -170,7 +172,7 @@ fn Window.mean_of_tenth(self, tenth: Int) -> Milligrams {
 
 // How far the mass would move in `time_us`, if it went on as it did from the window's older half to
 // its newer one. It's rounded up.
-fn Window.drift_between_halves(self, time_us: Microseconds, period_us: Period) -> Allowance {
+fn Window.drift_between_halves(self, time_us: Microseconds, period_us: Period) -> Drift {
   half = @size / 2
   apart = @size - half
   var change = 0, weights = 0
@@ -206,4 +208,12 @@ proof fn squares_are_bounded(samples: [Milligrams]) {
   claim 0
     <= samples.sum(sample => sample * sample)
     <= samples.size * max_milligrams * max_milligrams
+}
+
+pub proof fn mean_is_between(window: Window, low: Int, high: Int) {
+  spec is_between = every sample in window.samples() { low <= sample <= high }
+
+  claim if is_between { low <= window.mean() <= high }
+
+  if is_between { sum_bounds(window.samples(), sample => sample, low, high) }
 }

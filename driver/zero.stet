@@ -3,7 +3,7 @@
 import ./hardware { Calibration, Period, SetupError }
 import ./limits { Limits }
 import ./units { Allowance, Grams, Milligrams, Spread }
-import ./window { Window }
+import ./window { Window, mean_is_between }
 
 pub type Load = underweight | nothing | empty_tub | less_than_a_box | box
 
@@ -87,23 +87,37 @@ pub spec fn Zero.is_older_by(self, before: Zero, frames: Int) -> Bool {
   self == Zero { ..before, age: min(before.age + frames, Int.max_value()) }
 }
 
+// Whether this is `before`, once it has followed a settled window of the bare platform.
+pub spec fn Zero.has_tracked(self, before: Zero, window: Window) -> Bool {
+  mass = window.mean()
+  highest = min(before.level + before.possible_water(), before.highest_level())
+  if before.age >= window.size and every sample in window.samples() { before.is_bare_at(sample) } {
+    before.is_bare_at(mass)
+      and self == Zero {
+        ..before,
+        level: min(mass, highest),
+        age: 0,
+        unrest: before.unrest_of(window),
+        unfollowed: max(mass - highest, 0),
+      }
+  } else {
+    self == Zero { ..before, unfollowed: max(before.unfollowed, (mass - before.level).abs()) }
+  }
+}
+
 // Takes a settled window of the bare platform, and moves the level toward its mean, at most once
 // in each window's length. It rises only as fast as water could, but falls at once, since a lower
 // zero can't hide a load.
 pub fn Zero.track(edit self, window: Window) {
+  claim @has_tracked(old self, window)
+
   mass = window.mean()
   @unfollowed = max(@unfollowed, (mass - @level).abs())
   if @age < window.size { return }
 
   // The mean isn't enough, since a window can still be steady as a load or a lift begins.
   if window.samples().any(sample => not @is_bare_at(sample)) { return }
-  proof sum_bounds(
-    window.samples(),
-    sample => sample,
-    @lowest_level(),
-    @level + @limits.empty_grams * 1000,
-  )
-  prove @is_bare_at(mass)
+  proof mean_is_between(window, @lowest_level(), @level + @limits.empty_grams * 1000)
   @level = min(mass, min(@level + @possible_water(), @highest_level()))
   @unfollowed = mass - @level
   @unrest = @unrest_of(window)

@@ -1,5 +1,5 @@
 #!/bin/sh
-# Follows README.md's first steps in a new project, with nothing cached. Run it from the project's top.
+# Follows README.md's first steps in a new project, with nothing cached.
 set -eu
 
 package=$PWD
