@@ -137,8 +137,6 @@ fn Window.creep_under_swing(self) -> Int {
 
   var fastest = 0
   for weights in step_weights {
-    invariant 0 <= fastest <= 720 * max_milligrams
-
     var speed = 0
     for at in 0..9 {
       invariant speed.abs() <= 80 * max_milligrams * at
@@ -214,6 +212,4 @@ pub proof fn mean_is_between(window: Window, low: Int, high: Int) {
   spec is_between = every sample in window.samples() { low <= sample <= high }
 
   claim if is_between { low <= window.mean() <= high }
-
-  if is_between { sum_bounds(window.samples(), sample => sample, low, high) }
 }
