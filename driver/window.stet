@@ -103,16 +103,24 @@ pub fn Window.scatter(self) -> Spread {
 // How far the mass would move in `time_us`, at the fastest that it may be creeping, rounded up. A
 // swing can cancel a creep between the window's halves, so their difference isn't enough.
 pub fn Window.drift(self, time_us: Microseconds, period_us: Period) -> Drift {
-  var hidden = @most_drift(time_us, period_us)
-  if @size >= 10 {
-    hidden = min(hidden, (@creep_under_swing() * time_us).ceil_div(@size * period_us))
-  }
+  claim result <= 12 * max_milligrams * time_us
 
-  max(hidden, @drift_between_halves(time_us, period_us))
+  max(@drift_between_halves(time_us, period_us), @drift_under_swing(time_us, period_us))
+}
+
+fn Window.drift_under_swing(self, time_us: Microseconds, period_us: Period) -> Drift {
+  claim result <= 12 * max_milligrams * time_us
+
+  most = @most_drift(time_us, period_us)
+  if @size < 10 { return most }
+  estimate = (@creep_under_swing() * time_us).ceil_div(@size * period_us)
+  if estimate < most { estimate } else { most }
 }
 
 // Under a swing of once a second or more, no creep with this much scatter drifts further than this.
 fn Window.most_drift(self, time_us: Microseconds, period_us: Period) -> Drift {
+  claim result <= 12 * max_milligrams * time_us
+
   (12 * @scatter() * time_us).ceil_div((@size - 1) * period_us)
 }
 
