@@ -553,36 +553,15 @@ fn push_to_weighers(edit x: Weigher, edit y: Weigher, frame: Frame) -> Bool {
 
   claim result and weigh_alike(x, y)
 
-  spec level = x.zero.level
   first = x.push(frame)
   second = y.push(frame)
   prove identical(x.sensor, y.sensor)
   prove identical(x.window, y.window)
-  prove x.zero.limits == y.zero.limits
-    and x.zero.dry_grams == y.zero.dry_grams
-    and x.tare_grams == y.tare_grams
-  prove x.has_settled() == y.has_settled()
-  prove x.window.mean() == y.window.mean()
-  prove (x.status is :frozen) == (y.status is :frozen)
-  prove (x.status is :saturated) == (y.status is :saturated)
-  prove (x.status is :unreadable) == (y.status is :unreadable)
-  prove (x.status is :underweight) == (y.status is :underweight)
-  prove (x.status is :empty) == (y.status is :empty)
-  prove (x.status is :occupied) == (y.status is :occupied)
   prove x.status == y.status by { cases x.status }
-  prove x.is_wholly_empty(level) == y.is_wholly_empty(level)
-  prove x.zero.level == y.zero.level
-  prove x.zero.age == y.zero.age
-  prove x.unrest() == y.unrest()
-  prove x.zero.unrest == y.zero.unrest
+  prove x.zero.level == y.zero.level and x.zero.age == y.zero.age
   prove (first is none) == (second is none)
-  prove x.is_partly_bare(level) == y.is_partly_bare(level)
-  prove x.is_partly_empty(level) == y.is_partly_empty(level)
-  prove x.may_reach_box() == y.may_reach_box()
   prove x.is_ready == y.is_ready
-  prove x.zero.unfollowed == y.zero.unfollowed
   prove identical(x.zero, y.zero)
   prove identical(x.leftover, y.leftover)
-  prove first?.grams == second?.grams
   first == second
 }
