@@ -69,7 +69,7 @@ calibration = Calibration {
 
 **Each Channel has to give its rails,** and a reading at or past either is saturated. For a 24-bit converter they're -8,388,608 and 8,388,607, and for a 23-bit one -4,194,304 and 4,194,303. If a converter or its cell gives out before the ends of its range, give the readings where it does. Rails that are too wide hide a saturation.
 
-**The window has to last at least 0.8 s,** which is `window_size` times `period_us`, or the setup is refused with `:window_too_short`. The default of 80 frames suits up to 100 frames a second, and the longest, 256, suits up to 320. With faster converters, slow them down, or average each run of readings into one frame: at 4,000 a second, average 40, and give a period of 10,000. Do the same for both, so that the difference in their delays stays as it is. If any reading in a run is at or past a rail, pass that one and not the average, or the saturation is hidden.
+**The window has to last at least 0.8 s,** which is `window_size` times `period_us`, or the setup is refused with `:window_too_short`, which a `match` on a `SetupError` now has to cover. The default of 80 frames suits up to 100 frames a second, and the longest, 256, suits up to 320. With faster converters, slow them down, or average each run of readings into one frame: at 4,000 a second, average 40, and give a period of 10,000. Do the same for both, so that the difference in their delays stays as it is. If any reading in a run is at or past a rail, pass that one and not the average, or the saturation is hidden.
 
 **A converter is frozen** when its last 40 readings are all exactly equal. The scale then shows `:frozen`, and waits as it does while a cell is saturated. `frozen_frames` sets that number, which can't be 1, and 0 turns the check off for a very quiet converter. A shorter freeze isn't noticed, and nor is the start of a longer one, so `frozen_frames` should be at most half the window. If you shorten the window, lower it too. A converter that fails but still flickers isn't noticed either.
 
@@ -104,7 +104,7 @@ The tare has these limits:
 - **A tare that's too big hides boxes.** A load of under 2 kg net is neither a box nor a miss.
 - **The tare has to be set again after a restart.**
 - Take an empty tub off before you lower the tare, or it's recorded as a box if it's then 2 kg net.
-- **A load that a lower tare reveals may be taken for a recorded box, and then it isn't a miss.** Whatever is done to the tare, a recorded box that lies still is neither counted again nor missed, even after a restart. If a higher tare hides it, the next load to come on is taken for that box, unless it's over 1,050 g heavier, which water can't explain, or the box was seen to be lifted. So a box that's swapped straight for a hidden one isn't noticed. After a restart, the scale treats anything of 1,950 g or more that's already on in the same way, even a tub or a box that was never recorded.
+- **A load that a lower tare reveals may be taken for a recorded box, and then it isn't a miss.** Whatever is done to the tare, a recorded box that lies still is neither counted again nor missed, even after a restart. If a higher tare hides it, the next load to come on is taken for that box, unless it's over 1,050 g heavier, which water can't explain, or the box was seen to be lifted. So a box of about that weight or less isn't noticed if it's swapped straight for a hidden one. After a restart, the scale treats anything of 1,950 g or more that's already on in the same way, even a tub or a box that was never recorded.
 - The zero only follows the water while the platform is bare, so let it settle with no tub now and then. Take the tub off before you zero by hand too. One of up to 1 kg would be zeroed as water, and so be taken off twice. One of up to 50 g is zeroed by itself.
 
 ## Misses, corrections and restarts
@@ -185,7 +185,7 @@ A swing can hide a creep, so the drift goes by the fastest of four estimates of 
 **It leaves out** what one short window can't show:
 - A box that's let down or lifted more gently than `easing_us` allows. By default, what's left to come has to fall by a factor of e in 2 s or less.
 - A load that swings less often than once a second, or seems to because it keeps time with the frames, or that a hand or a rope holds still for a window's length.
-- A creep that's hidden by a swing, if the window has only 2 or 3 frames. If you raise `easing_us`, that takes a window of 80 frames or more.
+- A creep that's hidden by a swing, if the window has only 2 or 3 frames, or if it has fewer than 80 and you've raised `easing_us`.
 - A splash, or water that's wiped off, between the last empty platform and the box. So too for water that comes faster than its limit.
 - A wet platform that's held up just before a box, by up to the weight of its water. That can't be told from one that was wiped.
 - A wrong offset or delay, which lets some of the swell through, and any other error in the calibration beyond `calibration_ppm`.
@@ -228,7 +228,7 @@ The rules are:
 - That a real box is one load. On the simulated boat, each of 100 hurried or dripping boxes is recorded or missed, and boxes that are given time leave no miss.
 - `open_misses()` and `first_species()`, and that a logbook reads back from JSON, or from what was saved before there were corrections or tares.
 - That a lower tare stops the scale being ready only when a recorded box may still be on, and that such a box isn't counted again when another is stacked on it (tests/tare.tests).
-- That a recorded box isn't a miss when it gathers spray under a wrong tare, or has had another stacked on it, and when a hidden box is forgotten.
+- That a recorded box isn't a miss if it gathers spray under a wrong tare, or has had another stacked on it. So too that a hidden box is forgotten once it's seen to be lifted, and then hides no other miss.
 - That a setup which leaves out a rail doesn't compile (test/setup.sh).
 - That adding the package to a new project passes with nothing cached, and that the first program above then runs (test/install.sh).
 - The drift and the default limits.
