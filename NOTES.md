@@ -4,32 +4,25 @@
 None.
 
 ## Rules that must always hold
-1. A box is recorded once. No other counts until the platform has been seen empty, or with just an empty tub.
-2. Nothing is recorded while either cell is saturated, and no saturated reading goes into a weight.
-3. The scale never zeroes itself under a load, and a tub is one.
+1. A box is recorded once. No other counts until the platform has been seen empty, or with just an empty tub. No change of tare makes a recorded box that lies still into a second box or a miss, even after a restart.
+2. Nothing is recorded while either cell is saturated or either converter is frozen, or until a window's length of frames has followed, and no such reading goes into a weight. Neither makes a recorded box count again, or stops a ready scale from being ready.
+3. The scale never zeroes itself under a load, which is anything more than 50 g above the zero. So a tub is zeroed only if it passes for water: if it weighs 50 g or less, or takes the place of about as much water that had been zeroed.
 4. Each species' total is exactly the sum of its boxes that aren't void, in grams, after any corrections and restarts.
 5. A box that settles on a platform that was empty is recorded, even if it's lowered smoothly or creeps to rest within `easing_us`, swings, or does both.
-6. The boat's motion doesn't change a box's weight by more than the uncertainty that comes with it. Nor does letting it down gently, or lifting the last one gently, within `easing_us`, whether or not it swings too, or holding up a dry platform before it.
-7. Nothing is recorded while either converter is frozen, or until a window's length of frames has followed, and no frozen reading gets into a later window.
-8. A freeze never makes a recorded box count again, and never stops a ready scale from being ready.
-9. Every load that comes on and goes off is recorded as one box or noted as one miss, never both, unless it's taken for a recorded box that the tare hid.
-10. Misses and corrections never change what the scale weighs, when it's ready, or its zero.
-11. A box's weight plus its tare is what was on the platform above the zero, to the nearest gram.
-12. Setting the tare changes nothing that's already in the logbook.
-13. No setup is accepted whose window lasts less than 0.8 s.
-14. No change of tare makes a recorded box that lies still into a miss, or into a second box, even after a restart.
+6. Motion that both cells share doesn't change a box's weight by more than the uncertainty that comes with it. Nor does letting it down gently, or lifting the last one gently, within `easing_us`, whether or not it swings too, or holding up a dry platform before it.
+7. Every load that comes on and goes off is recorded as one box or noted as one miss, never both, unless it's taken for a recorded box that the tare hid.
+8. Misses and corrections never change what the scale weighs, when it's ready, or its zero.
+9. A box's weight plus its tare is what was on the platform above the zero, to the nearest gram. Setting the tare changes nothing that's already in the logbook.
+10. No setup is accepted whose window lasts less than 0.8 s.
 
 ## Other rules
-- Allowing for a swing doesn't make a box wait. In each simulated sea, it at most doubles ordinary boxes' average uncertainty.
 - A load that settles but is too light for a box, such as a stray fish or a splash, stops boxes from counting until it's cleared or zeroed by hand. Otherwise it would be weighed as part of the next box. It has to show in every mass of a window, since until then it could be a box's first touch. One that's drifting fast enough to reach a box's weight within `easing_us` is waited for.
 - Boxes go on full, or are tipped into a tub in one go. One that's filled on the platform counts only if it's heavy enough the first time that it comes to rest, and at that weight.
 - A load that's within its uncertainty of `min_box_grams` may or may not count as a box.
 - Lifting a box only empties the platform if it stays off long enough to settle.
 - A new scale counts nothing until it has seen its platform empty, so a restart doesn't repeat a box. It starts from the dry weight, so a wet platform may need wiping or zeroing by hand.
-- Saturation, a freeze, free fall and lost frames restart the window, but don't change whether a box would count.
 - Each converter's equal readings are counted alone, over every frame that's pushed. A gap, or anything that the other converter does, doesn't restart the count, and lost frames don't add to it.
-- A frame that's both frozen and saturated is `:saturated`.
-- Below a quarter of usual gravity, or above ten tonnes, a frame is `:unreadable`.
+- Below a quarter of usual gravity, or above ten tonnes, a frame is `:unreadable`. Like a gap, it restarts the window, but doesn't change whether a box would count.
 - A platform that settles more than 50 g under its dry weight is `:underweight`. It isn't zeroed, and once every mass of a window shows that, it has to settle empty before a box counts.
 - The zero falls at once when water is wiped off. It's updated at most once in each window's length, and rises by whole milligrams, so it doesn't rise at all if the water limit allows less than one in that time.
 - Time under a box, in a gap, saturated or frozen counts toward the water that may have come. So a scrap of up to 50 g that's left by a box which stayed a minute is zeroed at once.
