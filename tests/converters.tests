@@ -1,29 +1,15 @@
 // Converters that stop following their cells, on the scale that README.md sets up.
 
 import math { tau }
-import seascale { Frame, FrozenFrames, Limits, Status, Weigher, Weighing }
-import ./quay { calibration, live }
-
-// A weigher, with its status at each frame so far, and each box with the frame that recorded it.
-type Trial { weigher: Weigher, statuses: List<Status> = [], boxes: List<(Int, Weighing)> = [] }
-
-// Pushes the frames from the next one to `last`.
-fn Trial.run_to(edit self, last: Int, frame_at: fn(Int) -> Frame) {
-  for at in @statuses.size..=last {
-    if @weigher.push(frame_at(at)) is some(box) { @boxes.push((at, box)) }
-    @statuses.push(@weigher.status)
-  }
-}
-
-fn Trial.shows(self, status: Status, first: Int, last: Int) -> Bool {
-  @statuses[first..last + 1].all(shown => shown == status)
-}
+import seascale { Frame, FrozenFrames, Limits }
+import ./quay { calibration, live, whole_counts }
+import ./trials { Trial, cod }
 
 // Frames 0 to 199 are live and empty.
 fn ready_trial(limits: Limits = Limits {}) -> Trial {
-  var trial = Trial { weigher: Weigher.new(calibration, limits) }
-  trial.run_to(199, at => live(at, 0))
-  expect trial.weigher.is_ready
+  var trial = Trial.new(limits: limits)
+  trial.push_to(199, at => live(at, 0))
+  expect trial.scale.weigher.is_ready
   trial
 }
 
@@ -32,57 +18,57 @@ fn stuck_landing(at: Int) -> Frame { Frame { ..live(at, 0), fish: 1_511_300 } }
 
 test "a fish converter that sticks as a box lands records nothing" {
   var trial = ready_trial()
-  trial.run_to(399, stuck_landing)
-  expect trial.boxes == [] and trial.weigher.is_ready
+  trial.push_to(399, stuck_landing)
+  expect trial.boxes == [] and trial.scale.weigher.is_ready
   expect trial.statuses[238] == :moving and trial.shows(:frozen, 239, 399)
-  expect trial.weigher.zero_by_hand() fails :not_settled
+  expect trial.scale.zero_by_hand() fails :not_settled
 }
 
 test "once it's live again, the box is weighed from a whole new window" {
   var trial = ready_trial()
-  trial.run_to(399, stuck_landing)
-  trial.run_to(599, at => live(at, 25_000))
+  trial.push_to(399, stuck_landing)
+  trial.push_to(599, at => live(at, 25_000))
   expect trial.shows(:moving, 400, 484)
-  expect trial.boxes == [(485, Weighing { grams: 25_000, uncertainty_grams: 17 })]
+  expect trial.boxes == [(485, cod(25_000, 17))]
 }
 
 test "a freeze doesn't make a recorded box new" {
   var trial = ready_trial()
-  trial.run_to(399, at => live(at, 25_000))
-  trial.run_to(499, at => Frame { ..live(at, 25_000), reference: 2_481_760 })
-  trial.run_to(699, at => live(at, 25_000))
-  expect trial.boxes == [(285, Weighing { grams: 25_000, uncertainty_grams: 15 })]
+  trial.push_to(399, at => live(at, 25_000))
+  trial.push_to(499, at => Frame { ..live(at, 25_000), reference: 2_481_760 })
+  trial.push_to(699, at => live(at, 25_000))
+  expect trial.boxes == [(285, cod(25_000, 15))]
   expect trial.statuses[438] == :occupied and trial.shows(:frozen, 439, 499)
   expect trial.shows(:moving, 500, 584) and trial.shows(:occupied, 585, 699)
 }
 
 test "one reading short of a freeze changes nothing" {
   var trial = ready_trial()
-  trial.run_to(238, at => Frame { ..live(at, 0), reference: 2_481_752 })
-  trial.run_to(299, at => live(at, 0))
+  trial.push_to(238, at => Frame { ..live(at, 0), reference: 2_481_752 })
+  trial.push_to(299, at => live(at, 0))
   expect trial.shows(:empty, 200, 299)
 }
 
 test "a gap neither restarts a converter's count nor adds to it" {
   var trial = ready_trial()
-  trial.run_to(219, stuck_landing)
-  trial.weigher.note_gap(5)
-  trial.run_to(399, stuck_landing)
+  trial.push_to(219, stuck_landing)
+  trial.scale.note_gap(5)
+  trial.push_to(399, stuck_landing)
   expect trial.statuses.find(:frozen) == 239 and trial.boxes == []
 }
 
 test "nor does the other cell's saturation restart it" {
   var trial = ready_trial()
-  trial.run_to(219, stuck_landing)
-  trial.run_to(229, at => Frame { ..stuck_landing(at), reference: 8_388_607 })
-  trial.run_to(399, stuck_landing)
+  trial.push_to(219, stuck_landing)
+  trial.push_to(229, at => Frame { ..stuck_landing(at), reference: 8_388_607 })
+  trial.push_to(399, stuck_landing)
   expect trial.shows(:saturated, 220, 229) and trial.statuses.find(:frozen) == 239
 }
 
 test "with the check off, a stuck reading is taken for a true one" {
   var trial = ready_trial(Limits { frozen_frames: 0 })
-  trial.run_to(399, stuck_landing)
-  expect trial.boxes == [(285, Weighing { grams: 12_375, uncertainty_grams: 8 })]
+  trial.push_to(399, stuck_landing)
+  expect trial.boxes == [(285, cod(12_375, 8))]
 }
 
 test "the check can't be set to one frame, or to less than none" {
@@ -94,21 +80,21 @@ test "a converter that stays at its rail is saturated, and never frozen" {
   var narrow = calibration
   narrow.fish.low_rail = -4_194_304
   narrow.fish.high_rail = 4_194_303
-  var trial = Trial { weigher: Weigher.new(narrow) }
-  trial.run_to(199, at => live(at, 0))
-  trial.run_to(399, at => Frame { ..live(at, 0), fish: 4_194_303 })
+  var trial = Trial.new(calibration: narrow)
+  trial.push_to(199, at => live(at, 0))
+  trial.push_to(399, at => Frame { ..live(at, 0), fish: 4_194_303 })
   expect trial.shows(:saturated, 200, 399) and trial.boxes == []
 }
 
 // What `counts` at usual gravity reads as in a slow swell, through a converter with this delay.
 fn in_swell(counts: Int, at: Int, delay_seconds: F64) -> Int {
   gravity = 1.0 + 0.05 * (tau * (F64(at) / 100.0 - delay_seconds) / 12.0).sin()
-  (F64(counts) * gravity).round().to_int() else panic("a sine is finite")
+  whole_counts(F64(counts) * gravity)
 }
 
 test "a reference that sticks in a swell records nothing" {
-  var trial = Trial { weigher: Weigher.new(calibration) }
-  trial.run_to(2999, at => {
+  var trial = Trial.new()
+  trial.push_to(2999, at => {
     grams = if at >= 300 { 25_000 } else { 0 }
     Frame {
       fish: 41_300 + in_swell(80 * (6000 + grams), at, 0.0125) + at % 2,

@@ -1,25 +1,26 @@
 // Loads that come and go without being recorded, on the scale that README.md sets up.
 
-import seascale { Frame, Limits, LoadFrames, MissReason, MissedLoad, Weigher }
-import ./quay { Stay, calibration, frame_of, live, stay }
+import seascale { Frame, Limits, LoadFrames, MissReason, MissedLoad }
+import ./quay { Stay, frame_of, live, stay }
+import ./trials { Trial }
 
 // The frames that recorded a box, and each miss with the frame that reported it.
 data Outcome { boxes: List<Int> = [], misses: List<(Int, MissedLoad)> = [] }
 
-// Runs to frame 1,399, with a gap of 5 frames after frame `gap_after`.
-fn run(frame_at: fn(Int) -> Frame, limits: Limits = Limits {}, gap_after: Int? = none) -> Outcome {
-  var weigher = Weigher.new(calibration, limits), outcome = Outcome {}
-  for at in 0..1400 {
-    if weigher.push(frame_at(at)) is not none { outcome.boxes.push(at) }
-    if gap_after == at { weigher.note_gap(5) }
-    if weigher.missed is some(missed) { outcome.misses.push((at, missed)) }
-  }
+fn Trial.outcome(self) -> Outcome { Outcome { boxes: @box_frames(), misses: @misses } }
 
-  outcome
+fn weigh_frames(frame_at: fn(Int) -> Frame) -> Outcome {
+  var trial = Trial.new()
+  trial.push_to(1399, frame_at)
+  trial.outcome()
 }
 
+// There's a gap of 5 frames after frame `gap_after`.
 fn weigh(stays: [Stay], limits: Limits = Limits {}, gap_after: Int? = none) -> Outcome {
-  run(at => frame_of(stays, at), limits, gap_after)
+  var trial = Trial.new(stays, limits)
+  if gap_after is some(frame) { trial.note_gap_after(frame, 5) }
+  trial.run_to(1399)
+  trial.outcome()
 }
 
 fn miss_at(at: Int, reason: MissReason, grams: Size? = none, boxes: [Int] = []) -> Outcome {
@@ -48,7 +49,7 @@ test "a miss has the weight that it first settled at" {
 }
 
 test "a load that saturates the fish cell is a miss" {
-  expect run(at => if 200 <= at <= 399 {
+  expect weigh_frames(at => if 200 <= at <= 399 {
     Frame { ..live(at, 0), fish: 8_388_607 }
   } else {
     live(at, 0)
@@ -60,7 +61,7 @@ test "no other saturation is a load" {
     Frame { ..live(0, 0), fish: -8_388_608 },
     Frame { ..live(0, 25_000), reference: 8_388_607 },
   )
-  expect run(at => if 200 <= at <= 399 { bad } else { live(at, 0) }) == Outcome {}
+  expect weigh_frames(at => if 200 <= at <= 399 { bad } else { live(at, 0) }) == Outcome {}
 }
 
 test "a gap interrupts a load, which is still recorded if it stays" {
@@ -70,7 +71,7 @@ test "a gap interrupts a load, which is still recorded if it stays" {
 
 test "so does a freeze, or free fall" {
   (reference, flicker) = each((2_481_760, 0), (0, 1))
-  outcome = run(at => {
+  outcome = weigh_frames(at => {
     frame = frame_of([stay(25_000, 200, 329)], at)
     if 230 <= at < 290 {
       Frame { ..frame, reference: reference + flicker * (at % 2) }

@@ -22,6 +22,15 @@ pub fn live(at: Int, grams: Int) -> Frame {
   Frame { fish: 41_300 + 80 * (6000 + grams) + at % 2, reference: 2_481_750 + at % 2 }
 }
 
+// The same for a load that needn't be a whole number of grams.
+pub fn live_exactly(at: Int, grams: F64) -> Frame {
+  var frame = live(at, 0)
+  frame.fish += whole_counts(80.0 * grams)
+  frame
+}
+
+pub fn whole_counts(counts: F64) -> Int { counts.round().to_int() else panic("a force is finite") }
+
 // What's on the platform from frame `first` to frame `last`.
 pub data Stay { grams: Int, first: Int, last: Int }
 

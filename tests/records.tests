@@ -7,7 +7,7 @@ import ./trials { Trial }
 test "a miss is listed with its species and reason, and isn't a box" {
   var trial = Trial.new([stay(25_000, 200, 249)])
   trial.run_to(1399)
-  expect trial.miss_frames == [274] and trial.scale.logbook.boxes == []
+  expect trial.miss_frames() == [274] and trial.scale.logbook.boxes == []
   expect trial.scale.logbook.misses == [Miss { species: "COD", reason: :unsettled }]
 }
 
@@ -25,7 +25,7 @@ const hurried_miss = Miss { species: "HAD", reason: :not_ready, grams: 18_000 }
 test "a miss has the species that's selected when it goes off, and is in no total" {
   trial = hurried_trial()
   book = trial.scale.logbook
-  expect trial.box_frames == [285] and trial.miss_frames == [674]
+  expect trial.box_frames() == [285] and trial.miss_frames() == [674]
   expect book.boxes == [CatchBox { species: "COD", grams: 25_000, uncertainty_grams: 15 }]
   expect book.misses == [hurried_miss] and book.open_misses() == 1
   expect book.total("HAD") == 0 and book.totals.keys() == ["COD"]
@@ -61,7 +61,7 @@ test "voiding a box that's still on doesn't make the scale ready, or the box a m
   expect not trial.scale.weigher.is_ready
   expect trial.scale.logbook.totals.is_empty() and trial.scale.logbook.total("COD") == 0
   trial.run_to(1399)
-  expect trial.box_frames == [285, 785] and trial.miss_frames == []
+  expect trial.box_frames() == [285, 785] and trial.miss_frames() == []
   expect trial.scale.logbook.boxes.map(box => box.is_void) == [true, false]
   expect trial.scale.logbook.total("COD") == 25_000
 }

@@ -2,7 +2,7 @@
 
 import math { tau }
 import seascale { Calibration, CatchBox, Limits, Logbook, Period, Scale, WindowSize }
-import ./quay { calibration, live, stay }
+import ./quay { calibration, live_exactly, stay }
 import ./trials { Trial }
 
 fn new_scale(period_us: Period, window_size: WindowSize) -> Scale {
@@ -15,16 +15,13 @@ fn weigh(
   period_us: Period = 10_000,
   window_size: WindowSize = 80,
 ) -> Logbook {
-  var scale = new_scale(period_us, window_size)
-  for at in 0..30_000_000 / period_us {
+  var trial = Trial.new([], Limits { window_size }, Calibration { ..calibration, period_us })
+  trial.push_to(30_000_000 / period_us - 1, at => {
     seconds = F64(at * period_us - 2_000_000) / 1e6
-    grams = if seconds < 0.0 { 0.0 } else { grams_at(seconds) }
-    var frame = live(at, 0)
-    frame.fish += (80.0 * grams).round().to_int() else panic("a load is finite")
-    _ = scale.push(frame)
-  }
+    live_exactly(at, if seconds < 0.0 { 0.0 } else { grams_at(seconds) })
+  })
 
-  scale.logbook
+  trial.scale.logbook
 }
 
 fn expect_one_box(book: Logbook, grams: Int) {
@@ -54,7 +51,7 @@ test "a small box that's let down in that way isn't taken for a stray load" {
 test "a box that's simply put down pays nothing for that" {
   var trial = Trial.new([stay(25_000, 200, 399)])
   trial.run_to(2999)
-  expect trial.box_frames == [285] and trial.miss_frames == []
+  expect trial.box_frames() == [285] and trial.miss_frames() == []
   expect trial.scale.logbook.boxes
     == [CatchBox { species: "COD", grams: 25_000, uncertainty_grams: 15 }]
 }
@@ -83,6 +80,6 @@ test "a platform that was held up just before a box adds that to its uncertainty
   (held_grams, grams, uncertainty_grams) = each((-45, 25_045, 60), (0, 25_000, 15))
   var trial = Trial.new([stay(held_grams, 300, 499), stay(25_000, 500, 799)])
   trial.run_to(2999)
-  expect trial.box_frames == [585] and trial.miss_frames == []
+  expect trial.box_frames() == [585] and trial.miss_frames() == []
   expect trial.scale.logbook.boxes == [CatchBox { species: "COD", grams, uncertainty_grams }]
 }

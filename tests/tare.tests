@@ -2,7 +2,7 @@
 
 import seascale { CatchBox, Grams, Miss, Weigher, Weighing }
 import ./quay { Stay, calibration, frame_of, stay }
-import ./trials { Trial }
+import ./trials { Trial, cod }
 
 fn tared_trial(stays: [Stay], tare_grams: Grams = 3000) -> Trial {
   var trial = Trial.new(stays)
@@ -10,19 +10,11 @@ fn tared_trial(stays: [Stay], tare_grams: Grams = 3000) -> Trial {
   trial
 }
 
-fn Trial.set_tare_after(edit self, frame: Int, grams: Grams) {
-  @run_to(frame)
-  @scale.set_tare(grams)
-}
-
 // Runs to frame 999, and returns each box with the frame that recorded it.
 fn Trial.finish(edit self) -> List<(Int, CatchBox)> {
   @run_to(999)
-  List.filled_by(@box_frames.size, at => (@box_frames[at], @scale.logbook.boxes[at]))
-}
-
-fn cod(grams: Size, uncertainty_grams: Size, tare_grams: Grams) -> CatchBox {
-  CatchBox { species: "COD", grams, uncertainty_grams, tare_grams }
+  expect @scale.logbook.boxes == @boxes.map(((_, box)) => box)
+  @boxes
 }
 
 test "a tare is from 0 to ten tonnes" {
@@ -54,18 +46,18 @@ test "a tub with too little in it, or a load that's lighter than a tub, is neith
   var trial = tared_trial([stay(each(4900, 3060, 2940), 200, 399)])
   trial.run_to(399)
   expect trial.scale.weigher.status == :occupied and not trial.scale.weigher.is_ready
-  expect trial.finish() == [] and trial.miss_frames == []
+  expect trial.finish() == [] and trial.miss_frames() == []
 }
 
 test "a tare that's too big hides a box" {
   var trial = tared_trial([stay(28_000, 200, 399)], each(26_500, 28_000, 30_000, 10_000_000))
-  expect trial.finish() == [] and trial.miss_frames == []
+  expect trial.finish() == [] and trial.miss_frames() == []
 }
 
 test "a miss's weight is net of the tare that it settled under" {
   var trial = tared_trial([stay(28_000, 200, 399), stay(21_000, 450, 649)])
   if each(false, true) { trial.set_tare_after(600, 4500) }
-  expect trial.finish() == [(285, cod(25_000, 16, 3000))] and trial.miss_frames == [674]
+  expect trial.finish() == [(285, cod(25_000, 16, 3000))] and trial.miss_frames() == [674]
   expect trial.scale.logbook.misses == [Miss { species: "COD", reason: :not_ready, grams: 18_000 }]
 }
 
@@ -105,7 +97,7 @@ test "an empty tub is an empty platform, and neither a box nor a miss" {
   var trial = tared_trial([stay(3000, 200, 399)])
   trial.run_to(399)
   expect trial.scale.weigher.status == :empty and trial.scale.weigher.is_ready
-  expect trial.finish() == [] and trial.miss_frames == []
+  expect trial.finish() == [] and trial.miss_frames() == []
 }
 
 // The frame and the weight of each box.
@@ -115,19 +107,19 @@ fn Trial.weights(edit self) -> List<(Int, Int)> {
 
 test "a basket that's tipped into a tub is a box, even if the tub was on when the scale started" {
   var trial = tared_trial([stay(3000, each(200, 0), 399), stay(28_000, 400, 599)])
-  expect trial.weights() == [(485, 25_000)] and trial.miss_frames == []
+  expect trial.weights() == [(485, 25_000)] and trial.miss_frames() == []
 }
 
 test "a full tub can be swapped straight for an empty one" {
   var trial = tared_trial([stay(28_000, 200, 399), stay(3000, 400, 599), stay(21_000, 600, 799)])
-  expect trial.weights() == [(285, 25_000), (685, 18_000)] and trial.miss_frames == []
+  expect trial.weights() == [(285, 25_000), (685, 18_000)] and trial.miss_frames() == []
 }
 
 test "what passed for an empty tub is recorded if the tare is lowered under it" {
   (grams, tare) = each((28_000, 3000), (3000, 0))
   var trial = tared_trial([stay(grams, 200, 399)], grams)
   trial.set_tare_after(300, tare)
-  expect trial.weights() == [(301, grams - tare)] and trial.miss_frames == []
+  expect trial.weights() == [(301, grams - tare)] and trial.miss_frames() == []
 }
 
 test "a recorded box isn't counted again when the tare is raised to its weight and lowered" {
@@ -145,7 +137,7 @@ test "a recorded box isn't counted again when the tare is raised to its weight a
 test "nor is one that was on when the scale started, and that isn't a miss either" {
   var trial = tared_trial([stay(28_000, 0, 399)], 28_000)
   trial.set_tare_after(200, 3000)
-  expect trial.weights() == [] and trial.miss_frames == []
+  expect trial.weights() == [] and trial.miss_frames() == []
 }
 
 test "nor is it counted as part of a box that's stacked on it" {
@@ -159,7 +151,7 @@ test "nor after it has served as the tub of a box that was stacked on it and lif
   var trial = tared_trial([stay(49_000, 400, 599), stay(28_000, 200, 899)])
   trial.set_tare_after(300, 28_000)
   trial.set_tare_after(800, 3000)
-  expect trial.weights() == [(285, 25_000), (485, 21_000)] and trial.miss_frames == []
+  expect trial.weights() == [(285, 25_000), (485, 21_000)] and trial.miss_frames() == []
 }
 
 test "a tub that was recorded for want of a tare can be tared where it stands, and filled" {
@@ -180,9 +172,9 @@ test "once a box has been swapped for an empty tub, any tare leaves the scale re
 fn mistyped_trial(stays: [Stay], mistyped: Grams, restart_tare: Grams? = none) -> Trial {
   var trial = tared_trial([stay(28_000, 200, 999)] + stays)
   trial.run_to(350)
-  expect trial.box_frames == [285]
+  expect trial.box_frames() == [285]
   if restart_tare is some(grams) {
-    trial = Trial { ..trial.restart(trial.stays), next_frame: 351 }
+    trial = Trial { ..trial.restart(trial.stays), statuses: trial.statuses }
     trial.scale.set_tare(grams)
   }
 
@@ -195,12 +187,12 @@ fn mistyped_trial(stays: [Stay], mistyped: Grams, restart_tare: Grams? = none) -
 
 test "a recorded box isn't a miss for a mistyped tare, even after a restart" {
   trial = mistyped_trial([], each(30_000, 28_000), each(none, some(0), some(3000)))
-  expect trial.miss_frames == []
+  expect trial.miss_frames() == []
 }
 
 test "but a box that follows it too soon still is" {
   trial = mistyped_trial([stay(21_000, 1050, 1249)], each(30_000, 28_000), each(none, some(3000)))
-  expect trial.miss_frames == [1274]
+  expect trial.miss_frames() == [1274]
   expect trial.scale.logbook.misses == [Miss { species: "COD", reason: :not_ready, grams: 18_000 }]
 }
 
@@ -209,7 +201,7 @@ test "and so is one that the mistyped tare kept from being recorded" {
   trial.set_tare_after(100, 30_000)
   trial.set_tare_after(600, 3000)
   trial.run_to(2999)
-  expect trial.box_frames == [] and trial.miss_frames == [1024]
+  expect trial.box_frames() == [] and trial.miss_frames() == [1024]
   expect trial.scale.logbook.misses == [Miss { species: "COD", reason: :not_ready, grams: 25_000 }]
 }
 
@@ -224,7 +216,7 @@ test "a box that takes a hidden one's place is a miss, unless the scale can't te
   trial.set_tare_after(400, 30_000)
   trial.set_tare_after(600, 3000)
   trial.run_to(2999)
-  expect trial.box_frames == [285] and trial.miss_frames == misses
+  expect trial.box_frames() == [285] and trial.miss_frames() == misses
 }
 
 test "a box that's briefly stacked on a hidden one is a miss, and the hidden one still isn't" {
@@ -232,10 +224,10 @@ test "a box that's briefly stacked on a hidden one is a miss, and the hidden one
   trial.set_tare_after(400, each(28_000, 30_000))
   trial.set_tare_after(700, 3000)
   trial.run_to(2999)
-  expect trial.box_frames == [285] and trial.miss_frames == [574]
+  expect trial.box_frames() == [285] and trial.miss_frames() == [574]
 }
 
 test "a tub that has been on since the scale started hides no miss" {
   var trial = tared_trial([stay(28_000, 200, 399), stay(21_000, 450, 649), stay(3000, 0, 999)])
-  expect trial.weights() == [(285, 25_000)] and trial.miss_frames == [674]
+  expect trial.weights() == [(285, 25_000)] and trial.miss_frames() == [674]
 }
