@@ -1,13 +1,9 @@
-// Boxes and platforms that are handled by people, on the scale that README.md sets up.
+// Boxes that sway as they're put down, on the scale that README.md sets up.
 
 import math { tau }
-import seascale { Calibration, CatchBox, Limits, Logbook, Period, Scale, WindowSize }
+import seascale { Calibration, Limits, Logbook, Period, WindowSize }
 import ./quay { calibration, live_exactly, stay }
-import ./trials { Trial }
-
-fn new_scale(period_us: Period, window_size: WindowSize) -> Scale {
-  Scale.new(Calibration { ..calibration, period_us }, "COD", Limits { window_size })
-}
+import ./trials { Trial, cod }
 
 // Runs for 30 s. The load comes after 2 s, and `grams_at` is given the seconds since then.
 fn weigh(
@@ -52,34 +48,13 @@ test "a box that's simply put down pays nothing for that" {
   var trial = Trial.new([stay(25_000, 200, 399)])
   trial.run_to(2999)
   expect trial.box_frames() == [285] and trial.miss_frames() == []
-  expect trial.scale.logbook.boxes
-    == [CatchBox { species: "COD", grams: 25_000, uncertainty_grams: 15 }]
+  expect trial.scale.logbook.boxes == [cod(25_000, 15)]
 }
 
-test "a window that lasts less than 0.8 s is refused" {
-  (period_us, window_size) = each((250, 256), (1000, 80), (3124, 256), (10_000, 79))
-  expect new_scale(period_us, window_size) fails :window_too_short
-}
-
-test "but any other fault in the setup is given first" {
-  fast = Calibration { ..calibration, period_us: 250 }
-  expect Scale.new(Calibration { ..fast, period_us: 100 }, "COD") fails :delays_too_far_apart
-  expect Scale.new(Calibration { ..fast, test_grams: 0 }, "COD") fails :span_out_of_range
-  expect Scale.new(fast, "COD", Limits { min_box_grams: 1100 }) fails :box_too_light
-}
-
-test "in one that lasts just that long, a swinging box is within its uncertainty" {
+test "in a window that lasts just 0.8 s, a swinging box is within its uncertainty" {
   (period_us, window_size) = each((3125, 256), (10_000, 80), (100_000, 8))
   book =
     weigh(t => 25_000.0 * (1.0 - (-t / 0.8).exp() * (tau * 1.2 * t).cos()), period_us, window_size)
 
   expect_one_box(book, 25_000)
-}
-
-test "a platform that was held up just before a box adds that to its uncertainty" {
-  (held_grams, grams, uncertainty_grams) = each((-45, 25_045, 60), (0, 25_000, 15))
-  var trial = Trial.new([stay(held_grams, 300, 499), stay(25_000, 500, 799)])
-  trial.run_to(2999)
-  expect trial.box_frames() == [585] and trial.miss_frames() == []
-  expect trial.scale.logbook.boxes == [CatchBox { species: "COD", grams, uncertainty_grams }]
 }
