@@ -121,32 +121,52 @@ fn Deck.lower(edit self, grams: Int, seconds: F64) -> List<Weighing> {
   recorded
 }
 
-// The uncertainty has to be of some use too, so it may be at most `most_grams`.
-fn expect_covered(recorded: [Weighing], grams: Int, most_grams: Int) {
+// What may have been going on in a box's window, or in the zero's.
+type Motion =
+  | rest
+  | picked_creep  // It's one that the test names, where `creep` is any within the limit.
+  | creep
+  | slow_creep  // `easing_us` is three times the default.
+  | swing
+  | anything       // Both windows may swing, and the zero may lag.
+  | lowering(Int)  // This holds the scale's `steady_grams`.
+
+// The uncertainty has to be of some use too, so it may be at most this many grams. A window with
+// 10 g of scatter has at most 116 g of drift if it only creeps, and 304 g if it swings, so the two
+// come to under 32 times `steady_grams`. Each 50 is for a load that the zero may not have followed,
+// such as a splash or a box's first touch.
+fn most_uncertainty(motion: Motion) -> Int {
+  match motion {
+    :rest => 5
+    :picked_creep => 125
+    :creep => 127
+    :slow_creep => 350
+    :swing => 315
+    :anything => 2 * most_uncertainty(:swing) + 50
+    :lowering(steady_grams) => 32 * steady_grams + 50
+  }
+}
+
+fn Easing.motion(self, without_swing: Motion = :creep) -> Motion {
+  if @hertz == 0.0 { without_swing } else { :swing }
+}
+
+fn expect_covered(recorded: [Weighing], grams: Int, motion: Motion) {
   [box] = recorded else panic("there should be one box")
   expect (box.grams - grams).abs() <= box.uncertainty_grams
-  expect box.uncertainty_grams <= most_grams
+  expect box.uncertainty_grams <= most_uncertainty(motion)
 }
-
-// A window with 10 g of scatter has at most 116 g of drift if it only creeps, and 304 g if it
-// swings.
-fn most_for(easing: Easing, creeping: Int) -> Int {
-  if easing.hertz == 0.0 { creeping } else { 315 }
-}
-
-// The zero may be set from a window that swings too, and may lag by the empty margin.
-const most_when_swaying = 2 * 315 + 50
 
 test "a box that's let down gently in still water is within its uncertainty" {
   var deck = ready_deck(Limits {})
-  expect_covered(deck.change_load(25_000, Easing { seconds: 1.0 }, 1000), 25_000, 125)
+  expect_covered(deck.change_load(25_000, Easing { seconds: 1.0 }, 1000), 25_000, :picked_creep)
 }
 
 test "so is one that creeps or rings to rest, at any pace up to the limit and in any swell" {
   grams = each(2500, 25_000)
   easing = Easing { seconds: each(0.05, 0.3, 1.0, 2.0), hertz: each(0.0, 1.5, 6.0) }
   var deck = ready_deck(exact, each(0.0, 0.4))
-  expect_covered(deck.change_load(grams, easing, 2000), grams, most_for(easing, 125))
+  expect_covered(deck.change_load(grams, easing, 2000), grams, easing.motion(:picked_creep))
 }
 
 test "so is any box that creeps, or swings at least once a second" (seed: Int) {
@@ -155,14 +175,14 @@ test "so is any box that creeps, or swings at least once a second" (seed: Int) {
   hertz = if rng.below(2) == 0 { 0.0 } else { 1.0 + 9.0 * rng.float() }
   easing = Easing { seconds: 0.01 + 1.99 * rng.float(), hertz }
   var deck = ready_deck(exact, 0.4 * rng.float())
-  expect_covered(deck.change_load(grams, easing, 2000), grams, most_for(easing, 127))
+  expect_covered(deck.change_load(grams, easing, 2000), grams, easing.motion())
 }
 
 test "so is any box that creeps and swings at once, however near the lightest box" (seed: Int) {
   var rng = random.new(seed)
   grams = each(rng.between(2010, 2250), rng.between(2250, 50_000))
   var deck = ready_deck(exact, 0.4 * rng.float())
-  expect_covered(deck.sway(grams, random_sway(edit rng), _ => false), grams, most_when_swaying)
+  expect_covered(deck.sway(grams, random_sway(edit rng), _ => false), grams, :anything)
 }
 
 test "a gentler one needs a longer limit" {
@@ -170,17 +190,17 @@ test "a gentler one needs a longer limit" {
   var usual = ready_deck(exact), patient = ready_deck(Limits { ..exact, easing_us: 6_000_000 })
   [box] = usual.change_load(25_000, easing, 4000) else panic("there should be one box")
   expect 25_000 - box.grams > box.uncertainty_grams
-  expect_covered(patient.change_load(25_000, easing, 4000), 25_000, 350)
+  expect_covered(patient.change_load(25_000, easing, 4000), 25_000, :slow_creep)
 }
 
 test "a box is within its uncertainty if the last one was lifted off gently" {
   var deck = ready_deck(Limits { calibration_ppm: 0 })
-  expect_covered(deck.change_load(25_000, at_once, 6000), 25_000, 5)
+  expect_covered(deck.change_load(25_000, at_once, 6000), 25_000, :rest)
 
   // After a minute, the zero may rise by all of what's still coming off.
   easing = Easing { seconds: each(0.3, 1.0, 2.0) }
   while deck.weigher.water_milligrams() == 0 { expect deck.change_load(0, easing, 1) == [] }
-  expect_covered(deck.change_load(18_000, at_once, 100), 18_000, 125)
+  expect_covered(deck.change_load(18_000, at_once, 100), 18_000, :picked_creep)
 }
 
 test "or if it crept and swung at once as it was lifted" (seed: Int) {
@@ -192,20 +212,16 @@ test "or if it crept and swung at once as it was lifted" (seed: Int) {
     // The next box lands as soon as the zero has been set from what's still coming off.
     water = deck.weigher.water_milligrams()
     expect deck.sway(0, random_sway(edit rng), each => each.water_milligrams() != water) == []
-    expect_covered(deck.change_load(18_000, at_once, 100), 18_000, most_when_swaying)
+    expect_covered(deck.change_load(18_000, at_once, 100), 18_000, :anything)
     expect deck.change_load(0, at_once, 200) == []
   }
 }
-
-// A window's scatter and drift come to under 32 times its limit. The rest is for a splash and the
-// box's first touch, which the zero may not have followed.
-fn most_uncertainty(steady_grams: Int) -> Int { 32 * steady_grams + 50 }
 
 test "a box counts if it's lowered onto a platform that's empty, but splashed or loosely judged" {
   (splash, steady_grams) = each((49, 10), (0, 100))
   var deck = ready_deck(Limits { steady_grams })
   expect deck.change_load(splash, at_once, 100) == [] and deck.weigher.is_ready
-  expect_covered(deck.lower(2500, 2.0), 2500, most_uncertainty(steady_grams))
+  expect_covered(deck.lower(2500, 2.0), 2500, :lowering(steady_grams))
 }
 
 test "so does any box, lowered at any pace onto any platform that's shown as ready" (seed: Int) {
@@ -214,11 +230,7 @@ test "so does any box, lowered at any pace onto any platform that's shown as rea
   var deck = ready_deck(Limits { ..exact, steady_grams }, 0.4 * rng.float())
   expect deck.change_load(rng.between(-49, 49), at_once, 200) == [] and deck.weigher.is_ready
   grams = rng.between(2500, 50_000)
-  expect_covered(
-    deck.lower(grams, 0.01 + 1.99 * rng.float()),
-    grams,
-    most_uncertainty(steady_grams),
-  )
+  expect_covered(deck.lower(grams, 0.01 + 1.99 * rng.float()), grams, :lowering(steady_grams))
 }
 
 test "a box is within its uncertainty however the dry platform was held up before it" (seed: Int) {
@@ -228,7 +240,7 @@ test "a box is within its uncertainty however the dry platform was held up befor
   }
 
   grams = rng.between(2100, 50_000)
-  expect_covered(deck.change_load(grams, at_once, 100), grams, most_when_swaying)
+  expect_covered(deck.change_load(grams, at_once, 100), grams, :anything)
 }
 
 test "a splash stays in the uncertainty when a box's landing begins with a dip" {
@@ -236,12 +248,12 @@ test "a splash stays in the uncertainty when a box's landing begins with a dip" 
   expect deck.change_load(44, at_once, 200) == []
 
   // The cubic undershoots just before so sharp a rise, by too little to unsettle the window.
-  expect_covered(deck.lower(42_538, 0.0705), 42_538, most_uncertainty(15))
+  expect_covered(deck.lower(42_538, 0.0705), 42_538, :lowering(15))
 }
 
 test "a box that's just heavy enough counts, though it first looks settled when it's too light" {
   var deck = ready_deck(Limits {})
-  expect_covered(deck.change_load(2040, Easing { seconds: 1.0 }, 3000), 2040, 125)
+  expect_covered(deck.change_load(2040, Easing { seconds: 1.0 }, 3000), 2040, :picked_creep)
 }
 
 // A load that creeps is judged to the gram, but a swing can put a window's mean a few grams out.
@@ -252,11 +264,7 @@ test "near the lightest box, what counts doesn't depend on how it's put down" (s
   margin = rng.between(if hertz == 0.0 { 1 } else { 10 }, 120)
   heave = 0.4 * rng.float()
   var heavier = ready_deck(exact, heave), lighter = ready_deck(exact, heave)
-  expect_covered(
-    heavier.change_load(2000 + margin, easing, 3000),
-    2000 + margin,
-    most_for(easing, 127),
-  )
+  expect_covered(heavier.change_load(2000 + margin, easing, 3000), 2000 + margin, easing.motion())
   expect lighter.change_load(2000 - margin, easing, 3000) == [] and not lighter.weigher.is_ready
 }
 
@@ -275,12 +283,12 @@ test "fish count if they're tipped at any pace into any tub that's shown as read
   var deck = deck_with_tub(Limits { ..exact, steady_grams }, 0.4 * rng.float(), 3000 + excess)
   grams = rng.between(2500, 50_000)
   recorded = deck.lower(grams, 0.01 + 1.99 * rng.float())
-  expect_covered(recorded, grams + excess, most_uncertainty(steady_grams))
+  expect_covered(recorded, grams + excess, :lowering(steady_grams))
 }
 
 test "a load that creeps to rest in a tub is judged by its net weight" {
   easing = Easing { seconds: each(0.3, 1.0, 2.0) }
   var heavier = deck_with_tub(exact, 0.4), lighter = deck_with_tub(exact, 0.4)
-  expect_covered(heavier.change_load(5010, easing, 3000), 2010, 127)
+  expect_covered(heavier.change_load(5010, easing, 3000), 2010, :creep)
   expect lighter.change_load(4990, easing, 3000) == [] and not lighter.weigher.is_ready
 }
