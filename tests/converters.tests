@@ -1,8 +1,8 @@
-// Converters that stop following their cells, on the scale that README.md sets up.
+// Converters that stop following their cells or lose frames, on the scale that README.md sets up.
 
 import math { tau }
 import seascale { Frame, FrozenFrames, Limits }
-import ./quay { calibration, live, whole_counts }
+import ./quay { calibration, live, stay, whole_counts }
 import ./trials { Trial, cod }
 
 // Frames 0 to 199 are live and empty.
@@ -103,4 +103,21 @@ test "a reference that sticks in a swell records nothing" {
   })
 
   expect trial.boxes == [] and trial.statuses[328] == :moving and trial.shows(:frozen, 329, 2999)
+}
+
+test "a gap of no frames still makes a box wait for a whole new window" {
+  var trial = Trial.new([stay(25_000, 200, 599)])
+  trial.note_gap_after(230, 0)
+  trial.run_to(1399)
+  expect trial.boxes == [(316, cod(25_000, 15))] and trial.misses == []
+}
+
+test "so with one after every frame, nothing is weighed or missed" {
+  var trial = Trial.new([stay(25_000, 200, 599)])
+  for at in 0..1400 {
+    trial.note_gap_after(at, 0)
+    expect not trial.scale.weigher.is_ready
+  }
+
+  expect trial.boxes == [] and trial.misses == []
 }

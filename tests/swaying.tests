@@ -1,7 +1,7 @@
 // Boxes that sway as they're put down, on the scale that README.md sets up.
 
 import math { tau }
-import seascale { Calibration, Limits, Logbook, Period, WindowSize }
+import seascale { Calibration, Limits, Logbook, MissedLoad, Period, WindowSize }
 import ./quay { calibration, live_exactly, stay }
 import ./trials { Trial, cod }
 
@@ -57,4 +57,17 @@ test "in a window that lasts just 0.8 s, a swinging box is within its uncertaint
     weigh(t => 25_000.0 * (1.0 - (-t / 0.8).exp() * (tau * 1.2 * t).cos()), period_us, window_size)
 
   expect_one_box(book, 25_000)
+}
+
+test "as README.md warns, a small box that bounces hard is a miss and then a box" {
+  var trial = Trial.new()
+  trial.run_to(199)
+  trial.push_to(1199, at => {
+    t = F64(at - 200) / 100.0
+    live_exactly(at, 2500.0 * (1.0 - (-t).exp() * (tau * 1.5 * t).cos()))
+  })
+
+  trial.run_to(1399)
+  expect trial.misses == [(278, MissedLoad { reason: :unsettled })]
+  expect trial.boxes == [(759, cod(2501, 213))]
 }

@@ -1,7 +1,7 @@
 // Boxes in tubs, on the scale that README.md sets up.
 
-import seascale { CatchBox, Grams, Miss, Weigher, Weighing }
-import ./quay { Stay, calibration, frame_of, stay }
+import seascale { CatchBox, Frame, Grams, Miss, MissedLoad, Weigher, Weighing }
+import ./quay { Stay, calibration, frame_of, live, stay }
 import ./trials { Trial, cod }
 
 fn tared_trial(stays: [Stay], tare_grams: Grams = 3000) -> Trial {
@@ -219,6 +219,18 @@ test "a box that takes a hidden one's place is a miss, unless the scale can't te
   expect trial.box_frames() == [285] and trial.miss_frames() == misses
 }
 
+test "a gap breaks the run that would have shown a hidden box to be lifted" {
+  has_gap = each(false, true)
+  var trial = tared_trial([stay(28_000, 200, 499), stay(28_000, 540, 999)])
+  trial.set_tare_after(400, 30_000)
+  if has_gap { trial.note_gap_after(519, 1) }
+  trial.set_tare_after(600, 3000)
+  trial.run_to(1399)
+  expect trial.boxes == [(285, cod(25_000, 16, 3000))]
+  miss = MissedLoad { reason: :not_ready, grams: 25_000 }
+  expect trial.misses == if has_gap { [] } else { [(1024, miss)] }
+}
+
 test "a box that's briefly stacked on a hidden one is a miss, and the hidden one still isn't" {
   var trial = tared_trial([stay(49_000, 500, 549), stay(28_000, 200, 999)])
   trial.set_tare_after(400, each(28_000, 30_000))
@@ -230,4 +242,14 @@ test "a box that's briefly stacked on a hidden one is a miss, and the hidden one
 test "a tub that has been on since the scale started hides no miss" {
   var trial = tared_trial([stay(28_000, 200, 399), stay(21_000, 450, 649), stay(3000, 0, 999)])
   expect trial.weights() == [(285, 25_000)] and trial.miss_frames() == [674]
+}
+
+test "saturation over an empty tub is a miss, unless the tub has been on since the scale started" {
+  first = each(200, 0)
+  var trial = tared_trial([stay(3000, first, 1399)])
+  trial.run_to(399)
+  trial.push_to(599, at => Frame { ..live(at, 3000), fish: 8_388_607 })
+  trial.run_to(1399)
+  expect trial.boxes == []
+  expect trial.misses == if first == 0 { [] } else { [(625, MissedLoad { reason: :interrupted })] }
 }
