@@ -122,7 +122,7 @@ pub fn take_step(edit scale: Scale, step: Step) {
       (scale.logbook.boxes.size == boxes + 1 and not scale.weigher.is_ready)
         or (scale.logbook.boxes.size == boxes
           and was.load is :off
-          and scale.weigher.shows_hidden_box(was.hidden.milligrams))
+          and scale.weigher.shows_hidden_box(was.hidden.passed_for_lifted))
     } else {
       scale.logbook.boxes.size == boxes
     }
@@ -338,7 +338,8 @@ spec fn remembers_box(scale: Scale, lowest: Int) -> Bool {
   leftover.tare_grams is some(tare)
     and lowest > zero.level + (tare + zero.limits.empty_grams) * 1000
     and lowest > (zero.dry_grams + zero.limits.max_water_grams) * 1000
-    and (not scale.weigher.is_ready or leftover.hidden_milligrams >= lowest - zero.level)
+    and (not scale.weigher.is_ready
+      or (leftover.passed_for_tub is some(tub) and tub >= lowest - zero.level))
 }
 
 fn run_while_still(edit scale: Scale, lowest: Milligrams, steps: [Step]) -> Bool {
@@ -403,7 +404,7 @@ spec fn follows_box(scale: Scale, lowest: Int) -> Bool {
     and lowest >= zero.level + (tare + zero.limits.min_box_grams - zero.limits.empty_grams) * 1000
     and (watch.load is :recorded
       or (watch.load is :off
-        and watch.hidden.milligrams is some(hidden)
+        and watch.hidden.passed_for_lifted is some(hidden)
         and hidden >= lowest - zero.level))
 }
 
@@ -441,7 +442,7 @@ pub fn run_one_load(edit scale: Scale, steps: [Step]) -> Seen? {
   claim scale.logbook.boxes.size >= boxes and scale.logbook.misses.size >= misses
   claim scale.logbook.boxes.size + scale.logbook.misses.size
       == boxes + misses + Int(result is not none or scale.weigher.watch.load is :recorded)
-    or (old scale.weigher.watch.hidden.milligrams is not none
+    or (old scale.weigher.watch.hidden.passed_for_lifted is not none
       and result is none
       and scale.weigher.watch.load is :recorded
       and scale.logbook.boxes.size + scale.logbook.misses.size == boxes + misses)
@@ -455,8 +456,8 @@ pub fn run_one_load(edit scale: Scale, steps: [Step]) -> Seen? {
   for step in steps {
     invariant scale.logbook.misses.size == misses
     invariant if scale.weigher.watch.load is :off
-        and old scale.weigher.watch.hidden.milligrams is none {
-      scale.weigher.watch.hidden.milligrams is none
+        and old scale.weigher.watch.hidden.passed_for_lifted is none {
+      scale.weigher.watch.hidden.passed_for_lifted is none
     }
 
     invariant match scale.weigher.watch.load {

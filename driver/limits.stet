@@ -1,6 +1,6 @@
 // The thresholds that the driver judges by.
 
-import ./units { Grams, Microseconds }
+import ./units { Grams, Gross, Microseconds }
 import ./window { WindowSize }
 
 // One reading is always equal to itself, so 1 would make every frame frozen.
@@ -32,4 +32,10 @@ pub data Limits {
   // A load comes on after this many heavy frames in a row, and goes off after as many light ones.
   // That only decides what's noted as a miss.
   load_frames: LoadFrames = 20,
+}
+
+// Whether a weight above the zero is too light to be a box under this tare. It has to fall short by
+// more than the empty margin, so that noise can't take a small box on and off.
+internal fn Limits.is_light(self, milligrams: Gross, tare_grams: Grams) -> Bool {
+  milligrams < (tare_grams + @min_box_grams - @empty_grams) * 1000
 }

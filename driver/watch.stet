@@ -1,7 +1,7 @@
 // Follows each load from when it comes on until it goes off, to notice one that wasn't recorded.
 // It's only told what the weigher saw and did, and has no say in either.
 
-import ./hidden { Hidden, Remains }
+import ./leftover { Hidden, Remains }
 import ./limits { Limits }
 
 // Why a load wasn't recorded. It's the first of these that held at any time while it was on.

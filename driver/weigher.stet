@@ -1,9 +1,8 @@
 // Takes frames, and decides when there's a new box to record.
 
 import ./hardware { Calibration, Frame, SetupError }
-import ./hidden { Remains }
 import ./ideal
-import ./leftover { Leftover }
+import ./leftover { Leftover, Remains }
 import ./limits { Limits }
 import ./sensor { Sensor }
 import ./units { Grams, max_milligrams }
@@ -182,7 +181,7 @@ pub fn Weigher.new(calibration: Calibration, limits: Limits = Limits {}) -> Weig
       and result.watch.load is :recorded
       and result.watch.heavy_run == 0
       and result.watch.light_run == 0
-      and result.watch.hidden.milligrams is none
+      and result.watch.hidden.passed_for_lifted is none
       and result.missed is none
       and result.tare_grams == 0
   }
@@ -291,7 +290,7 @@ pub fn Weigher.push(edit self, frame: Frame) -> Weighing? {
   // an empty platform.
   spec run = limits.load_frames
   spec was = old @watch
-  spec hidden = was.hidden.milligrams
+  spec hidden = was.hidden.passed_for_lifted
 
   claim @watch.heavy_run == if @is_heavy(frame, hidden) { min(was.heavy_run + 1, run) } else { 0 }
   claim @watch.light_run == if @is_light() { min(was.light_run + 1, run) } else { 0 }
@@ -309,7 +308,7 @@ pub fn Weigher.push(edit self, frame: Frame) -> Weighing? {
 
   // Only a recorded load is ever hidden, and only if it goes off with a box's weight still there.
   claim if hidden is none {
-    (@watch.hidden.milligrams is not none)
+    (@watch.hidden.passed_for_lifted is not none)
       == (was.load is :recorded and not @has_load() and @may_show_box())
   }
 
@@ -344,7 +343,7 @@ pub fn Weigher.set_tare(edit self, grams: Grams) {
   claim identical(self, Weigher { ..old self, tare_grams: grams, is_ready: @is_ready })
   claim @is_ready
     == (old @is_ready
-      and @leftover.hidden_milligrams - grams * 1000
+      and (@leftover.passed_for_tub else 0) - grams * 1000
         < (@zero.limits.min_box_grams - @zero.limits.empty_grams) * 1000)
   claim if grams >= old @tare_grams { @is_ready == old @is_ready }
   claim never panics
@@ -381,8 +380,8 @@ pub fn Weigher.note_gap(edit self, lost_frames: Size) {
   claim @sensor.frames() == [] and @window.fresh == 0 and @status is :moving
 
   // A gap breaks a run, but neither puts a load on nor takes one off.
-  claim @watch.heavy_run == 0 and @watch.light_run == 0 and @missed == old @missed
-  claim @has_load() == (old self).has_load()
+  claim @watch.heavy_run == 0 and @watch.light_run == 0 and @watch.hidden.gone_run == 0
+  claim @has_load() == (old self).has_load() and @missed == old @missed
   claim @watch.pending()?.grams == (old @watch).pending()?.grams
 
   @zero.count_frames(lost_frames)
@@ -476,13 +475,13 @@ fn Weigher.settle(edit self) -> Weighing? {
   spec box_tare = before.leftover.tare_grams
 
   claim if @status is not :empty {
-    @leftover.hidden_milligrams == before.leftover.hidden_milligrams
+    @leftover.passed_for_tub == before.leftover.passed_for_tub
       and @leftover.tare_grams
         == if result is none { box_tare } else { some(min(@tare_grams, box_tare else @tare_grams)) }
   } else if box_tare is some(tare) and gross > (tare + before.zero.limits.empty_grams) * 1000 {
-    @leftover.hidden_milligrams == gross and @leftover.tare_grams == box_tare
+    @leftover.passed_for_tub is some(tub) and tub == gross and @leftover.tare_grams == box_tare
   } else {
-    @leftover.hidden_milligrams == 0 and @leftover.tare_grams is none
+    @leftover.passed_for_tub is none and @leftover.tare_grams is none
   }
 
   mass = @window.mean()
@@ -533,7 +532,7 @@ fn Weigher.follow_load(edit self, frame: Frame, is_recorded: Bool) {
 
   spec run = old @zero.limits.load_frames
   spec was = old @watch
-  spec hidden = was.hidden.milligrams
+  spec hidden = was.hidden.passed_for_lifted
 
   claim identical(self, Weigher { ..old self, watch: @watch, missed: @missed })
   claim @watch.heavy_run == if @is_heavy(frame, hidden) { min(was.heavy_run + 1, run) } else { 0 }
@@ -548,7 +547,7 @@ fn Weigher.follow_load(edit self, frame: Frame, is_recorded: Bool) {
         and (was.load is :recorded or (was.load is :off and @shows_hidden_box(hidden)))))
   claim @missed == if @has_load() { none } else { was.pending() }
   claim if hidden is none {
-    (@watch.hidden.milligrams is not none)
+    (@watch.hidden.passed_for_lifted is not none)
       == (was.load is :recorded and not @has_load() and @may_show_box())
   }
 
@@ -583,15 +582,13 @@ fn Weigher.settled_box_grams(self) -> Size? {
   nearest_gram(@zero.net(mass, @tare_grams))
 }
 
-// The margin between heavy and light keeps noise from taking a small box on and off.
 fn Weigher.heft_of(self, frame: Frame) -> Heft {
   // A hidden box can take the cell to its rail too, and then there's no mass to know it by.
   is_at_rail = frame.fish >= @sensor.calibration.fish.high_rail
-  if is_at_rail and @watch.hidden.milligrams is none { return :heavy }
+  if is_at_rail and @watch.hidden.passed_for_lifted is none { return :heavy }
   mass = @window.latest() else return :neither
-  short = @zero.limits.min_box_grams * 1000 - @zero.net(mass, @tare_grams)
-  if short <= 0 { return :heavy }
-  if short > @zero.limits.empty_grams * 1000 { :light } else { :neither }
+  if @zero.net(mass, @tare_grams) >= @zero.limits.min_box_grams * 1000 { return :heavy }
+  if @zero.limits.is_light(mass - @zero.level, @tare_grams) { :light } else { :neither }
 }
 
 fn Weigher.remains(self) -> Remains {
