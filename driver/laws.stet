@@ -10,7 +10,7 @@ import ./units { Milligrams }
 pub fn start(calibration: Calibration, limits: Limits) -> Scale {
   claim if succeeds {
     result.weigher.sensor.calibration == calibration
-      and result.weigher.zero.limits == limits
+      and result.weigher.limits == limits
       and result.weigher.zero.level == calibration.platform_grams * 1000
       and result.weigher.zero.age == 0
       and result.weigher.sensor.pushed == []
@@ -77,7 +77,8 @@ pub fn take_step(edit scale: Scale, step: Step) {
 
   // The zero's age is the time that's left for water to have come in. A rise uses it up.
   spec before = old scale.weigher.zero
-  spec nanograms_per_frame = calibration.period_us * before.limits.water_milligrams_per_second
+  spec nanograms_per_frame =
+    calibration.period_us * old scale.weigher.limits.water_milligrams_per_second
 
   claim if step is not :zero_by_hand {
     (scale.weigher.zero.level - before.level) * 1_000_000
@@ -177,7 +178,7 @@ pub fn run_until_empty(edit scale: Scale, steps: [Step]) {
 // Nothing is recorded at a saturated frame, or until a whole new window has followed it.
 pub fn run_after_saturation(edit scale: Scale, frame: Frame, steps: [Step]) {
   require scale.weigher.sensor.calibration.is_saturated(frame)
-  require steps.size < scale.weigher.zero.limits.window_size
+  require steps.size < scale.weigher.limits.window_size
 
   claim keeps_boxes(scale.logbook, old scale.logbook, steps)
 
@@ -194,12 +195,12 @@ pub fn run_after_saturation(edit scale: Scale, frame: Frame, steps: [Step]) {
 // the tare is set.
 pub fn run_after_freeze(edit scale: Scale, frame: Frame, steps: [Step]) {
   spec pushed = old scale.weigher.sensor.pushed
-  spec limits = old scale.weigher.zero.limits
+  spec limits = old scale.weigher.limits
   spec was_ready = old scale.weigher.is_ready
   spec sets_tare = steps.any(step => step is :set_tare(_))
 
   proved require ideal.is_frozen_at(pushed + [frame], pushed.size, limits.frozen_frames)
-  require steps.size < scale.weigher.zero.limits.window_size
+  require steps.size < scale.weigher.limits.window_size
 
   claim keeps_boxes(scale.logbook, old scale.logbook, steps)
   claim scale.weigher.is_ready == was_ready or (was_ready and sets_tare)
@@ -223,14 +224,14 @@ pub proof fn settles_on_clean_frames(scale: Scale) {
   spec calibration = scale.weigher.sensor.calibration
   spec frames = scale.weigher.sensor.frames()
   spec pushed = scale.weigher.sensor.pushed
-  spec size = scale.weigher.zero.limits.window_size
+  spec size = scale.weigher.limits.window_size
   spec masses =
     range_list(frames.size - size, frames.size).map(at => ideal.mass_at(calibration, frames, at))
 
   claim every frame in frames { not calibration.is_saturated(frame) }
   claim frames.size <= pushed.size and frames == pushed[pushed.size - frames.size..]
   claim every at in pushed.size - frames.size..pushed.size {
-    not ideal.is_frozen_at(pushed, at, scale.weigher.zero.limits.frozen_frames)
+    not ideal.is_frozen_at(pushed, at, scale.weigher.limits.frozen_frames)
   }
 
   claim frames.size >= ideal.warm_up(calibration) + size
@@ -245,8 +246,8 @@ pub fn run_without_button(edit scale: Scale, steps: [Step]) {
   require not steps.has(:zero_by_hand)
 
   spec before = old scale.weigher.zero
-  spec nanograms_per_frame =
-    old scale.weigher.sensor.calibration.period_us * before.limits.water_milligrams_per_second
+  spec nanograms_per_frame = old scale.weigher.sensor.calibration.period_us
+    * old scale.weigher.limits.water_milligrams_per_second
 
   claim (scale.weigher.zero.level - before.level) * 1_000_000
     <= (before.age + steps.sum(step => step.periods())) * nanograms_per_frame
@@ -266,7 +267,7 @@ pub fn weigh_with_water(edit scale: Scale, frame: Frame, lag: Int, water: Size) 
   claim if result is some(box) {
     weigher = scale.weigher
     truth = weigher.window.mean() - weigher.zero.level - weigher.tare_grams * 1000 - lag - water
-    most = min(weigher.water_in(weigher.zero.age), weigher.zero.limits.max_water_grams * 1000)
+    most = min(weigher.water_in(weigher.zero.age), weigher.limits.max_water_grams * 1000)
     if lag.abs() <= weigher.zero.unfollowed and water <= most {
       (box.grams * 1000 - truth).abs() <= box.uncertainty_grams * 1000
     }
@@ -293,7 +294,7 @@ pub fn weigh_with_tare(edit scale: Scale, tare_grams: Grams, frame: Frame) -> Ca
     on_platform = scale.weigher.window.mean() - scale.weigher.zero.level
     ((box.grams + box.tare_grams) * 1000 - on_platform).abs() <= 500
       and box.tare_grams == tare_grams
-      and box.grams >= scale.weigher.zero.limits.min_box_grams
+      and box.grams >= scale.weigher.limits.min_box_grams
   }
 
   scale.set_tare(tare_grams)
@@ -302,7 +303,7 @@ pub fn weigh_with_tare(edit scale: Scale, tare_grams: Grams, frame: Frame) -> Ca
 
 // Whether the platform has settled outside the empty margin's width, from `lowest` up.
 pub fn has_moved(scale: Scale, lowest: Milligrams) -> Bool {
-  limits = scale.weigher.zero.limits
+  limits = scale.weigher.limits
   scale.weigher.window.is_steady(limits.steady_grams)
     and not (lowest <= scale.weigher.window.mean() <= lowest + limits.empty_grams * 1000)
 }
@@ -334,10 +335,11 @@ pub fn restart_under_box(
 // Whether the scale knows that a mass of `lowest` or more may be a recorded box.
 spec fn remembers_box(scale: Scale, lowest: Int) -> Bool {
   zero = scale.weigher.zero
+  limits = scale.weigher.limits
   leftover = scale.weigher.leftover
   leftover.tare_grams is some(tare)
-    and lowest > zero.level + (tare + zero.limits.empty_grams) * 1000
-    and lowest > (zero.dry_grams + zero.limits.max_water_grams) * 1000
+    and lowest > zero.level + (tare + limits.empty_grams) * 1000
+    and lowest > (zero.dry_grams + limits.max_water_grams) * 1000
     and (not scale.weigher.is_ready
       or (leftover.passed_for_tub is some(tub) and tub >= lowest - zero.level))
 }
@@ -361,7 +363,7 @@ fn run_while_still(edit scale: Scale, lowest: Milligrams, steps: [Step]) -> Bool
 // Whether the latest frame's own mass is outside that band, or the platform has settled outside it.
 // A frame with no mass, such as a saturated one, shows no movement.
 pub fn has_stirred(scale: Scale, lowest: Milligrams) -> Bool {
-  highest = lowest + scale.weigher.zero.limits.empty_grams * 1000
+  highest = lowest + scale.weigher.limits.empty_grams * 1000
   has_moved(scale, lowest)
     or (scale.weigher.window.latest() is some(mass) and not (lowest <= mass <= highest))
 }
@@ -399,9 +401,10 @@ pub fn rest_after_restart(
 // Whether a mass of `lowest` or more is either on as a recorded load, or hidden.
 spec fn follows_box(scale: Scale, lowest: Int) -> Bool {
   zero = scale.weigher.zero
+  limits = scale.weigher.limits
   watch = scale.weigher.watch
   scale.weigher.leftover.tare_grams is some(tare)
-    and lowest >= zero.level + (tare + zero.limits.min_box_grams - zero.limits.empty_grams) * 1000
+    and lowest >= zero.level + (tare + limits.min_box_grams - limits.empty_grams) * 1000
     and (watch.load is :recorded
       or (watch.load is :off
         and watch.hidden.passed_for_lifted is some(hidden)
@@ -523,7 +526,8 @@ pub fn run_after_restart(
 
 // Whether two weighers are the same but for their loads and misses.
 pub spec fn weigh_alike(a: Weigher, b: Weigher) -> Bool {
-  identical(a.sensor, b.sensor)
+  a.limits == b.limits
+    and identical(a.sensor, b.sensor)
     and identical(a.window, b.window)
     and identical(a.zero, b.zero)
     and identical(a.leftover, b.leftover)

@@ -7,8 +7,11 @@ import ./limits { Limits }
 import ./sensor { Sensor }
 import ./units { Grams, max_milligrams }
 import ./watch { Heft, MissedLoad, Sight, Watch }
-import ./window { Window, mean_is_between, min_window_us }
+import ./window { Window, mean_is_between }
 import ./zero { Zero, ZeroError }
+
+// A shorter window sees too little of a swing of once a second to tell it from rest.
+const min_window_us = 800_000
 
 // A box weighs `grams`, give or take `uncertainty_grams`, once `tare_grams` has been taken off.
 pub data Weighing { grams: Size, uncertainty_grams: Size, tare_grams: Grams = 0 }
@@ -32,18 +35,19 @@ pub type Weigher {
   pub readonly missed: MissedLoad? = none,
   // The weight of a tub, which is taken off each box.
   pub readonly tare_grams: Grams = 0,
+  internal readonly limits: Limits,
   internal readonly sensor: Sensor,
   internal readonly window: Window,
   internal readonly zero: Zero,
   internal readonly watch: Watch = Watch.new(),
   internal readonly leftover: Leftover = Leftover.new(),
 }
-  claim if @is_ready { not @leftover.may_count_again(@tare_grams, @zero.limits) }
-  claim @window.size == @zero.limits.window_size
+  claim if @is_ready { not @leftover.may_count_again(@tare_grams, @limits) }
+  claim @window.size == @limits.window_size and @zero.limits == @limits
   claim @zero.period_us == @sensor.calibration.period_us
   // No weigher has a window so short that part of a swing could pass for rest.
   claim @window.size * @sensor.calibration.period_us >= 800_000
-  claim @sensor.frozen_frames == @zero.limits.frozen_frames
+  claim @sensor.frozen_frames == @limits.frozen_frames
   // Each mass that counts comes from the latest frames, all since the last saturation, freeze or
   // gap.
   claim every ago in 0..@window.fresh {
@@ -55,23 +59,23 @@ pub type Weigher {
   }
   claim every pub method {
     @sensor.calibration == old @sensor.calibration
-      and @zero.limits == old @zero.limits
+      and @limits == old @limits
       and @zero.dry_grams == old @zero.dry_grams
   }
 
-pub spec fn Weigher.has_settled(self) -> Bool { @window.is_steady(@zero.limits.steady_grams) }
+pub spec fn Weigher.has_settled(self) -> Bool { @window.is_steady(@limits.steady_grams) }
 
 // The window's net weight, in milligrams.
 pub spec fn Weigher.net(self) -> Int { @window.mean() - @zero.level - @tare_grams * 1000 }
 
 pub spec fn Weigher.has_settled_box(self) -> Bool {
-  @has_settled() and @net() >= @zero.limits.min_box_grams * 1000
+  @has_settled() and @net() >= @limits.min_box_grams * 1000
 }
 
 // Whether the load would weigh as much as a box after drifting for `easing_us` more.
 pub spec fn Weigher.may_reach_box(self) -> Bool {
-  drift = @window.drift(@zero.limits.easing_us, @sensor.calibration.period_us)
-  @net() + drift >= @zero.limits.min_box_grams * 1000
+  drift = @window.drift(@limits.easing_us, @sensor.calibration.period_us)
+  @net() + drift >= @limits.min_box_grams * 1000
 }
 
 pub spec fn Weigher.is_nearest_gram(self, grams: Int) -> Bool {
@@ -80,20 +84,20 @@ pub spec fn Weigher.is_nearest_gram(self, grams: Int) -> Bool {
 
 // Whether the platform is empty, and no one mass in the window is a load on `zero`, or a lift.
 pub spec fn Weigher.is_wholly_empty(self, zero: Int) -> Bool {
-  margin = @zero.limits.empty_grams * 1000
+  margin = @limits.empty_grams * 1000
   @status is :empty
     and every mass in @window.samples() { @zero.dry_grams * 1000 - margin <= mass <= zero + margin }
 }
 
 // Whether `mass` is neither a load on `zero` nor a lift.
 pub spec fn Weigher.is_bare(self, mass: Int, zero: Int) -> Bool {
-  margin = @zero.limits.empty_grams * 1000
+  margin = @limits.empty_grams * 1000
   @zero.dry_grams * 1000 - margin <= mass <= zero + margin
 }
 
 // Whether `mass` is a load on `zero` whose net weight is within the empty margin of 0.
 pub spec fn Weigher.is_tub(self, mass: Int, zero: Int) -> Bool {
-  margin = @zero.limits.empty_grams * 1000
+  margin = @limits.empty_grams * 1000
   mass > zero + margin and -margin <= mass - zero - @tare_grams * 1000 <= margin
 }
 
@@ -107,17 +111,17 @@ pub spec fn Weigher.is_partly_empty(self, zero: Int) -> Bool {
 
 // The most water that can come in this many frames, in milligrams.
 pub spec fn Weigher.water_in(self, frames: Int) -> Int {
-  frames * @sensor.calibration.period_us * @zero.limits.water_milligrams_per_second / 1_000_000
+  frames * @sensor.calibration.period_us * @limits.water_milligrams_per_second / 1_000_000
 }
 
 pub spec fn Weigher.unrest(self) -> Int {
-  @window.scatter() + @window.drift(@zero.limits.easing_us, @sensor.calibration.period_us)
+  @window.scatter() + @window.drift(@limits.easing_us, @sensor.calibration.period_us)
 }
 
 // Whether `grams` is the sum of the terms that README.md lists, rounded up.
 pub spec fn Weigher.is_uncertainty(self, grams: Int) -> Bool {
-  unseen = min(@water_in(@zero.age), @zero.limits.max_water_grams * 1000)
-  calibration = ((@window.mean() - @zero.level) * @zero.limits.calibration_ppm).ceil_div(1_000_000)
+  unseen = min(@water_in(@zero.age), @limits.max_water_grams * 1000)
+  calibration = ((@window.mean() - @zero.level) * @limits.calibration_ppm).ceil_div(1_000_000)
   held_up = max(-@water_milligrams(), 0)
   total = @unrest() + @zero.unrest + @zero.unfollowed + unseen + held_up + calibration + 500
   total <= grams * 1000 < total + 1000
@@ -132,12 +136,11 @@ pub spec fn Weigher.latest_load(self) -> Int {
 // Whether the latest frame, which was `frame`, is heavy. `hidden` is what was hidden until then.
 pub spec fn Weigher.is_heavy(self, frame: Frame, hidden: Int?) -> Bool {
   (frame.fish >= @sensor.calibration.fish.high_rail and hidden is none)
-    or (@sensor.has_mass() and @latest_load() >= @zero.limits.min_box_grams * 1000)
+    or (@sensor.has_mass() and @latest_load() >= @limits.min_box_grams * 1000)
 }
 
 pub spec fn Weigher.is_light(self) -> Bool {
-  @sensor.has_mass()
-    and @latest_load() < (@zero.limits.min_box_grams - @zero.limits.empty_grams) * 1000
+  @sensor.has_mass() and @latest_load() < (@limits.min_box_grams - @limits.empty_grams) * 1000
 }
 
 // Whether the latest frame's mass wouldn't be light under a recorded box's own tare.
@@ -145,7 +148,7 @@ pub spec fn Weigher.may_show_box(self) -> Bool {
   @sensor.has_mass()
     and @leftover.tare_grams is some(tare)
     and @latest_load() + (@tare_grams - tare) * 1000
-      >= (@zero.limits.min_box_grams - @zero.limits.empty_grams) * 1000
+      >= (@limits.min_box_grams - @limits.empty_grams) * 1000
 }
 
 // Whether it could be the recorded load that was hidden, with any water on it.
@@ -153,7 +156,7 @@ pub spec fn Weigher.shows_hidden_box(self, hidden: Int?) -> Bool {
   @may_show_box()
     and hidden is some(milligrams)
     and @latest_load() + @tare_grams * 1000
-      <= milligrams + (@zero.limits.max_water_grams + @zero.limits.empty_grams) * 1000
+      <= milligrams + (@limits.max_water_grams + @limits.empty_grams) * 1000
 }
 
 pub spec fn Weigher.has_load(self) -> Bool { @watch.load is not :off }
@@ -172,7 +175,7 @@ pub fn Weigher.new(calibration: Calibration, limits: Limits = Limits {}) -> Weig
   claim if succeeds {
     not result.is_ready
       and result.sensor.calibration == calibration
-      and result.zero.limits == limits
+      and result.limits == limits
       and result.zero.dry_grams == calibration.platform_grams
       and result.water_milligrams() == 0
       and result.zero.age == 0
@@ -189,12 +192,12 @@ pub fn Weigher.new(calibration: Calibration, limits: Limits = Limits {}) -> Weig
   sensor = Sensor.new(calibration, limits)
   zero = Zero.new(calibration, limits)
   if limits.window_size * calibration.period_us < min_window_us { fail :window_too_short }
-  Weigher { sensor, window: Window.new(limits.window_size), zero }
+  Weigher { limits, sensor, window: Window.new(limits.window_size), zero }
 }
 
 // Takes the next frame. Returns a box's weight once, at the frame where it settles.
 pub fn Weigher.push(edit self, frame: Frame) -> Weighing? {
-  spec limits = old @zero.limits
+  spec limits = old @limits
   spec dry = old @zero.dry_grams * 1000
   spec old_zero = old @zero.level
   spec margin = limits.empty_grams * 1000
@@ -329,7 +332,7 @@ pub fn Weigher.push(edit self, frame: Frame) -> Weighing? {
 
   // If every mass is a bare platform's, so is their mean, and it can't be taken for a tub's.
   proof mean_is_between(@window, dry - margin, old_zero + margin)
-  box = if @window.is_steady(@zero.limits.steady_grams) { @settle() } else { none }
+  box = if @window.is_steady(@limits.steady_grams) { @settle() } else { none }
   @follow_load(frame, box is not none)
   box
 }
@@ -344,19 +347,19 @@ pub fn Weigher.set_tare(edit self, grams: Grams) {
   claim @is_ready
     == (old @is_ready
       and (@leftover.passed_for_tub else 0) - grams * 1000
-        < (@zero.limits.min_box_grams - @zero.limits.empty_grams) * 1000)
+        < (@limits.min_box_grams - @limits.empty_grams) * 1000)
   claim if grams >= old @tare_grams { @is_ready == old @is_ready }
   claim never panics
   claim never allocates
 
   @tare_grams = grams
-  if @leftover.may_count_again(grams, @zero.limits) { @is_ready = false }
+  if @leftover.may_count_again(grams, @limits) { @is_ready = false }
 }
 
 // The zero button, for water that came too suddenly to be tracked. It can't zero a box away.
 pub fn Weigher.zero_by_hand(edit self) fails ZeroError {
   spec extra = old @window.mean() - old @zero.dry_grams * 1000
-  spec limits = old @zero.limits
+  spec limits = old @limits
 
   claim succeeds
     == ((old self).has_settled()
@@ -369,7 +372,7 @@ pub fn Weigher.zero_by_hand(edit self) fails ZeroError {
     identical(self, old self)
   }
 
-  if not @window.is_steady(@zero.limits.steady_grams) { fail :not_settled }
+  if not @window.is_steady(@limits.steady_grams) { fail :not_settled }
   @zero.set(@window)
 }
 
@@ -444,7 +447,7 @@ fn Weigher.settle(edit self) -> Weighing? {
   })
 
   claim (result is not none)
-    == (before.is_ready and before.net() >= before.zero.limits.min_box_grams * 1000)
+    == (before.is_ready and before.net() >= before.limits.min_box_grams * 1000)
   claim if result is some(box) {
     @is_nearest_gram(box.grams) and box.tare_grams == @tare_grams
   }
@@ -478,7 +481,7 @@ fn Weigher.settle(edit self) -> Weighing? {
     @leftover.passed_for_tub == before.leftover.passed_for_tub
       and @leftover.tare_grams
         == if result is none { box_tare } else { some(min(@tare_grams, box_tare else @tare_grams)) }
-  } else if box_tare is some(tare) and gross > (tare + before.zero.limits.empty_grams) * 1000 {
+  } else if box_tare is some(tare) and gross > (tare + before.limits.empty_grams) * 1000 {
     @leftover.passed_for_tub is some(tub) and tub == gross and @leftover.tare_grams == box_tare
   } else {
     @leftover.passed_for_tub is none and @leftover.tare_grams is none
@@ -500,7 +503,7 @@ fn Weigher.settle(edit self) -> Weighing? {
     :underweight => :underweight
   }
 
-  if @status is :empty { @leftover.note_empty(mass - @zero.level, @zero.limits) }
+  if @status is :empty { @leftover.note_empty(mass - @zero.level, @limits) }
 
   // To the zero, a tub is a load like any other.
   if is_bare { @zero.track(@window) }
@@ -530,7 +533,7 @@ fn Weigher.follow_load(edit self, frame: Frame, is_recorded: Bool) {
   proved require if @has_settled_box() { @status is :occupied }
   proved require if @status is :occupied { @has_settled() }
 
-  spec run = old @zero.limits.load_frames
+  spec run = old @limits.load_frames
   spec was = old @watch
   spec hidden = was.hidden.passed_for_lifted
 
@@ -569,7 +572,7 @@ fn Weigher.follow_load(edit self, frame: Frame, is_recorded: Bool) {
     grams: @settled_box_grams(),
   }
 
-  @missed = @watch.push(sight, @zero.limits)
+  @missed = @watch.push(sight, @limits)
 }
 
 fn nearest_gram(milligrams: Int) -> Int { (milligrams + 500) / 1000 }
@@ -587,20 +590,20 @@ fn Weigher.heft_of(self, frame: Frame) -> Heft {
   is_at_rail = frame.fish >= @sensor.calibration.fish.high_rail
   if is_at_rail and @watch.hidden.passed_for_lifted is none { return :heavy }
   mass = @window.latest() else return :neither
-  if @zero.net(mass, @tare_grams) >= @zero.limits.min_box_grams * 1000 { return :heavy }
-  if @zero.limits.is_light(mass - @zero.level, @tare_grams) { :light } else { :neither }
+  if @zero.net(mass, @tare_grams) >= @limits.min_box_grams * 1000 { return :heavy }
+  if @limits.is_light(mass - @zero.level, @tare_grams) { :light } else { :neither }
 }
 
 fn Weigher.remains(self) -> Remains {
   mass = @window.latest() else return :unseen
-  @leftover.remains_in(mass - @zero.level, @zero.limits)
+  @leftover.remains_in(mass - @zero.level, @limits)
 }
 
 // In milligrams. The calibration's share is of the whole load, since the cell carries the tub too.
 fn Weigher.uncertainty(self, gross: Int) -> Int {
   require 0 <= gross <= 2 * max_milligrams
 
-  calibration = (gross * @zero.limits.calibration_ppm).ceil_div(1_000_000)
+  calibration = (gross * @limits.calibration_ppm).ceil_div(1_000_000)
   rounding = 500
   @zero.unrest_of(@window) + @zero.uncertainty() + calibration + rounding
 }

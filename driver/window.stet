@@ -6,9 +6,6 @@ import ./units { Drift, Grams, Microseconds, Milligrams, Spread, max_milligrams 
 
 const max_size = 256
 
-// A shorter window sees too little of a swing of once a second to tell it from rest.
-pub const min_window_us = 800_000
-
 pub type WindowSize = Int where 2 <= it <= max_size
 
 pub type Window {
