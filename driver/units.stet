@@ -17,10 +17,6 @@ pub type Gross = Int where -2 * max_milligrams <= it <= 2 * max_milligrams
 // How far a mass may be out, in milligrams.
 pub type Spread = Milligrams where it >= 0
 
-// How far a mass may yet move, in milligrams. The most is for the widest scatter, the longest
-// easing and the shortest period.
-pub type Drift = Int where 0 <= it <= 12 * max_milligrams * 10_000_000
-
 // A cautious allowance for an error, in milligrams. Three of them can be added without overflow.
 pub type Allowance = Int where 0 <= it <= 1 << 61
 
@@ -30,5 +26,7 @@ pub const max_counts = (1 << 23) - 1
 // What a converter of up to 24 bits reads.
 pub type Counts = Int where min_counts <= it <= max_counts
 
+pub const max_microseconds = 10_000_000
+
 // A time of up to ten seconds.
-pub type Microseconds = Int where 0 <= it <= 10_000_000
+pub type Microseconds = Int where 0 <= it <= max_microseconds

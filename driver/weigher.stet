@@ -1,5 +1,6 @@
 // Takes frames, and decides when there's a new box to record.
 
+import ./drift { drift_of }
 import ./hardware { Calibration, Frame, SetupError }
 import ./ideal
 import ./leftover { Leftover, Remains }
@@ -74,7 +75,7 @@ pub spec fn Weigher.has_settled_box(self) -> Bool {
 
 // Whether the load would weigh as much as a box after drifting for `easing_us` more.
 pub spec fn Weigher.may_reach_box(self) -> Bool {
-  drift = @window.drift(@limits.easing_us, @sensor.calibration.period_us)
+  drift = drift_of(@window, @limits.easing_us, @sensor.calibration.period_us)
   @net() + drift >= @limits.min_box_grams * 1000
 }
 
@@ -115,7 +116,7 @@ pub spec fn Weigher.water_in(self, frames: Int) -> Int {
 }
 
 pub spec fn Weigher.unrest(self) -> Int {
-  @window.scatter() + @window.drift(@limits.easing_us, @sensor.calibration.period_us)
+  @window.scatter() + drift_of(@window, @limits.easing_us, @sensor.calibration.period_us)
 }
 
 // Whether `grams` is the sum of the terms that README.md lists, rounded up.

@@ -1,10 +1,9 @@
 // The last few masses, with a running mean and variance. The sums are exact integers, so they don't
 // drift however long the scale runs, as sums of floats would.
 
-import ./hardware { Period }
-import ./units { Drift, Grams, Microseconds, Milligrams, Spread, max_milligrams }
+import ./units { Grams, Milligrams, Spread, max_milligrams }
 
-const max_size = 256
+pub const max_size = 256
 
 pub type WindowSize = Int where 2 <= it <= max_size
 
@@ -97,104 +96,8 @@ pub fn Window.scatter(self) -> Spread {
   low
 }
 
-// How far the mass would move in `time_us`, at the fastest that it may be creeping, rounded up. A
-// swing can cancel a creep between the window's halves, so their difference isn't enough.
-pub fn Window.drift(self, time_us: Microseconds, period_us: Period) -> Drift {
-  claim result <= 12 * max_milligrams * time_us
-
-  max(@drift_between_halves(time_us, period_us), @drift_under_swing(time_us, period_us))
-}
-
-fn Window.drift_under_swing(self, time_us: Microseconds, period_us: Period) -> Drift {
-  claim result <= 12 * max_milligrams * time_us
-
-  most = @most_drift(time_us, period_us)
-  if @size < 10 { return most }
-  estimate = (@creep_under_swing() * time_us).ceil_div(@size * period_us)
-  if estimate < most { estimate } else { most }
-}
-
-// Under a swing of once a second or more, no creep with this much scatter drifts further than this.
-fn Window.most_drift(self, time_us: Microseconds, period_us: Period) -> Drift {
-  claim result <= 12 * max_milligrams * time_us
-
-  (12 * @scatter() * time_us).ceil_div((@size - 1) * period_us)
-}
-
-type Percent = Int where -40 <= it <= 40
-
-// Three ways to average the steps from each tenth of a window to the next. Each adds up to 100, so
-// each gives the true speed of a steady creep. In a window of 0.8 s or more, no swing of once a
-// second or more makes all three too low. They came from a numerical search for the weights that do
-// that with the least noise, and zero.tests tries them on swings of every kind.
-const step_weights: [[Percent; 9]; 3] = [
-  [10, 30, 16, -8, -4, -3, 18, 20, 21],  // The slowest swings cancel out of this one.
-  [5, 9, -10, -14, 6, 17, 37, 29, 21],   // This is for one that dies away within the window,
-  [-3, -9, -1, 16, 25, 30, 22, 16, 4],   // and this for a quick one.
-]
-
-// How far a creep may go in the window's length, whatever swing is on top of it.
-fn Window.creep_under_swing(self) -> Int {
-  claim 0 <= result <= 72 * max_milligrams
-
-  var means: [Milligrams; 10] = [0; 10]
-  for tenth in 0..10 { means[tenth] = @mean_of_tenth(tenth) }
-
-  var fastest = 0
-  for weights in step_weights {
-    var speed = 0
-    for at in 0..9 {
-      invariant speed.abs() <= 80 * max_milligrams * at
-
-      speed += weights[at] * (means[at + 1] - means[at])
-    }
-
-    fastest = max(fastest, speed.abs())
-  }
-
-  // That's a hundred times the step, and ten steps make a window.
-  fastest.ceil_div(10)
-}
-
-// A sample that's in two tenths counts toward each by its share. Positions are in tenths of a
-// frame.
-fn Window.mean_of_tenth(self, tenth: Int) -> Milligrams {
-  require 0 <= tenth < 10
-
-  start = tenth * @size
-  end = start + @size
-  var total = 0
-  for at in start / 10..end.ceil_div(10) {
-    invariant total.abs() <= max_milligrams * ((10 * at).clamp(start, end) - start)
-
-    total += (min(10 * at + 10, end) - max(10 * at, start)) * @nth_oldest(at)
-  }
-
-  total / @size
-}
-
-// How far the mass would move in `time_us`, if it went on as it did from the window's older half to
-// its newer one. It's rounded up.
-fn Window.drift_between_halves(self, time_us: Microseconds, period_us: Period) -> Drift {
-  half = @size / 2
-  apart = @size - half
-  var change = 0, weights = 0
-  for at in 0..half {
-    invariant at <= weights <= at * max_size and change.abs() <= 2 * max_milligrams * weights
-
-    // The middle of each half counts most. Otherwise the last of a box's ringing, which is at the
-    // window's very start, would pass for drift.
-    weight = min(at + 1, half - at)
-    change += weight * (@nth_oldest(at + apart) - @nth_oldest(at))
-    weights += weight
-  }
-
-  between_halves = change.abs().ceil_div(weights)
-  prove between_halves <= 2 * max_milligrams
-  (between_halves * time_us).ceil_div(apart * period_us)
-}
-
-fn Window.nth_oldest(self, n: Size) -> Milligrams {
+// The oldest sample is number 0.
+pub fn Window.nth_oldest(self, n: Size) -> Milligrams {
   require n < @size
 
   at = @next + n

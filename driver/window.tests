@@ -32,23 +32,6 @@ test "the largest swings leave nothing behind in the sums" {
   expect window.mean() == max_milligrams and window.scatter() == 0
 }
 
-test "a ramp drifts by its slope, up or down, wherever the ring has got to" {
-  slope = each(-300, 0, 300)
-  var window = Window.new(each(2, 5, 80))
-  for i in 0..200 {
-    window.push(i * slope)
-    if not window.is_full() { continue }
-    expect window.drift_between_halves(2_000_000, 10_000) == 200 * slope.abs()
-    if window.size == 80 { expect window.drift(2_000_000, 10_000) == 200 * slope.abs() }
-  }
-}
-
-test "the largest drift fits" {
-  window = window_of([max_milligrams, -max_milligrams])
-  expect window.drift_between_halves(10_000_000, 1) == 2 * max_milligrams * 10_000_000
-  expect window.drift(10_000_000, 1) == 12 * max_milligrams * 10_000_000
-}
-
 type SmallSize = Int where 2 <= it <= 6
 
 test "the running figures agree with two passes over a list" (size: SmallSize, samples: List<i16>) {

@@ -1,5 +1,6 @@
 // What the empty platform weighs, and so what's on it. That weight creeps as water builds up.
 
+import ./drift { drift_of }
 import ./hardware { Calibration, Period, SetupError }
 import ./limits { Limits }
 import ./units { Allowance, Grams, Milligrams, Spread }
@@ -76,7 +77,7 @@ pub fn Zero.is_tub_at_times(self, window: Window, tare_grams: Grams) -> Bool {
 // Whether a settled window's load could weigh as much as a box by the time that it comes to rest.
 // The scatter is left out, or noise would keep a load that's just too light in doubt for good.
 pub fn Zero.may_creep_to_box(self, window: Window, tare_grams: Grams) -> Bool {
-  @net(window.mean(), tare_grams) + window.drift(@limits.easing_us, @period_us)
+  @net(window.mean(), tare_grams) + drift_of(window, @limits.easing_us, @period_us)
     >= @limits.min_box_grams * 1000
 }
 
@@ -140,7 +141,7 @@ pub fn Zero.set(edit self, window: Window) fails ZeroError {
 // ringing and what's left of the swell don't average out as independent noise does. A load that
 // creeps to rest has little scatter, but what's left of it is its speed times its time constant.
 pub fn Zero.unrest_of(self, window: Window) -> Allowance {
-  window.scatter() + window.drift(@limits.easing_us, @period_us)
+  window.scatter() + drift_of(window, @limits.easing_us, @period_us)
 }
 
 // How far the level may be from what the platform would weigh if it were emptied, in milligrams.
