@@ -94,132 +94,45 @@ pub fn Weigher.new(calibration: Calibration, limits: Limits = Limits {}) -> Weig
 
 // Takes the next frame. Returns a box's weight once, at the frame where it settles.
 pub fn Weigher.push(edit self, frame: Frame) -> Weighing? {
-  spec limits = old @limits
-  spec dry = old @zero.dry_grams * 1000
-  spec old_zero = old @zero.level
-  spec margin = limits.empty_grams * 1000
-  spec tare = old @tare_grams * 1000
-  spec lightest_box = dry - margin + tare + limits.min_box_grams * 1000
+  spec before = old self
+  spec dry = before.zero.dry_grams * 1000
+  spec margin = before.limits.empty_grams * 1000
 
   // A box counts exactly when it settles on a platform that was empty, and then no other can.
-  claim (result is not none) == (old @is_ready and @has_settled_box())
-  claim if result is some(box) { @is_nearest_gram(box.grams) and not @is_ready }
-  claim if result is some(box) { @is_uncertainty(box.uncertainty_grams) }
-  claim if result is some(box) { box.tare_grams == @tare_grams }
-  claim @tare_grams == old @tare_grams
-  claim if not @has_settled() { @is_ready == old @is_ready }
-  claim if @has_settled() {
-    may_be_landing = @is_partly_empty(old_zero) or @may_reach_box()
-    @is_ready == (@status is :empty or (old @is_ready and result is none and may_be_landing))
-  }
+  claim (result is not none) == (before.is_ready and @has_settled_box())
+  claim if result is some(box) { @is_weight(box) and not @is_ready }
 
-  claim (@status is :empty)
-    == (@has_settled()
-      and (@is_bare(@window.mean(), old_zero) or @is_tub(@window.mean(), old_zero)))
-  claim (@status is :occupied)
-    == (@has_settled()
-      and @window.mean() > old_zero + margin
-      and not @is_tub(@window.mean(), old_zero))
-  claim (@status is :underweight) == (@has_settled() and @window.mean() < dry - margin)
-  claim (@status is :saturated) == @sensor.calibration.is_saturated(frame)
-  claim (@status is :frozen) == (@sensor.is_frozen() and @status is not :saturated)
-  claim (@status is :unreadable) == @sensor.is_unreadable()
+  // These say exactly what else a frame does. They're defined in weigher_spec.stet.
+  claim @tare_grams == before.tare_grams
+  claim @has_read(before, frame)
+  claim @has_judged(before, result is not none)
+  claim @has_followed_water(before)
+  claim @has_followed_load(before, frame, result is not none)
 
-  // A ready scale doesn't give up on a box for its first touch, while the window still has a mass
-  // from the empty platform.
-  claim if old @is_ready and @is_partly_empty(old_zero) { @is_ready or result is not none }
+  // The rest are about what must never happen. Wherever the zero has gone, what's heavy enough to
+  // be recorded never passes for empty under the same tare.
+  spec lightest_box = dry - margin + (before.tare_grams + before.limits.min_box_grams) * 1000
 
-  // Nor does it give up on a load that may yet creep up to a box's weight.
-  claim if old @is_ready and @may_reach_box() { @is_ready or result is not none }
-
-  // Wherever the zero has gone, what's heavy enough to be recorded never passes for empty under the
-  // same tare.
   claim if result is not none { @window.mean() >= lightest_box }
   claim if @status is :empty { @window.mean() < lightest_box }
 
+  // A saturated or frozen frame records nothing and empties the window. All else that a frozen one
+  // does is let time pass.
   claim if @sensor.calibration.is_saturated(frame) { result is none and @window.fresh == 0 }
-  claim @sensor.frames()
-    == if @status is :saturated | :frozen { [] } else { old @sensor.frames() + [frame] }
-
-  // A frozen frame records nothing and empties the window. All else that it does is let time pass.
-  claim @sensor.pushed == old @sensor.pushed + [frame]
   claim if @sensor.is_frozen() {
     result is none
       and @window.fresh == 0
-      and @is_ready == old @is_ready
-      and @zero.is_older_by(old @zero, 1)
+      and @is_ready == before.is_ready
+      and @zero.is_older_by(before.zero, 1)
   }
-
-  // Every frame that has a mass brings the window closer to being full, and any other empties it.
-  claim @window.fresh
-    == if @sensor.has_mass() { min(old @window.fresh + 1, limits.window_size) } else { 0 }
 
   // The zero moves only when the platform has settled, and no mass in the window shows a load.
-  claim if @zero.level != old_zero {
-    @status is :empty and every mass in @window.samples() { mass <= old_zero + margin }
+  claim if @zero.level != before.zero.level {
+    @status is :empty and every mass in @window.samples() { mass <= before.zero.level + margin }
   }
-
-  // It does follow a bare platform, once in each window's length, but no faster than water comes.
-  spec age = min(old @zero.age + 1, Int.max_value())
-  spec most_water = limits.max_water_grams * 1000
-  spec highest = min(old_zero + min((old self).water_in(age), most_water), dry + most_water)
-
-  claim if age >= limits.window_size and @is_wholly_empty(old_zero) {
-    @zero.level == min(@window.mean(), highest) and @zero.age == 0 and @zero.unrest == @unrest()
-  } else {
-    @zero.level == old_zero and @zero.age == age and @zero.unrest == old @zero.unrest
-  }
-
-  // Since it was set, each window of the bare platform counts toward how far it may lag.
-  claim @zero.unfollowed == max(
-    if @zero.age == 0 { 0 } else { old @zero.unfollowed },
-    if @has_settled()
-        and @is_ready
-        and not @is_tub(@window.mean(), old_zero)
-        and (@status is :empty or @is_partly_bare(old_zero)) {
-      (@window.mean() - @zero.level).abs()
-    } else {
-      0
-    },
-  )
 
   // Nothing that's seen makes the zero more certain, until it's set again.
-  claim if @zero.age > 0 { @zero.uncertainty() >= (old @zero).uncertainty() }
-
-  // A load comes on with a run of heavy frames or a box, and goes off with a run of light ones or
-  // an empty platform.
-  spec run = limits.load_frames
-  spec was = old @watch
-  spec hidden = was.hidden.passed_for_lifted
-
-  claim @watch.heavy_run == if @is_heavy(frame, hidden) { min(was.heavy_run + 1, run) } else { 0 }
-  claim @watch.light_run == if @is_light() { min(was.light_run + 1, run) } else { 0 }
-  claim @has_load()
-    == (result is not none
-      or (@status is not :empty
-        and if (old self).has_load() { @watch.light_run < run } else { @watch.heavy_run == run }))
-
-  // It's a miss exactly when it goes off with no box recorded, unless it's one that was hidden.
-  claim (@watch.load is :recorded)
-    == (result is not none
-      or (@has_load()
-        and (was.load is :recorded or (was.load is :off and @shows_hidden_box(hidden)))))
-  claim @missed == if @has_load() { none } else { was.pending() }
-
-  // Only a recorded load is ever hidden, and only if it goes off with a box's weight still there.
-  claim if hidden is none {
-    (@watch.hidden.passed_for_lifted is not none)
-      == (was.load is :recorded and not @has_load() and @may_show_box())
-  }
-
-  // It keeps the weight that it first settled at as a box.
-  claim if @watch.pending() is some(load) {
-    if was.pending()?.grams is none and @has_settled_box() {
-      load.grams is some(grams) and @is_nearest_gram(grams)
-    } else {
-      load.grams == was.pending()?.grams
-    }
-  }
+  claim if @zero.age > 0 { @zero.uncertainty() >= before.zero.uncertainty() }
 
   claim never panics
   claim never allocates
@@ -228,7 +141,7 @@ pub fn Weigher.push(edit self, frame: Frame) -> Weighing? {
   @read(frame)
 
   // If every mass is a bare platform's, so is their mean, and it can't be taken for a tub's.
-  proof mean_is_between(@window, dry - margin, old_zero + margin)
+  proof mean_is_between(@window, dry - margin, before.zero.level + margin)
   box = if @window.is_steady(@limits.steady_grams) { @settle() } else { none }
   @follow_load(frame, box is not none)
   box
@@ -306,14 +219,7 @@ fn Weigher.read(edit self, frame: Frame) {
 
   claim @zero.is_older_by(old @zero, 1) and @sensor.calibration == old @sensor.calibration
   claim @status is :moving | :saturated | :frozen | :unreadable
-  claim (@status is :saturated) == @sensor.calibration.is_saturated(frame)
-  claim (@status is :frozen) == (@sensor.is_frozen() and @status is not :saturated)
-  claim (@status is :unreadable) == @sensor.is_unreadable()
-  claim @sensor.pushed == old @sensor.pushed + [frame]
-  claim @sensor.frames()
-    == if @status is :saturated | :frozen { [] } else { old @sensor.frames() + [frame] }
-  claim @window.fresh
-    == if @sensor.has_mass() { min(old @window.fresh + 1, @window.size) } else { 0 }
+  claim @has_read(old self, frame)
   claim if @status is not :moving { @window.fresh == 0 }
 
   @zero.count_frames(1)
@@ -332,6 +238,8 @@ fn Weigher.read(edit self, frame: Frame) {
 
 // Judges a window that has settled.
 fn Weigher.settle(edit self) -> Weighing? {
+  proved require @has_settled()
+
   spec before = old self
   spec old_zero = old @zero.level
 
@@ -345,26 +253,9 @@ fn Weigher.settle(edit self) -> Weighing? {
 
   claim (result is not none)
     == (before.is_ready and before.net() >= before.limits.min_box_grams * 1000)
-  claim if result is some(box) {
-    @is_nearest_gram(box.grams) and box.tare_grams == @tare_grams
-  }
-
-  claim if result is some(box) { @is_uncertainty(box.uncertainty_grams) }
-  claim @status
-    == if before.is_bare(@window.mean(), old_zero) or before.is_tub(@window.mean(), old_zero) {
-      :empty
-    } else if @window.mean() > old_zero {
-      :occupied
-    } else {
-      :underweight
-    }
-
-  spec may_be_landing = before.is_partly_empty(old_zero) or before.may_reach_box()
-
-  claim @is_ready == (@status is :empty or (before.is_ready and result is none and may_be_landing))
-  claim if @is_ready
-      and not before.is_tub(@window.mean(), old_zero)
-      and (@status is :empty or before.is_partly_bare(old_zero)) {
+  claim if result is some(box) { @is_weight(box) }
+  claim @status is :empty | :occupied | :underweight and @has_judged(before, result is not none)
+  claim if @shows_bare_platform(old_zero) {
     @zero.has_tracked(before.zero, @window)
   } else {
     @zero == before.zero
@@ -412,8 +303,7 @@ fn Weigher.settle(edit self) -> Weighing? {
 fn Weigher.weighing(self) -> Weighing {
   proved require @net() >= 0
 
-  claim @is_nearest_gram(result.grams) and result.tare_grams == @tare_grams
-  claim @is_uncertainty(result.uncertainty_grams)
+  claim @is_weight(result)
 
   mass = @window.mean()
   Weighing {
@@ -430,34 +320,8 @@ fn Weigher.follow_load(edit self, frame: Frame, is_recorded: Bool) {
   proved require if @has_settled_box() { @status is :occupied }
   proved require if @status is :occupied { @has_settled() }
 
-  spec run = old @limits.load_frames
-  spec was = old @watch
-  spec hidden = was.hidden.passed_for_lifted
-
   claim identical(self, Weigher { ..old self, watch: @watch, missed: @missed })
-  claim @watch.heavy_run == if @is_heavy(frame, hidden) { min(was.heavy_run + 1, run) } else { 0 }
-  claim @watch.light_run == if @is_light() { min(was.light_run + 1, run) } else { 0 }
-  claim @has_load()
-    == (is_recorded
-      or (@status is not :empty
-        and if (old self).has_load() { @watch.light_run < run } else { @watch.heavy_run == run }))
-  claim (@watch.load is :recorded)
-    == (is_recorded
-      or (@has_load()
-        and (was.load is :recorded or (was.load is :off and @shows_hidden_box(hidden)))))
-  claim @missed == if @has_load() { none } else { was.pending() }
-  claim if hidden is none {
-    (@watch.hidden.passed_for_lifted is not none)
-      == (was.load is :recorded and not @has_load() and @may_show_box())
-  }
-
-  claim if @watch.pending() is some(load) {
-    if was.pending()?.grams is none and @has_settled_box() {
-      load.grams is some(grams) and @is_nearest_gram(grams)
-    } else {
-      load.grams == was.pending()?.grams
-    }
-  }
+  claim @has_followed_load(old self, frame, is_recorded)
 
   sight = Sight {
     heft: @heft_of(frame),

@@ -1,7 +1,113 @@
-// The terms that the weigher's claims are written in. None of this is built, and it has to stay
-// apart from the code that it checks, however alike they look.
+// The rules that the weigher claims of each frame, and then the terms that they're written in. None
+// of this is built, and it has to stay apart from the code that it checks, however alike they look.
 
 part of weigher
+
+// In these rules, `before` is the weigher as it was before the frame.
+
+// Whether `box` is the settled load's weight.
+spec fn Weigher.is_weight(self, box: Weighing) -> Bool {
+  @is_nearest_gram(box.grams)
+    and @is_uncertainty(box.uncertainty_grams)
+    and box.tare_grams == @tare_grams
+}
+
+// Whether `frame` has been taken in, and the status shows anything that was wrong with it. A frame
+// that has a mass brings the window closer to being full, and any other empties it.
+spec fn Weigher.has_read(self, before: Weigher, frame: Frame) -> Bool {
+  frames = if @status is :saturated | :frozen { [] } else { before.sensor.frames() + [frame] }
+  fresh = if @sensor.has_mass() { min(before.window.fresh + 1, @limits.window_size) } else { 0 }
+  (@status is :saturated) == @sensor.calibration.is_saturated(frame)
+    and (@status is :frozen) == (@sensor.is_frozen() and @status is not :saturated)
+    and (@status is :unreadable) == @sensor.is_unreadable()
+    and @sensor.pushed == before.sensor.pushed + [frame]
+    and @sensor.frames() == frames
+    and @window.fresh == fresh
+}
+
+// Whether the status and the readiness are right for the window. A ready scale doesn't give up on a
+// box for its first touch, or on a load that may yet creep up to a box's weight.
+spec fn Weigher.has_judged(self, before: Weigher, is_recorded: Bool) -> Bool {
+  if not @has_settled() {
+    return @is_ready == before.is_ready and @status is not :empty | :occupied | :underweight
+  }
+
+  mass = @window.mean()
+  zero = before.zero.level
+  margin = @limits.empty_grams * 1000
+  may_be_landing = @is_partly_empty(zero) or @may_reach_box()
+  (@status is :empty) == (@is_bare(mass, zero) or @is_tub(mass, zero))
+    and (@status is :occupied) == (mass > zero + margin and not @is_tub(mass, zero))
+    and (@status is :underweight) == (mass < @zero.dry_grams * 1000 - margin)
+    and @is_ready == (@status is :empty or (before.is_ready and not is_recorded and may_be_landing))
+}
+
+// Whether the window counts toward how far a zero at `zero` may lag.
+spec fn Weigher.shows_bare_platform(self, zero: Int) -> Bool {
+  @has_settled()
+    and @is_ready
+    and not @is_tub(@window.mean(), zero)
+    and (@status is :empty or @is_partly_bare(zero))
+}
+
+// The zero follows a bare platform, once in each window's length, but no faster than water comes.
+// Since it was set, each window of the bare platform counts toward how far it may lag.
+spec fn Weigher.has_followed_water(self, before: Weigher) -> Bool {
+  was = before.zero
+  age = min(was.age + 1, Int.max_value())
+  most_water = @limits.max_water_grams * 1000
+  highest = min(was.level + min(@water_in(age), most_water), was.dry_grams * 1000 + most_water)
+  has_right_level = if age >= @limits.window_size and @is_wholly_empty(was.level) {
+    @zero.level == min(@window.mean(), highest) and @zero.age == 0 and @zero.unrest == @unrest()
+  } else {
+    @zero.level == was.level and @zero.age == age and @zero.unrest == was.unrest
+  }
+
+  earlier_lag = if @zero.age == 0 { 0 } else { was.unfollowed }
+  lag = if @shows_bare_platform(was.level) { (@window.mean() - @zero.level).abs() } else { 0 }
+  has_right_level and @zero.unfollowed == max(earlier_lag, lag)
+}
+
+spec fn Weigher.has_followed_load(self, before: Weigher, frame: Frame, is_recorded: Bool) -> Bool {
+  run = @limits.load_frames
+  was = before.watch
+  hidden = was.hidden.passed_for_lifted
+
+  // A load comes on with a run of heavy frames or a box, and goes off with a run of light ones or
+  // an empty platform.
+  heavy_run = if @is_heavy(frame, hidden) { min(was.heavy_run + 1, run) } else { 0 }
+  light_run = if @is_light() { min(was.light_run + 1, run) } else { 0 }
+  is_on_by_runs = if before.has_load() { light_run < run } else { heavy_run == run }
+  is_on = is_recorded or (@status is not :empty and is_on_by_runs)
+
+  // It's a miss exactly when it goes off with no box recorded, unless it's one that was hidden.
+  is_known = was.load is :recorded or (was.load is :off and @shows_hidden_box(hidden))
+  missed = if is_on { none } else { was.pending() }
+
+  // Only a recorded load is ever hidden, and only if it goes off with a box's weight still there.
+  hides = was.load is :recorded and not is_on and @may_show_box()
+
+  @watch.heavy_run == heavy_run
+    and @watch.light_run == light_run
+    and @has_load() == is_on
+    and (@watch.load is :recorded) == (is_recorded or (is_on and is_known))
+    and @missed == missed
+    and (hidden is not none or (@watch.hidden.passed_for_lifted is not none) == hides)
+    and @keeps_first_weight(before)
+}
+
+// An unrecorded load keeps the weight that it first settled at as a box.
+spec fn Weigher.keeps_first_weight(self, before: Weigher) -> Bool {
+  load = @watch.pending() else return true
+  earlier = before.watch.pending()?.grams
+  if earlier is none and @has_settled_box() {
+    load.grams is some(grams) and @is_nearest_gram(grams)
+  } else {
+    load.grams == earlier
+  }
+}
+
+// The terms. Those that are `pub` can be used in an importer's claims too.
 
 pub spec fn Weigher.has_settled(self) -> Bool { @window.is_steady(@limits.steady_grams) }
 
