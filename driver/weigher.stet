@@ -9,9 +9,10 @@ import ./leftover { Leftover, Remains }
 import ./limits { Limits }
 import ./sensor { Sensor }
 import ./units { Grams, max_milligrams }
+import ./verdict { judge }
 import ./watch { Heft, MissedLoad, Sight, Watch }
 import ./window { Window, mean_is_between }
-import ./zero { Zero, ZeroError }
+import ./zero { Load, Zero, ZeroError }
 
 // A shorter window sees too little of a swing of once a second to tell it from rest.
 const min_window_us = 800_000
@@ -236,12 +237,11 @@ fn Weigher.read(edit self, frame: Frame) {
   }
 }
 
-// Judges a window that has settled.
+// Acts on the verdict on a window that has settled.
 fn Weigher.settle(edit self) -> Weighing? {
   proved require @has_settled()
 
   spec before = old self
-  spec old_zero = old @zero.level
 
   claim identical(self, Weigher {
     ..before,
@@ -255,49 +255,30 @@ fn Weigher.settle(edit self) -> Weighing? {
     == (before.is_ready and before.net() >= before.limits.min_box_grams * 1000)
   claim if result is some(box) { @is_weight(box) }
   claim @status is :empty | :occupied | :underweight and @has_judged(before, result is not none)
-  claim if @shows_bare_platform(old_zero) {
+  claim if @shows_bare_platform(before.zero.level) {
     @zero.has_tracked(before.zero, @window)
   } else {
     @zero == before.zero
   }
 
-  // A recorded box is remembered until the platform is empty at no more than its own tare.
-  spec gross = before.window.mean() - old_zero
-  spec box_tare = before.leftover.tare_grams
-
-  claim if @status is not :empty {
-    @leftover.passed_for_tub == before.leftover.passed_for_tub
-      and @leftover.tare_grams
-        == if result is none { box_tare } else { some(min(@tare_grams, box_tare else @tare_grams)) }
-  } else if box_tare is some(tare) and gross > (tare + before.limits.empty_grams) * 1000 {
-    @leftover.passed_for_tub is some(tub) and tub == gross and @leftover.tare_grams == box_tare
-  } else {
-    @leftover.passed_for_tub is none and @leftover.tare_grams is none
-  }
+  claim @remembers_boxes(before, result is not none)
 
   mass = @window.mean()
   load = @zero.load_at(mass, @tare_grams)
-  is_new_box = @is_ready and load is :box
-
-  // A box on its way down can pass for a stray load. Its first touch can tip the mean past empty
-  // before it unsettles the window, and its last creep can look settled while it's still too light.
-  is_waiting = @is_ready and load is :less_than_a_box | :underweight
-  is_bare = load is :nothing or (is_waiting and @zero.is_bare_at_times(@window))
-  is_tub = load is :empty_tub or (is_waiting and @zero.is_tub_at_times(@window, @tare_grams))
-  @is_ready = is_bare or is_tub or (is_waiting and @zero.may_creep_to_box(@window, @tare_grams))
-  @status = match load {
-    :nothing | :empty_tub => :empty
-    :less_than_a_box | :box => :occupied
-    :underweight => :underweight
-  }
-
+  verdict = judge(load, @is_ready, @window, @zero, @tare_grams)
+  @status = status_under(load)
+  @is_ready = verdict.leaves_ready
   if @status is :empty { @leftover.note_empty(mass - @zero.level, @limits) }
-
-  // To the zero, a tub is a load like any other.
-  if is_bare { @zero.track(@window) }
-  if not is_new_box { return none }
+  if verdict.informs_zero { @zero.track(@window) }
+  if verdict is not :new_box { return none }
   @leftover.note_box(@tare_grams)
   @weighing()
+}
+
+table status_under(load: Load) -> Status {
+  :nothing or :empty_tub   => :empty
+  :less_than_a_box or :box => :occupied
+  :underweight             => :underweight
 }
 
 fn Weigher.weighing(self) -> Weighing {

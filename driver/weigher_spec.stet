@@ -42,6 +42,22 @@ spec fn Weigher.has_judged(self, before: Weigher, is_recorded: Bool) -> Bool {
     and @is_ready == (@status is :empty or (before.is_ready and not is_recorded and may_be_landing))
 }
 
+// Once the platform has settled, a recorded box is remembered until it's empty at no more than that
+// box's own tare.
+spec fn Weigher.remembers_boxes(self, before: Weigher, is_recorded: Bool) -> Bool {
+  gross = @window.mean() - before.zero.level
+  box_tare = before.leftover.tare_grams
+  if @status is not :empty {
+    @leftover.passed_for_tub == before.leftover.passed_for_tub
+      and @leftover.tare_grams
+        == if is_recorded { some(min(@tare_grams, box_tare else @tare_grams)) } else { box_tare }
+  } else if box_tare is some(tare) and gross > (tare + @limits.empty_grams) * 1000 {
+    @leftover.passed_for_tub is some(tub) and tub == gross and @leftover.tare_grams == box_tare
+  } else {
+    @leftover.passed_for_tub is none and @leftover.tare_grams is none
+  }
+}
+
 // Whether the window counts toward how far a zero at `zero` may lag.
 spec fn Weigher.shows_bare_platform(self, zero: Int) -> Bool {
   @has_settled()
