@@ -4,7 +4,6 @@ import ../seascale {
   Calibration, CatchBox, Frame, Grams, Limits, Logbook, MissReason, Scale, Weigher,
 }
 import ./ideal
-import ./units { Milligrams }
 
 // A new scale goes by the setup that it's given, and starts from the dry platform.
 pub fn start(calibration: Calibration, limits: Limits) -> Scale {
@@ -299,135 +298,6 @@ pub fn weigh_with_tare(edit scale: Scale, tare_grams: Grams, frame: Frame) -> Ca
 
   scale.set_tare(tare_grams)
   scale.push(frame)
-}
-
-// Whether the platform has settled outside the empty margin's width, from `lowest` up.
-pub fn has_moved(scale: Scale, lowest: Milligrams) -> Bool {
-  limits = scale.weigher.limits
-  scale.weigher.window.is_steady(limits.steady_grams)
-    and not (lowest <= scale.weigher.window.mean() <= lowest + limits.empty_grams * 1000)
-}
-
-// A recorded box that lies still isn't recorded again, whatever is done to the tare. Returns
-// whether `frame` recorded a box, which then lay still.
-pub fn run_after_box(edit scale: Scale, frame: Frame, lowest: Milligrams, steps: [Step]) -> Bool {
-  claim if result { scale.logbook.boxes.size == old scale.logbook.boxes.size + 1 }
-
-  if scale.push(frame) is none or has_moved(scale, lowest) { return false }
-  run_while_still(edit scale, lowest, steps)
-}
-
-// Nor is one that lies still from before a restart.
-pub fn restart_under_box(
-  calibration: Calibration,
-  limits: Limits,
-  lowest: Milligrams,
-  steps: [Step],
-) -> Scale? {
-  require lowest >= (calibration.platform_grams - limits.empty_grams + limits.min_box_grams) * 1000
-
-  claim if succeeds and result is some(scale) { scale.logbook.boxes.size == 0 }
-
-  var scale = Scale.new(calibration, "COD", limits)
-  if run_while_still(edit scale, lowest, steps) { scale } else { none }
-}
-
-// Whether the scale knows that a mass of `lowest` or more may be a recorded box.
-spec fn remembers_box(scale: Scale, lowest: Int) -> Bool {
-  zero = scale.weigher.zero
-  limits = scale.weigher.limits
-  leftover = scale.weigher.leftover
-  leftover.tare_grams is some(tare)
-    and lowest > zero.level + (tare + limits.empty_grams) * 1000
-    and lowest > (zero.dry_grams + limits.max_water_grams) * 1000
-    and (not scale.weigher.is_ready
-      or (leftover.passed_for_tub is some(tub) and tub >= lowest - zero.level))
-}
-
-fn run_while_still(edit scale: Scale, lowest: Milligrams, steps: [Step]) -> Bool {
-  proved require remembers_box(scale, lowest)
-
-  claim if result { scale.logbook.boxes.size == old scale.logbook.boxes.size }
-
-  for step in steps {
-    invariant remembers_box(scale, lowest)
-    invariant scale.logbook.boxes.size == old scale.logbook.boxes.size
-
-    take_step(edit scale, step)
-    if has_moved(scale, lowest) { return false }
-  }
-
-  true
-}
-
-// Whether the latest frame's own mass is outside that band, or the platform has settled outside it.
-// A frame with no mass, such as a saturated one, shows no movement.
-pub fn has_stirred(scale: Scale, lowest: Milligrams) -> Bool {
-  highest = lowest + scale.weigher.limits.empty_grams * 1000
-  has_moved(scale, lowest)
-    or (scale.weigher.window.latest() is some(mass) and not (lowest <= mass <= highest))
-}
-
-// A recorded box that lies still is never a miss, whatever is done to the tare. That's so even when
-// it's lifted, since no load that would be a miss is ever on. Returns whether `frame` recorded a
-// box, which then lay still.
-pub fn rest_after_box(edit scale: Scale, frame: Frame, lowest: Milligrams, steps: [Step]) -> Bool {
-  claim if result {
-    scale.logbook.misses.size == old scale.logbook.misses.size
-      and scale.weigher.watch.pending() is none
-  }
-
-  if scale.push(frame) is none or has_stirred(scale, lowest) { return false }
-  run_at_rest(edit scale, lowest, steps)
-}
-
-// Nor is one that lies still from before a restart.
-pub fn rest_after_restart(
-  calibration: Calibration,
-  limits: Limits,
-  lowest: Milligrams,
-  steps: [Step],
-) -> Scale? {
-  require lowest >= (calibration.platform_grams - limits.empty_grams + limits.min_box_grams) * 1000
-
-  claim if succeeds and result is some(scale) {
-    scale.logbook.misses.size == 0 and scale.weigher.watch.pending() is none
-  }
-
-  var scale = Scale.new(calibration, "COD", limits)
-  if run_at_rest(edit scale, lowest, steps) { scale } else { none }
-}
-
-// Whether a mass of `lowest` or more is either on as a recorded load, or hidden.
-spec fn follows_box(scale: Scale, lowest: Int) -> Bool {
-  zero = scale.weigher.zero
-  limits = scale.weigher.limits
-  watch = scale.weigher.watch
-  scale.weigher.leftover.tare_grams is some(tare)
-    and lowest >= zero.level + (tare + limits.min_box_grams - limits.empty_grams) * 1000
-    and (watch.load is :recorded
-      or (watch.load is :off
-        and watch.hidden.passed_for_lifted is some(hidden)
-        and hidden >= lowest - zero.level))
-}
-
-fn run_at_rest(edit scale: Scale, lowest: Milligrams, steps: [Step]) -> Bool {
-  proved require follows_box(scale, lowest)
-
-  claim if result {
-    scale.logbook.misses.size == old scale.logbook.misses.size
-      and scale.weigher.watch.pending() is none
-  }
-
-  for step in steps {
-    invariant follows_box(scale, lowest)
-    invariant scale.logbook.misses.size == old scale.logbook.misses.size
-
-    take_step(edit scale, step)
-    if has_stirred(scale, lowest) { return false }
-  }
-
-  true
 }
 
 // What a caller could have seen at any time while a load was on.
