@@ -4,6 +4,9 @@ import ../seascale {
   Calibration, CatchBox, Frame, Grams, Limits, Logbook, MissReason, Scale, Weigher,
 }
 import ./ideal
+import ./laws/steps {
+  Step, keeps_boxes, step_counts_time, step_follows_load, step_weighs_only_frames,
+}
 
 // A new scale goes by the setup that it's given, and starts from the dry platform.
 pub fn start(calibration: Calibration, limits: Limits) -> Scale {
@@ -18,148 +21,6 @@ pub fn start(calibration: Calibration, limits: Limits) -> Scale {
   Scale.new(calibration, "COD", limits)
 }
 
-// All that a caller can do to a scale.
-pub type Step =
-  | push(Frame)
-  | gap(Size)
-  | zero_by_hand
-  | select(Text)
-  | correct(Correction)
-  | set_tare(Grams)
-
-pub type Correction = void(Int) | change_species(Int, Text) | close(Int)
-
-// How long a step takes on deck, whether or not the driver sees the frames.
-pub spec fn Step.periods(self) -> Int {
-  match self {
-    :push(_) => 1
-    :gap(lost_frames) => lost_frames
-    :zero_by_hand | :select(_) | :correct(_) | :set_tare(_) => 0
-  }
-}
-
-// These two take the scale as it is after the step.
-pub fn Step.leaves_not_ready(self, scale: Scale) -> Bool {
-  self is :push(_) and not scale.weigher.is_ready
-}
-
-pub fn Step.interrupts(self, scale: Scale) -> Bool {
-  self is :gap(_)
-    or (self is :push(_) and scale.weigher.status is :saturated | :frozen | :unreadable)
-}
-
-// Whether no box has been added, and none has changed unless one of the steps was a correction.
-pub spec fn keeps_boxes(after: Logbook, before: Logbook, steps: [Step]) -> Bool {
-  after.boxes.size == before.boxes.size
-    and (after.boxes == before.boxes or steps.any(step => step is :correct(_)))
-}
-
-pub fn take_step(edit scale: Scale, step: Step) {
-  spec frames = old scale.weigher.sensor.frames()
-  spec calibration = old scale.weigher.sensor.calibration
-
-  // The sensor's frames are just those that were pushed since the last saturation, freeze or gap.
-  claim scale.weigher.sensor.frames() == match step {
-    :push(frame) => if calibration.is_saturated(frame) or scale.weigher.sensor.is_frozen() {
-      []
-    } else {
-      frames + [frame]
-    }
-    :gap(_) => []
-    :zero_by_hand | :select(_) | :correct(_) | :set_tare(_) => frames
-  }
-
-  // A freeze is judged from every frame that's pushed. No other step adds to those or forgets any.
-  spec pushed = old scale.weigher.sensor.pushed
-
-  claim scale.weigher.sensor.pushed == if step is :push(frame) { pushed + [frame] } else { pushed }
-
-  // The zero's age is the time that's left for water to have come in. A rise uses it up.
-  spec before = old scale.weigher.zero
-  spec nanograms_per_frame =
-    calibration.period_us * old scale.weigher.limits.water_milligrams_per_second
-
-  claim if step is not :zero_by_hand {
-    (scale.weigher.zero.level - before.level) * 1_000_000
-      <= (before.age + step.periods() - scale.weigher.zero.age) * nanograms_per_frame
-  }
-
-  // No time goes uncounted while the platform is out of sight, so nor does the water that it
-  // brings.
-  claim if step is not :zero_by_hand and scale.weigher.status is not :empty {
-    scale.weigher.zero.age == min(before.age + step.periods(), Int.max_value())
-  }
-
-  // Only a frame can add a box, or change whether one would count, but a lower tare may stop one.
-  spec tare = old scale.weigher.tare_grams
-
-  claim if step is not :push(_) {
-    keeps_boxes(scale.logbook, old scale.logbook, [step])
-      and (scale.weigher.is_ready == old scale.weigher.is_ready
-        or (scale.weigher.tare_grams < tare and not scale.weigher.is_ready))
-  }
-
-  // The tare stays as it was last set, and setting it leaves the logbook alone.
-  claim scale.weigher.tare_grams == if step is :set_tare(grams) { grams } else { tare }
-  claim if step is :set_tare(_) { identical(scale.logbook, old scale.logbook) }
-
-  claim if step is :correct(_) { identical(scale.weigher, old scale.weigher) }
-
-  // A recorded load stays so until it goes off. Any other becomes a box, or goes off as a miss,
-  // unless what comes on is a recorded load that was hidden.
-  spec was = old scale.weigher.watch
-  spec boxes = old scale.logbook.boxes.size
-  spec misses = old scale.logbook.misses
-
-  claim if was.load is :recorded and not old scale.weigher.is_ready {
-    scale.logbook.boxes.size == boxes
-      and (scale.weigher.watch.load is :off
-        or (scale.weigher.watch.load is :recorded and not scale.weigher.is_ready))
-  }
-
-  claim if was.load is not :recorded {
-    if scale.weigher.watch.load is :recorded {
-      (scale.logbook.boxes.size == boxes + 1 and not scale.weigher.is_ready)
-        or (scale.logbook.boxes.size == boxes
-          and was.load is :off
-          and scale.weigher.shows_hidden_box(was.hidden.passed_for_lifted))
-    } else {
-      scale.logbook.boxes.size == boxes
-    }
-  }
-
-  claim if was.pending() is some(load) and not scale.weigher.has_load() {
-    scale.logbook.misses.size == misses.size + 1
-      and scale.logbook.misses[misses.size].reason == load.reason
-  } else {
-    scale.logbook.misses.size == misses.size
-  }
-
-  // A reason only gives way to one that comes before it.
-  claim if scale.weigher.watch.pending() is some(load) {
-    reason = was.pending()?.reason
-    load.reason
-      == if reason == :not_ready or step.leaves_not_ready(scale) {
-        :not_ready
-      } else if reason == :interrupted or step.interrupts(scale) {
-        :interrupted
-      } else {
-        :unsettled
-      }
-  }
-
-  match step {
-    :push(frame) => _ = scale.push(frame)
-    :gap(lost_frames) => scale.note_gap(lost_frames)
-    :zero_by_hand => scale.zero_by_hand() catch _ {}
-    :select(species) => scale.species = species
-    :set_tare(grams) => scale.set_tare(grams)
-    :correct(:void(number)) => scale.void_box(number) catch _ {}
-    :correct(:change_species(number, species)) => scale.change_species(number, species) catch _ {}
-    :correct(:close(number)) => scale.close_miss(number) catch _ {}
-  }
-}
-
 // Until the platform is seen empty, at most one box is recorded, and none if one already was.
 pub fn run_until_empty(edit scale: Scale, steps: [Step]) {
   spec allowed = old scale.logbook.boxes.size + Int(old scale.weigher.is_ready)
@@ -169,7 +30,7 @@ pub fn run_until_empty(edit scale: Scale, steps: [Step]) {
   for step in steps {
     invariant scale.logbook.boxes.size + Int(scale.weigher.is_ready) <= allowed
 
-    take_step(edit scale, step)
+    step_weighs_only_frames(edit scale, step)
     if scale.weigher.status is :empty { return }
   }
 }
@@ -186,7 +47,7 @@ pub fn run_after_saturation(edit scale: Scale, frame: Frame, steps: [Step]) {
     invariant scale.weigher.window.fresh <= at
     invariant keeps_boxes(scale.logbook, old scale.logbook, steps)
 
-    take_step(edit scale, step)
+    step_weighs_only_frames(edit scale, step)
   }
 }
 
@@ -210,7 +71,7 @@ pub fn run_after_freeze(edit scale: Scale, frame: Frame, steps: [Step]) {
     invariant scale.weigher.is_ready == was_ready or (was_ready and sets_tare)
     invariant keeps_boxes(scale.logbook, old scale.logbook, steps)
 
-    take_step(edit scale, step)
+    step_weighs_only_frames(edit scale, step)
   }
 }
 
@@ -245,8 +106,8 @@ pub fn run_without_button(edit scale: Scale, steps: [Step]) {
   require not steps.has(:zero_by_hand)
 
   spec before = old scale.weigher.zero
-  spec nanograms_per_frame = old scale.weigher.sensor.calibration.period_us
-    * old scale.weigher.limits.water_milligrams_per_second
+  spec nanograms_per_frame =
+    old scale.weigher.sensor.calibration.period_us * before.limits.water_milligrams_per_second
 
   claim (scale.weigher.zero.level - before.level) * 1_000_000
     <= (before.age + steps.sum(step => step.periods())) * nanograms_per_frame
@@ -256,7 +117,7 @@ pub fn run_without_button(edit scale: Scale, steps: [Step]) {
       <= (before.age + steps[..at].sum(each => each.periods()) - scale.weigher.zero.age)
         * nanograms_per_frame
 
-    take_step(edit scale, step)
+    step_counts_time(edit scale, step)
   }
 }
 
@@ -341,7 +202,7 @@ pub fn run_one_load(edit scale: Scale, steps: [Step]) -> Seen? {
 
     was_on = scale.weigher.watch.load is not :off
     boxes_before = scale.logbook.boxes.size
-    take_step(edit scale, step)
+    step_follows_load(edit scale, step)
     is_written = was_on or scale.logbook.boxes.size > boxes_before
     if scale.weigher.watch.load is :recorded and not is_written { return none }
     if scale.weigher.watch.load is :off {
@@ -387,7 +248,7 @@ pub fn run_after_restart(
   for step in steps {
     invariant scale.weigher.watch.load is :recorded and not scale.weigher.is_ready
 
-    take_step(edit scale, step)
+    step_follows_load(edit scale, step)
     if scale.weigher.watch.load is :off { return scale }
   }
 

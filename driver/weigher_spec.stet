@@ -109,7 +109,21 @@ spec fn Weigher.has_followed_load(self, before: Weigher, frame: Frame, is_record
     and (@watch.load is :recorded) == (is_recorded or (is_on and is_known))
     and @missed == missed
     and (hidden is not none or (@watch.hidden.passed_for_lifted is not none) == hides)
+    and @keeps_hidden_box(before)
     and @keeps_first_weight(before)
+}
+
+// While no load is on, a recorded box stays hidden if the frame may show it, or shows nothing.
+spec fn Weigher.keeps_hidden_box(self, before: Weigher) -> Bool {
+  earlier = before.watch.hidden.passed_for_lifted
+  now = @watch.hidden.passed_for_lifted
+  if @has_load() { return true }
+  if not @sensor.has_mass() { return now == earlier }
+  if not @may_show_box() { return true }
+  seen = @latest_load() + @tare_grams * 1000
+  if before.watch.load is :recorded { return now is some(hidden) and hidden >= seen }
+  was_hidden = earlier else return true
+  now is some(hidden) and hidden >= min(was_hidden, seen)
 }
 
 // An unrecorded load keeps the weight that it first settled at as a box.

@@ -95,7 +95,7 @@ fn Weigher.follow_load(edit self, frame: Frame, is_recorded: Bool) {
   proved require @sensor.has_mass() == (@window.fresh > 0)
   proved require if @sensor.calibration.is_saturated(frame) { @window.fresh == 0 }
   proved require if @has_settled_box() { @status is :occupied }
-  proved require if @status is :occupied { @has_settled() }
+  proved require if @status is :empty | :occupied { @has_settled() }
 
   claim identical(self, Weigher { ..old self, watch: @watch, missed: @missed })
   claim @has_followed_load(old self, frame, is_recorded)

@@ -4,8 +4,8 @@
 // box. Loads are judged by single frames, so each of those has to be in it too to rule out a miss.
 
 import ../../seascale { Calibration, Frame, Limits, Scale }
-import ../laws { Step, take_step }
 import ../units { Milligrams }
+import ./steps { Step, step_follows_load, take_step }
 
 pub fn has_settled_outside_band(scale: Scale, lowest: Milligrams) -> Bool {
   limits = scale.weigher.limits
@@ -136,9 +136,38 @@ fn no_miss_while_still(edit scale: Scale, lowest: Milligrams, steps: [Step]) -> 
     invariant prevents_miss(scale, lowest)
     invariant scale.logbook.misses.size == old scale.logbook.misses.size
 
-    take_step(edit scale, step)
+    no_miss_in_step(edit scale, lowest, step)
     if shows_any_mass_outside_band(scale, lowest) { return false }
   }
 
   true
+}
+
+// This is apart from the loop to shorten the search.
+fn no_miss_in_step(edit scale: Scale, lowest: Milligrams, step: Step) {
+  proved require prevents_miss(scale, lowest)
+
+  claim scale.logbook.misses.size == old scale.logbook.misses.size
+  claim shows_any_mass_outside_band(scale, lowest) or prevents_miss(scale, lowest)
+
+  spec before = scale.weigher
+  prove lowest > (before.zero.dry_grams + before.limits.max_water_grams) * 1000
+  step_follows_load(edit scale, step)
+  if shows_any_mass_outside_band(scale, lowest) { return }
+
+  spec after = scale.weigher
+  prove after.zero.level == before.zero.level
+  prove after.leftover.tare_grams is some(tare)
+    and before.leftover.tare_grams is some(earlier)
+    and tare <= earlier
+  prove if after.window.latest() is some(mass) {
+    after.latest_load() == mass - after.zero.level - after.tare_grams * 1000
+  }
+
+  prove if step is :push(_) and after.sensor.has_mass() { after.window.latest() is not none }
+  prove if step is :push(_) and after.sensor.has_mass() { after.may_show_box() }
+  prove after.watch.pending() is none
+  prove if after.watch.load is :off {
+    after.watch.hidden.passed_for_lifted is some(hidden) and hidden >= lowest - after.zero.level
+  }
 }
