@@ -194,7 +194,7 @@ A swing can hide a creep, so the drift goes by the fastest of four estimates of 
 It's all integer arithmetic. bench/main.stet runs a simulated day of 10,800 boxes in each sea. A frame took 20 to 30 ns on one x86-64 core. In the gale no box was more than 4 g out, and boxes averaged 1 g heavy, from the spray that lands while they settle.
 
 ## What's proved
-These hold for any readings, and any setup that the scale accepts. The numbers are the default limits. The rules about whole runs of calls are in driver/laws.stet.
+These hold for any readings, and any setup that the scale accepts. The numbers are the default limits. The rules about whole runs of calls are in driver/laws/.
 
 **The proofs stop at the readings.** They take the calibration, the tare and your calls of `note_gap` on trust, and know nothing of real boxes or boats. So in the rules below:
 - *Bare* means no more than 50 g above the zero, and not underweight. A light tub passes for that if as much water has just run off, and is then zeroed.

@@ -7,7 +7,7 @@ status=0
 for file in proofs/found/*.found; do
   [ -e "$file" ] || continue
   name=$(basename "$file" | sed 's/-[0-9a-f]*\.found$//')
-  if ! grep -q "fn $name(" driver/laws.stet driver/laws/*.stet; then
+  if ! grep -q "fn $name(" driver/laws/*.stet; then
     echo "$name is shipped, but its proof takes a long search"
     status=1
   fi

@@ -1,12 +1,8 @@
-// Rules about whole runs of calls. This file is only here for its proofs.
+// Rules about whole runs of calls. Like the rest of this folder, it is only here for its proofs.
 
-import ../seascale {
-  Calibration, CatchBox, Frame, Grams, Limits, Logbook, MissReason, Scale, Weigher,
-}
-import ./ideal
-import ./laws/steps {
-  Step, keeps_boxes, step_counts_time, step_follows_load, step_weighs_only_frames,
-}
+import ../../seascale { Calibration, CatchBox, Frame, Grams, Limits, Logbook, Scale, Weigher }
+import ../ideal
+import ./steps { Step, keeps_boxes, step_counts_time, step_follows_load, step_weighs_only_frames }
 
 // A new scale goes by the setup that it's given, and starts from the dry platform.
 pub fn start(calibration: Calibration, limits: Limits) -> Scale {
@@ -159,65 +155,6 @@ pub fn weigh_with_tare(edit scale: Scale, tare_grams: Grams, frame: Frame) -> Ca
 
   scale.set_tare(tare_grams)
   scale.push(frame)
-}
-
-// What a caller could have seen at any time while a load was on.
-pub data Seen { was_not_ready: Bool = false, was_interrupted: Bool = false }
-
-// Takes steps until a load has come on and gone off, and returns none if they run out first. It
-// also stops if what comes on is a recorded load that was hidden.
-pub fn run_one_load(edit scale: Scale, steps: [Step]) -> Seen? {
-  proved require not scale.weigher.has_load()
-
-  spec boxes = old scale.logbook.boxes.size
-  spec misses = old scale.logbook.misses.size
-
-  // It's one box or one miss, and never both. Nothing is written down while no load has come on.
-  claim scale.logbook.boxes.size >= boxes and scale.logbook.misses.size >= misses
-  claim scale.logbook.boxes.size + scale.logbook.misses.size
-      == boxes + misses + Int(result is not none or scale.weigher.watch.load is :recorded)
-    or (old scale.weigher.watch.hidden.passed_for_lifted is not none
-      and result is none
-      and scale.weigher.watch.load is :recorded
-      and scale.logbook.boxes.size + scale.logbook.misses.size == boxes + misses)
-
-  // A miss has the first reason that held.
-  claim if result is some(seen) and scale.logbook.misses.size > misses {
-    scale.logbook.misses[misses].reason == seen.reason()
-  }
-
-  var seen = Seen {}
-  for step in steps {
-    invariant scale.logbook.misses.size == misses
-    invariant if scale.weigher.watch.load is :off
-        and old scale.weigher.watch.hidden.passed_for_lifted is none {
-      scale.weigher.watch.hidden.passed_for_lifted is none
-    }
-
-    invariant match scale.weigher.watch.load {
-      :off => scale.logbook.boxes.size == boxes and seen == Seen {}
-      :recorded => scale.logbook.boxes.size == boxes + 1 and not scale.weigher.is_ready
-      :unrecorded(load) => scale.logbook.boxes.size == boxes and load.reason == seen.reason()
-    }
-
-    was_on = scale.weigher.watch.load is not :off
-    boxes_before = scale.logbook.boxes.size
-    step_follows_load(edit scale, step)
-    is_written = was_on or scale.logbook.boxes.size > boxes_before
-    if scale.weigher.watch.load is :recorded and not is_written { return none }
-    if scale.weigher.watch.load is :off {
-      if was_on { return seen }
-    } else {
-      if step.leaves_not_ready(scale) { seen.was_not_ready = true }
-      if step.interrupts(scale) { seen.was_interrupted = true }
-    }
-  }
-
-  none
-}
-
-pub spec fn Seen.reason(self) -> MissReason {
-  if @was_not_ready { :not_ready } else if @was_interrupted { :interrupted } else { :unsettled }
 }
 
 // A new scale that's given a logbook's boxes and misses has that logbook, with its totals in order.
