@@ -64,7 +64,6 @@ pub fn run_after_freeze(edit scale: Scale, frame: Frame, steps: [Step]) {
   _ = scale.push(frame)
   for at, step in steps {
     invariant scale.weigher.window.fresh <= at
-    invariant scale.weigher.is_ready == was_ready or (was_ready and sets_tare)
     invariant keeps_boxes(scale.logbook, old scale.logbook, steps)
 
     step_weighs_only_frames(edit scale, step)

@@ -91,6 +91,8 @@ pub fn step_counts_time(edit scale: Scale, step: Step) {
   }
 
   take_step(edit scale, step)
+
+  // Either the zero just gets older, or it's set and rises by at most the water of all its age.
   spec after = scale.weigher.zero
   spec age = min(before.age + step.periods(), Int.max_value())
   prove if step is not :zero_by_hand {

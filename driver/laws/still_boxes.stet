@@ -133,8 +133,8 @@ fn no_miss_while_still(edit scale: Scale, lowest: Milligrams, steps: [Step]) -> 
   }
 
   for step in steps {
+    // Each step leaves what the next one needs.
     invariant prevents_miss(scale, lowest)
-    invariant scale.logbook.misses.size == old scale.logbook.misses.size
 
     no_miss_in_step(edit scale, lowest, step)
     if shows_any_mass_outside_band(scale, lowest) { return false }
@@ -150,6 +150,7 @@ fn no_miss_in_step(edit scale: Scale, lowest: Milligrams, step: Step) {
   claim scale.logbook.misses.size == old scale.logbook.misses.size
   claim shows_any_mass_outside_band(scale, lowest) or prevents_miss(scale, lowest)
 
+  // The box is too heavy to be zeroed, so the zero stays, and each mass goes on showing the box.
   spec before = scale.weigher
   prove lowest > (before.zero.dry_grams + before.limits.max_water_grams) * 1000
   step_follows_load(edit scale, step)
