@@ -68,7 +68,7 @@ const step_percents: List<List<Int>> = [
   [-3, -9, -1, 16, 25, 30, 22, 16, 4],
 ]
 
-// The fastest of the speeds that README.md gives, times the easing time.
+// The fastest of the speeds that driver/drift.stet describes, times the easing time.
 fn Model.drift_of(self, masses: [Int]) -> Int {
   if masses.is_empty() { return 0 }
   plain = @plain_drift_of(masses)
